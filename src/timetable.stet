@@ -1,0 +1,74 @@
+// The legs of every route, and the delays that were reported for them.
+import idmap { Id, NamedIdMap }
+import time
+import ./times { Minute, Minutes }
+
+pub data Hub { name: Text, min_transfer: Minutes }
+
+// A service from one hub to the next. Its legs are its departures.
+pub data Route { name: Text, from: Hub, to: Hub }
+
+pub data Leg {
+  name: Text,
+  route: Route,
+  departs: Minute,
+  arrives: Minute,
+  arrival_offset: time.Offset,
+  delay: Minutes = 0,
+} where Minute.of(arrives + delay) is not none
+
+pub fn Leg.late_arrival(self) -> Minute { @arrives + @delay }
+
+// Returns the earliest time at which this leg's goods can leave the hub where it ends.
+pub fn Leg.ready_at(self) -> Int { @late_arrival() + @route.to.min_transfer }
+
+pub type Timetable {
+  pub readonly legs: NamedIdMap<Text, Leg> = NamedIdMap.new(),
+  departures: Map<Route, List<Id<Leg>>> = Map(),
+}
+  // `departures` lists exactly the legs of each route.
+  claim every route, ids in @departures {
+    every id in ids { @legs.has(id) and @legs.at(id).route == route }
+  }
+  claim every id: Id<Leg> {
+    if @legs.has(id) {
+      @departures.get(@legs.at(id).route) is some(ids) and ids.has(id)
+    }
+  }
+
+pub fn Timetable.new() -> Timetable { Timetable {} }
+
+// Returns none if another leg has the same name.
+pub fn Timetable.add_leg(edit self, leg: Leg) -> Id<Leg>? {
+  id = try @legs.add(leg.name, leg)
+  @departures.get_or_insert(leg.route, []).push(id)
+  id
+}
+
+// Replaces any earlier report for this leg. Returns false if it would arrive after the year 9999.
+pub fn Timetable.report_delay(edit self, id: Id<Leg>, delay: Minutes) -> Bool {
+  require @legs.has(id)
+
+  edit leg = @legs.at(id)
+  if Minute.of(leg.arrives + delay) is none { return false }
+  leg.delay = delay
+  true
+}
+
+// Returns the route's first departure at or after `ready_at`. Of two that leave together, it
+// chooses the one that gets there first.
+pub fn Timetable.next_departure(self, route: Route, ready_at: Int) -> Id<Leg>? {
+  claim if result is some(id) {
+    @legs.has(id) and @legs.at(id).route == route and @legs.at(id).departs >= ready_at
+  }
+
+  claim every other: Id<Leg> {
+    if @legs.has(other) and @legs.at(other).route == route and @legs.at(other).departs >= ready_at {
+      result is some(id) and @legs.at(id).departs <= @legs.at(other).departs
+    }
+  }
+
+  ids = try @departures.get(route)
+  reachable = ids.filter(id => @legs.at(id).departs >= ready_at)
+  reachable.min_by(id => (@legs.at(id).departs, @legs.at(id).late_arrival()))
+}
