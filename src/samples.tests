@@ -1,6 +1,9 @@
 // Short ways to build a network in a test. Every hub needs 30 minutes for a transfer.
-import ./times { Minute }
-import ./timetable { Hub, Leg, Route }
+import idmap { Id }
+import smtp
+import ./network { Consignee, Consignment, Network }
+import ./times { Minute, Minutes }
+import ./timetable { Hub, Leg, Route, Timetable }
 
 // A route's name gives its hubs, so "AB" and "AB express" both run from A to B.
 pub fn route(name: Str) -> Route {
@@ -10,4 +13,44 @@ pub fn route(name: Str) -> Route {
 
 pub fn leg(name: Str, route_name: Str, departs: Minute, arrives: Minute) -> Leg {
   Leg { name, route: route(route_name), departs, arrives, arrival_offset: 0 }
+}
+
+pub fn network_of(legs: [Leg]) -> Network {
+  var timetable = Timetable.new()
+  for each_leg in legs { expect timetable.add_leg(each_leg) is not none }
+  Network.new(timetable)
+}
+
+// Three departures each from A to B, from B to C and from C to D.
+pub fn corridor() -> Network {
+  network_of([
+    leg("ab1", "AB", 0, 100),
+    leg("ab2", "AB", 200, 300),
+    leg("ab3", "AB", 400, 500),
+    leg("bc1", "BC", 150, 250),
+    leg("bc2", "BC", 350, 450),
+    leg("bc3", "BC", 550, 650),
+    leg("cd1", "CD", 280, 380),
+    leg("cd2", "CD", 480, 580),
+    leg("cd3", "CD", 680, 780),
+  ])
+}
+
+pub fn mailbox(name: Str) -> smtp.Mailbox {
+  smtp.Mailbox { name, address: smtp.Address.parse("{name}@example.com") else panic("it's valid") }
+}
+
+fn leg_id(network: Network, name: Str) -> Id<Leg> {
+  network.timetable.legs.find(name) else panic("the test names one of its legs")
+}
+
+// Adds the consignee too, if it's new. `legs` has their names, with spaces between them.
+pub fn book(edit network: Network, name: Str, owner: Str, legs: Str) -> Id<Consignment> {
+  _ = network.add_consignee(Consignee { code: owner, mailbox: mailbox(owner) })
+  owner_id = network.consignees.find(owner) else panic("it was just added")
+  network.book(name, owner_id, legs.words().map(word => leg_id(network, word)))
+}
+
+pub fn delay(edit network: Network, name: Str, minutes: Minutes) {
+  expect network.report_delay(leg_id(network, name), minutes)
 }

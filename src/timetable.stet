@@ -15,7 +15,7 @@ pub data Leg {
   arrives: Minute,
   arrival_offset: time.Offset,
   delay: Minutes = 0,
-} where Minute.of(arrives + delay) is not none
+} where departs < arrives, Minute.of(arrives + delay) is not none
 
 pub fn Leg.late_arrival(self) -> Minute { @arrives + @delay }
 
