@@ -1,0 +1,70 @@
+// Works out which legs a consignment really takes, once the delays are known.
+import idmap { Id }
+import ./timetable { Leg, Timetable }
+
+// The goods from `inbound` are at the hub in time for `onward`.
+pub spec fn connects(inbound: Leg, onward: Leg) -> Bool {
+  inbound.arrives + inbound.delay + inbound.route.to.min_transfer <= onward.departs
+}
+
+// The rule for one transfer. Goods that came in on `inbound` and were booked on `booked` leave on
+// `ride`, or stay at the hub if that's none.
+pub spec fn is_right_ride(
+  timetable: Timetable,
+  inbound: Leg,
+  booked: Id<Leg>,
+  ride: Id<Leg>?,
+) -> Bool {
+  planned = timetable.legs.get(booked) else return false
+  if connects(inbound, planned) { return ride == booked }
+
+  is_allowed = if ride is some(id) {
+    timetable.legs.get(id) is some(taken)
+      and taken.route == planned.route
+      and connects(inbound, taken)
+  } else {
+    true
+  }
+
+  is_allowed and every other_id: Id<Leg> {
+    if timetable.legs.get(other_id) is some(other)
+        and other.route == planned.route
+        and connects(inbound, other) {
+      ride is some(id) and timetable.legs.get(id) is some(taken) and taken.departs <= other.departs
+    }
+  }
+}
+
+fn onward_ride(timetable: Timetable, inbound: Leg, booked: Id<Leg>) -> Id<Leg>? {
+  require timetable.legs.has(booked)
+  claim is_right_ride(timetable, inbound, booked, result)
+
+  planned = timetable.legs.at(booked)
+  if inbound.ready_at() <= planned.departs { return booked }
+  timetable.next_departure(planned.route, inbound.ready_at())
+}
+
+// Returns the leg that's taken in place of each booked one. The list stops short if the goods reach
+// a hub that has no later departure for them.
+pub fn rides(timetable: Timetable, booked: [Id<Leg>]) -> List<Id<Leg>> {
+  require not booked.is_empty(), booked.all(id => timetable.legs.has(id))
+  claim 1 <= result.size <= booked.size and result[0] == booked[0]
+  claim every id in result { timetable.legs.has(id) }
+  claim every at in 1..min(result.size + 1, booked.size) {
+    is_right_ride(timetable, timetable.legs.at(result[at - 1]), booked[at], result.get(at))
+  }
+
+  // Goods are never put on a leg that leaves before they can be on it, or that goes elsewhere.
+  claim every at in 1..result.size {
+    connects(timetable.legs.at(result[at - 1]), timetable.legs.at(result[at]))
+      and timetable.legs.at(result[at]).route == timetable.legs.at(booked[at]).route
+  }
+
+  var taken: List<Id<Leg>> = [booked[0]]
+  for at in 1..booked.size {
+    inbound = timetable.legs.at(taken[at - 1])
+    taken.push(onward_ride(timetable, inbound, booked[at]) else break)
+  }
+
+  taken
+}
