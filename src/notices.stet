@@ -1,0 +1,95 @@
+// Finds the consignments whose arrival has changed, and gathers them by consignee.
+import idmap { Id }
+import time
+import ./journeys
+import ./network { Consignee, Consignment, Network }
+import ./times { Minute }
+import ./timetable { Leg, Timetable }
+
+// What a consignee is told of an arrival. `revised` is none if the goods are stranded at a hub.
+pub type Revision {
+  pub readonly consignment: Text,
+  pub readonly scheduled: Minute,
+  pub readonly revised: Minute?,
+}
+  // A revised arrival is always later than the scheduled one.
+  claim if @revised is some(revised) { revised > @scheduled }
+
+pub data BrokenConnection { hub: Text, missed: Text, rebooked: Text? }
+
+// A revision, and the reasons for it.
+pub data Change {
+  revision: Revision,
+  destination: Text,
+  offset: time.Offset,  // of the destination's clocks
+  broken: List<BrokenConnection>,
+  late_last_leg: Leg?,
+}
+
+// The contents of one consignee's message.
+pub data Notice { consignee: Consignee, changes: List<Change> }
+
+// Returns none if the arrival stands. That includes goods that a faster replacement brings early.
+pub fn revise(consignment: Str, scheduled: Minute, arrival: Minute?) -> Revision? {
+  claim (result is none) == (arrival is some(minute) and minute <= scheduled)
+  claim if result is some(revision) {
+    revision.consignment == consignment
+      and revision.scheduled == scheduled
+      and revision.revised == arrival
+  }
+
+  if arrival is some(minute) and minute <= scheduled { return none }
+  Revision { consignment, scheduled, revised: arrival }
+}
+
+fn broken_connections(
+  timetable: Timetable,
+  booked: [Id<Leg>],
+  rides: [Id<Leg>],
+) -> List<BrokenConnection> {
+  var broken = List<BrokenConnection>()
+  for at, id in booked.first_items(rides.size + 1) {
+    if rides.get(at) == id { continue }
+    missed = timetable.legs.at(id)
+    rebooked = rides.get(at).map(ride => timetable.legs.at(ride).name)
+    broken.push(BrokenConnection { hub: missed.route.from.name, missed: missed.name, rebooked })
+  }
+
+  broken
+}
+
+// Returns none if the consignment's arrival hasn't changed.
+pub fn change_of(network: Network, id: Id<Consignment>) -> Change? {
+  require network.consignments.has(id)
+  claim if result is some(change) {
+    change.revision.consignment == network.consignments.at(id).name
+  }
+
+  timetable = network.timetable
+  booked = network.booked_legs(id)
+  rides = journeys.rides(timetable, booked)
+  planned = timetable.legs.at(booked[booked.size - 1])
+  last_leg = rides.get(booked.size - 1).map(ride => timetable.legs.at(ride))
+  arrival = last_leg.map(leg => leg.late_arrival())
+
+  Change {
+    revision: try revise(network.consignments.at(id).name, planned.arrives, arrival),
+    destination: planned.route.to.name,
+    offset: planned.arrival_offset,
+    broken: broken_connections(timetable, booked, rides),
+    late_last_leg: if last_leg is some(leg) and leg.delay > 0 { leg } else { none },
+  }
+}
+
+// Returns none if none of this consignee's arrivals has changed.
+pub fn notice_for(network: Network, owner: Id<Consignee>) -> Notice? {
+  require network.consignees.has(owner)
+
+  changes = network.owners.members_of(owner).filter_map(id => change_of(network, id))
+  if changes.is_empty() { return none }
+  Notice { consignee: network.consignees.at(owner), changes }
+}
+
+pub fn all_notices(network: Network) -> List<Notice> {
+  network.consignees.by_id.ids().filter_map(owner => notice_for(network, owner))
+}
