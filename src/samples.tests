@@ -1,6 +1,7 @@
 // Short ways to build a network in a test. Every hub needs 30 minutes for a transfer.
 import idmap { Id }
 import smtp
+import ./loading { Files }
 import ./network { Consignee, Consignment, Network }
 import ./times { Minute, Minutes }
 import ./timetable { Hub, Leg, Route, Timetable }
@@ -54,3 +55,20 @@ pub fn book(edit network: Network, name: Str, owner: Str, legs: Str) -> Id<Consi
 pub fn delay(edit network: Network, name: Str, minutes: Minutes) {
   expect network.report_delay(leg_id(network, name), minutes)
 }
+
+// The files in example/.
+pub fn example_files() -> Files {
+  Files {
+    hubs: example_hubs.utf8_lossy(),
+    legs: example_legs.utf8_lossy(),
+    consignees: example_consignees.utf8_lossy(),
+    consignments: example_consignments.utf8_lossy(),
+    delays: example_delays.utf8_lossy(),
+  }
+}
+
+const example_hubs: [u8] = embed "../example/hubs.csv"
+const example_legs: [u8] = embed "../example/legs.csv"
+const example_consignees: [u8] = embed "../example/consignees.csv"
+const example_consignments: [u8] = embed "../example/consignments.csv"
+const example_delays: [u8] = embed "../example/delays.csv"

@@ -1,0 +1,2 @@
+leg,minutes_late
+V7,90

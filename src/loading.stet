@@ -1,0 +1,163 @@
+// Builds the network from the text of the coordinator's five CSV files.
+import csv
+import idmap { Id }
+import smtp
+import ./network { BookingError, Consignee, Network }
+import ./times { LocalTime, Minutes }
+import ./timetable { Hub, Leg, Route, Timetable }
+
+pub data Files { hubs: Text, legs: Text, consignees: Text, consignments: Text, delays: Text }
+
+pub data BadInput { file: Text, line: Int, reason: Text }
+
+BadInput is Shown {
+  fn text(self) -> Text { "{@file}, line {@line}: {@reason}" }
+}
+
+// Names go into messages, where a line break or an escape code could pass for the sender's words.
+type Name = Text
+  where not it.is_empty(), "can't be blank",
+    it.chars.all(char => not char.is_unsafe_to_print()), "can't have a control character"
+
+data HubRow is csv.Csv { hub: Name, min_transfer_minutes: Int }
+
+data LegRow is csv.Csv {
+  leg: Name,
+  route: Name,
+  from: Name,
+  to: Name,
+  departs: Text,
+  arrives: Text,
+}
+
+data ConsigneeRow is csv.Csv { consignee: Name, name: Name, email: Name }
+data ConsignmentRow is csv.Csv { consignment: Name, consignee: Name, legs: Name }
+data DelayRow is csv.Csv { leg: Name, minutes_late: Int }
+
+type BadRow { reason: Text }
+
+fn bad_row(reason: Str) -> BadRow { BadRow { reason } }
+
+fn each_row<Row: csv.Csv + Owned>(file: Str, text: Str, handle: fn(Row) fails BadRow) {
+  var line = 1
+  {
+    var reader = csv.named_reader(text, ',')
+    reader.rename_columns(name => name.trim())
+
+    // Without this, a file of one row and no header would pass for an empty one.
+    for column in csv.column_names<Row>() {
+      if not reader.names.has(column) { fail bad_row("there's no column called {column}") }
+    }
+
+    while reader.next() {
+      line = reader.line
+      if reader.row.all(cell => cell.is_blank()) { continue }
+      handle(reader.decode<Row>(csv.RecordOptions { trim_cells: true }))
+    }
+  } catch e {
+    fail match e {
+      BadRow(row) => BadInput { file, line, reason: row.reason }
+      csv.RecordError(cell) => BadInput { file, line, reason: "{cell.column}: {cell.message}" }
+      csv.ParseError(syntax) => BadInput {
+        file,
+        line: syntax.line,
+        reason: "{syntax.kind.message()}",
+      }
+    }
+  }
+}
+
+fn read_minutes(count: Int) -> Minutes {
+  if count < 0 { fail bad_row("minutes can't be negative") }
+  Minutes.of(count) else fail bad_row("{count} minutes is longer than the calendar")
+}
+
+fn read_time(column: Str, text: Str) -> LocalTime {
+  times.parse(text) else fail bad_row("{column}: expected a time such as 2027-01-07 08:30+01:00")
+}
+
+fn read_hubs(text: Str) -> Map<Text, Hub> {
+  var hubs = Map<Text, Hub>()
+  each_row<HubRow>("hubs.csv", text, row => {
+    if hubs.has(row.hub) { fail bad_row("hub {row.hub} is listed twice") }
+    hubs[row.hub] = Hub { name: row.hub, min_transfer: read_minutes(row.min_transfer_minutes) }
+  })
+
+  hubs
+}
+
+fn read_leg(row: LegRow, hubs: Map<Text, Hub>) -> Leg {
+  if row.leg.has(' ') { fail bad_row("a leg's name can't have a space") }
+  from = hubs.get(row.from) else fail bad_row("hub {row.from} isn't in hubs.csv")
+  to = hubs.get(row.to) else fail bad_row("hub {row.to} isn't in hubs.csv")
+  departs = read_time("departs", row.departs)
+  arrives = read_time("arrives", row.arrives)
+  if arrives.minute <= departs.minute {
+    fail bad_row("leg {row.leg} has to arrive after it departs")
+  }
+
+  Leg {
+    name: row.leg,
+    route: Route { name: row.route, from, to },
+    departs: departs.minute,
+    arrives: arrives.minute,
+    arrival_offset: arrives.offset,
+  }
+}
+
+fn read_timetable(text: Str, hubs: Map<Text, Hub>) -> Timetable {
+  var timetable = Timetable.new()
+  each_row<LegRow>("legs.csv", text, row => {
+    _ = timetable.add_leg(read_leg(row, hubs)) else fail bad_row("leg {row.leg} is listed twice")
+  })
+
+  timetable
+}
+
+fn add_consignee(edit network: Network, row: ConsigneeRow) {
+  address = smtp.Address.parse(row.email) else fail bad_row("{row.email} isn't an email address")
+  consignee = Consignee { code: row.consignee, mailbox: smtp.Mailbox { name: row.name, address } }
+  _ = network.add_consignee(consignee)
+    else fail bad_row("consignee {row.consignee} is listed twice")
+}
+
+fn find_leg(network: Network, name: Str) -> Id<Leg> {
+  network.timetable.legs.find(name) else fail bad_row("leg {name} isn't in legs.csv")
+}
+
+fn add_consignment(edit network: Network, row: ConsignmentRow) {
+  owner = network.consignees.find(row.consignee)
+    else fail bad_row("consignee {row.consignee} isn't in consignees.csv")
+  legs = row.legs.words().map(name => find_leg(network, name))
+
+  _ = network.book(row.consignment, owner, legs) catch BookingError(problem) {
+    fail bad_row(match problem {
+      :name_taken => "consignment {row.consignment} is listed twice"
+      :no_legs => "a consignment needs a leg"
+      :different_hubs(inbound, onward) => "{onward} doesn't start where {inbound} ends"
+      :too_tight(inbound, onward) => "even on time, {inbound} arrives too late for {onward}"
+    })
+  }
+}
+
+fn add_delay(edit network: Network, row: DelayRow) {
+  if not network.report_delay(find_leg(network, row.leg), read_minutes(row.minutes_late)) {
+    fail bad_row("leg {row.leg} would arrive after the end of the calendar")
+  }
+}
+
+pub fn load(files: Files) -> Network {
+  var network = Network.new(read_timetable(files.legs, read_hubs(files.hubs)))
+  each_row<ConsigneeRow>(
+    "consignees.csv",
+    files.consignees,
+    row => add_consignee(edit network, row),
+  )
+  each_row<ConsignmentRow>(
+    "consignments.csv",
+    files.consignments,
+    row => add_consignment(edit network, row),
+  )
+  each_row<DelayRow>("delays.csv", files.delays, row => add_delay(edit network, row))
+  network
+}

@@ -1,0 +1,110 @@
+import ./samples { example_files }
+
+type Sheet = hubs | legs | consignees | consignments | delays
+
+fn Files.sheet(self, sheet: Sheet) -> edit Text {
+  match sheet {
+    :hubs => @hubs
+    :legs => @legs
+    :consignees => @consignees
+    :consignments => @consignments
+    :delays => @delays
+  }
+}
+
+fn complaint(files: Files) -> Text {
+  _ = load(files) catch e { return "{e}" }
+  "none"
+}
+
+// Returns what's wrong with the example once this row is added to it.
+fn complaint_with(sheet: Sheet, row: Str) -> Text {
+  var files = example_files()
+  files.sheet(sheet).add(row)
+  complaint(files)
+}
+
+fn delay_of_ferry(delays: Str) -> Int {
+  network = load(Files { ..example_files(), delays })
+  network.timetable.legs.at(find_leg(network, "V7")).delay
+}
+
+test "a later report for a leg replaces an earlier one" {
+  expect delay_of_ferry("leg,minutes_late\n") == 0
+  expect delay_of_ferry("leg,minutes_late\nV7,90\nV7,15\n") == 15
+}
+
+test "a spreadsheet's byte-order mark, padding, extra columns and empty rows are accepted" {
+  expect delay_of_ferry("\u{feff}note, minutes_late, leg\r\nfog, 90, V7\r\n,,\r\n") == 90
+}
+
+test "a file needs its header" {
+  expect complaint(Files { ..example_files(), delays: each("V7,90\n", "") })
+    == "delays.csv, line 1: there's no column called leg"
+}
+
+test "a bad hub or leg is reported with its line" {
+  expect complaint_with(:hubs, "Basel,5") == "hubs.csv, line 6: hub Basel is listed twice"
+  expect complaint_with(:hubs, "Bern,-5") == "hubs.csv, line 6: minutes can't be negative"
+  for (row, reason) in [
+    ("T8,r,Basel,Basel,2027-01-07 10:00Z,2027-01-07 11:00Z", "leg T8 is listed twice"),
+    ("T 9,r,Basel,Basel,2027-01-07 10:00Z,2027-01-07 11:00Z", "a leg's name can't have a space"),
+    ("T9,r,Basel,Bern,2027-01-07 10:00Z,2027-01-07 11:00Z", "hub Bern isn't in hubs.csv"),
+    (
+      "T9,r,Basel,Basel,2027-01-07 10:00Z,2027-01-07 11:00+01",
+      "leg T9 has to arrive after it departs",
+    ),
+    (
+      "T9,r,Basel,Basel,2027-01-07 10:00,2027-01-07 11:00Z",
+      "departs: expected a time such as 2027-01-07 08:30+01:00",
+    ),
+  ] {
+    expect complaint_with(:legs, row) == "legs.csv, line 7: {reason}"
+  }
+}
+
+test "a bad consignee or consignment is reported with its line" {
+  for (row, reason) in [
+    ("jura,Jura,a@b.example", "consignee jura is listed twice"),
+    ("new,New,nobody", "nobody isn't an email address"),
+    ("new,\"New\nBcc: x\",a@b.example", "name: can't have a control character"),
+  ] {
+    expect complaint_with(:consignees, row) == "consignees.csv, line 5: {reason}"
+  }
+
+  for (row, reason) in [
+    ("C-101,jura,V7", "consignment C-101 is listed twice"),
+    ("C-105,nobody,V7", "consignee nobody isn't in consignees.csv"),
+    ("C-105,jura, ", "legs: can't be blank"),
+    ("C-105,jura,V7 R9", "leg R9 isn't in legs.csv"),
+    ("C-105,jura,V7 T7", "T7 doesn't start where V7 ends"),
+    ("C-105,jura,R7b T7", "even on time, R7b arrives too late for T7"),
+  ] {
+    expect complaint_with(:consignments, row) == "consignments.csv, line 6: {reason}"
+  }
+}
+
+test "a bad delay is reported with its line" {
+  for (row, reason) in [
+    ("V9,5", "leg V9 isn't in legs.csv"),
+    ("V7,-1", "minutes can't be negative"),
+    ("V7,5000000000", "leg V7 would arrive after the end of the calendar"),
+    ("V7,9000000000", "9000000000 minutes is longer than the calendar"),
+    ("V7,soon", "minutes_late: must be a whole number"),
+    ("V7,5,6", "a row has a different number of cells than the header"),
+  ] {
+    expect complaint_with(:delays, row) == "delays.csv, line 3: {reason}"
+  }
+}
+
+test "a damaged file is loaded or refused, without a panic" (
+  sheet: Sheet,
+  position: u16,
+  insert: Text,
+) {
+  var files = example_files()
+  bytes = copy files.sheet(sheet).bytes
+  at = Int(position) % bytes.size
+  files.sheet(sheet) = concat([bytes[..at], insert, bytes[at + 1..]]).utf8_lossy()
+  _ = complaint(files)
+}
