@@ -1,5 +1,6 @@
 // Finds the consignments whose arrival has changed, and gathers them by consignee.
 import idmap { Id }
+import json { Json }
 import time
 import ./journeys
 import ./network { Consignee, Consignment, Network }
@@ -14,6 +15,8 @@ pub type Revision {
 }
   // A revised arrival is always later than the scheduled one.
   claim if @revised is some(revised) { revised > @scheduled }
+
+pub Revision is Json
 
 pub data BrokenConnection { hub: Text, missed: Text, rebooked: Text? }
 

@@ -1,0 +1,81 @@
+// What the journal's entries say that each consignee has been told.
+import json { Json }
+import ./notices { Notice, Revision }
+
+// A message that's about to be handed to the relay. Messages are numbered from 1.
+pub data Attempt {
+  number: Int,
+  at: Moment,
+  consignee: Text,
+  email: Text,
+  message_id: Text,
+  revisions: List<Revision>,
+}
+
+pub type Outcome = sent | unsent
+pub data Settlement { number: Int, outcome: Outcome }
+
+pub type Entry = sending(Attempt) | settled(Settlement)
+
+pub Entry is Json {
+  tag = :member("entry")
+  is_saved = true
+}
+
+// A message with no outcome is unconfirmed: the run or the relay stopped at the wrong moment.
+data Message { attempt: Attempt, outcome: Outcome? = none }
+
+data Mention { message: Size, revision: Revision }
+
+pub type History {
+  messages: List<Message> = [],
+  mentions: Map<(Text, Text), List<Mention>> = Map(),  // by consignee and consignment, oldest first
+}
+
+pub fn History.new() -> History { History {} }
+
+pub fn History.next_number(self) -> Int { @messages.size + 1 }
+
+pub fn History.has_message(self, number: Int) -> Bool { 1 <= number <= @messages.size }
+
+// Returns false if the entry's number doesn't fit the entries before it.
+pub fn History.add(edit self, entry: Entry) -> Bool {
+  match entry {
+    :sending(attempt) => {
+      if attempt.number != @next_number() { return false }
+      for revision in attempt.revisions {
+        mention = Mention { message: @messages.size, revision }
+        @mentions.get_or_insert((attempt.consignee, revision.consignment), []).push(mention)
+      }
+
+      @messages.push(Message { attempt })
+    }
+    :settled(settlement) => {
+      if not @has_message(settlement.number) { return false }
+      @messages[settlement.number - 1].outcome = settlement.outcome
+    }
+  }
+
+  true
+}
+
+// An unconfirmed message counts as told, because sending it again could mail someone twice.
+pub fn History.last_told(self, consignee: Text, consignment: Text) -> Revision? {
+  mentions = try @mentions.get((consignee, consignment))
+  mentions.last_where(mention => @messages[mention.message].outcome != :unsent)?.revision
+}
+
+pub fn History.is_news(self, consignee: Text, revision: Revision) -> Bool {
+  @last_told(consignee, revision.consignment) != revision
+}
+
+// Returns the part of a notice that its consignee hasn't been told, or none if there's nothing new.
+pub fn History.news_in(self, notice: Notice) -> Notice? {
+  changes = notice.changes.filter(change => @is_news(notice.consignee.code, change.revision))
+  if changes.is_empty() { return none }
+  Notice { consignee: notice.consignee, changes }
+}
+
+pub fn History.unconfirmed(self) -> List<Attempt> {
+  @messages.filter(message => message.outcome is none).map(message => message.attempt)
+}

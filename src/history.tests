@@ -1,0 +1,61 @@
+import ./notices
+import ./times { Minute }
+
+fn bolts_at(arrival: Minute?) -> Revision {
+  notices.revise("bolts", 100, arrival) else panic("the test's arrivals are late")
+}
+
+fn sending(number: Int, revision: Revision) -> Entry {
+  :sending(Attempt {
+    number,
+    at: Moment.epoch(),
+    consignee: "ann",
+    email: "ann@example.com",
+    message_id: "id",
+    revisions: [revision],
+  })
+}
+
+fn settled(number: Int, outcome: Outcome) -> Entry { :settled(Settlement { number, outcome }) }
+
+fn history_of(entries: [Entry]) -> History {
+  var history = History.new()
+  for entry in entries { expect history.add(entry) }
+  history
+}
+
+test "a revision that was sent is no longer news to that consignee" {
+  history = history_of([sending(1, bolts_at(200)), settled(1, :sent)])
+  expect not history.is_news("ann", bolts_at(200))
+  expect history.is_news("ann", bolts_at(each(201, none)))
+  expect history.is_news("bo", bolts_at(200))
+  expect history.unconfirmed().is_empty()
+}
+
+test "an unconfirmed message counts as told, and is listed" {
+  history = history_of([sending(1, bolts_at(200))])
+  expect not history.is_news("ann", bolts_at(200))
+  expect history.unconfirmed().map(attempt => attempt.number) == [1]
+}
+
+test "a message that wasn't sent leaves the one before it as the last word" {
+  history = history_of([
+    sending(1, bolts_at(200)),
+    settled(1, :sent),
+    sending(2, bolts_at(300)),
+    settled(2, :unsent),
+  ])
+  expect history.is_news("ann", bolts_at(300))
+  expect not history.is_news("ann", bolts_at(200))
+}
+
+test "an arrival that moves back to an earlier estimate is news" {
+  history = history_of([sending(1, bolts_at(200)), sending(2, bolts_at(300))])
+  expect history.is_news("ann", bolts_at(200))
+}
+
+test "an entry that's out of order is refused" {
+  var history = history_of([sending(1, bolts_at(200))])
+  expect not history.add(sending(each(1, 3), bolts_at(300)))
+  expect not history.add(settled(each(0, 2), :sent))
+}

@@ -1,0 +1,72 @@
+// The journal's file, which has a line of JSON for each entry.
+import io
+import json
+import ./history { Entry, History }
+
+pub port Journal {
+  // The entry is on the disk when this returns :ok.
+  record(entry: Entry) keeps within forever -> ok | failed(Text)
+}
+
+pub data DamagedJournal { line: Int }
+
+DamagedJournal is Shown {
+  fn text(self) -> Text {
+    "journal.jsonl, line {@line}: the entry is damaged or out of order"
+  }
+}
+
+// A crash can leave the last entry without its end, or with zeros in it. Nothing was sent on the
+// strength of that entry, so it's left out. Any other damage could hide a message that was sent.
+fn whole_entries(contents: [u8]) -> [u8] {
+  end = contents.find_last('\n') else return []
+  start = contents[..end].find_last('\n').map(at => at + 1) else 0
+  if end + 1 == contents.size and contents[start..].has(0) {
+    contents[..start]
+  } else {
+    contents[..=end]
+  }
+}
+
+fn parse(entries: [u8]) -> History {
+  var history = History.new(), line_number = 0
+  for line in entries.split('\n') {
+    line_number += 1
+    if line.is_empty() { continue }
+    entry = json.decode<Entry>(line) catch _ { fail DamagedJournal { line: line_number } }
+    if not history.add(entry) { fail DamagedJournal { line: line_number } }
+  }
+
+  history
+}
+
+// Reads the history without creating or locking the file.
+pub fn peek(folder: Path) -> History {
+  contents = io.read("{folder}/journal.jsonl") catch io.Error { reason: :missing, .. } { [] }
+  parse(whole_entries(contents))
+}
+
+// Other runs are kept out for as long as this is held.
+pub unique type JournalFile { log: io.Appender }
+
+pub fn open(folder: Path) -> (JournalFile, History) {
+  var log = io.open_appender("{folder}/journal.jsonl", wait: 0s)
+  contents = log.file.read_all()
+  entries = whole_entries(contents)
+  history = parse(entries)
+  log.cut_to(entries.size)
+  (JournalFile { log }, history)
+}
+
+pub JournalFile is Journal {
+  fn record(edit self, entry: Entry) -> Journal.record {
+    {
+      @log.add("{json.encode(entry)}\n")
+      @log.sync()
+    } catch e {
+      return :failed("{e}")
+    }
+
+    :ok
+  }
+}

@@ -1,0 +1,44 @@
+import system { FakeDisk }
+import ./history { Settlement }
+
+with Fs, Disk, FileInfo, FileControl = FakeDisk.new()
+
+const first_entry = `{"entry":"sending","number":1,"at":"2027-01-07T08:00:00Z","consignee":"ann","email":"ann@example.com","message_id":"id","revisions":[{"consignment":"bolts","scheduled":100,"revised":200}]}`
+const second_entry = `{"entry":"settled","number":1,"outcome":"sent"}`
+
+fn start_with(contents: Str) {
+  io.make_folders("work")
+  io.save("work/journal.jsonl", contents)
+}
+
+test "peeking at a missing journal doesn't create it" {
+  io.make_folders("work")
+  expect peek("work").next_number() == 1
+  expect io.list_names("work").is_empty()
+}
+
+test "an entry that a crash tore is dropped, and the next one takes its place" {
+  start_with("{first_entry}\n{each("", `{"entry":"sett`, second_entry, "\u{0}\u{0}\"sent\"\}\n")}")
+  expect peek("work").unconfirmed().size == 1
+
+  (file, _) = open("work")
+  with Journal = take file {
+    expect Journal.record(:settled(Settlement { number: 1, outcome: :sent })) is :ok
+  }
+
+  expect io.read_text("work/journal.jsonl") == "{first_entry}\n{second_entry}\n"
+}
+
+test "any other damage is refused, and left as it is" {
+  contents = "{first_entry}\n{each("nonsense\n", "\u{0}\n{second_entry}\n", "{first_entry}\n")}"
+  start_with(contents)
+  expect peek("work") fails DamagedJournal { line: 2 }
+  expect open("work") fails DamagedJournal { line: 2 }
+  expect io.read_text("work/journal.jsonl") == contents
+}
+
+test "a second run is kept out" {
+  start_with("")
+  _first = open("work")
+  expect open("work") fails io.Error { reason: :busy, .. }
+}
