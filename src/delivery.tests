@@ -1,0 +1,88 @@
+import ./history { History }
+import ./notices
+import ./samples { book, corridor, delay }
+
+type FakeJournal { history: History = History.new() }
+
+FakeJournal is Journal {
+  fn record(edit self, entry: Entry) -> Journal.record {
+    expect @history.add(entry)
+    :ok
+  }
+}
+
+type FakeRelay {}
+
+FakeRelay is Relay {
+  fn send(self, _notice: Notice, _message_id: Str) -> Relay.send { :ok(:accepted) }
+}
+
+with Journal = FakeJournal {}, Relay = FakeRelay {}
+
+// Sends what's still due to ann, bo and cy.
+fn run() -> Report {
+  var network = corridor()
+  for owner in ["ann", "bo", "cy"] { _ = book(edit network, "goods of {owner}", owner, "ab1 bc1") }
+  delay(edit network, "ab1", 60)
+  history = copy Journal.history
+  deliver_all(
+    notices.all_notices(network).filter_map(notice => history.news_in(notice)),
+    history.next_number(),
+  )
+}
+
+fn tried() -> Text {
+  Relay.send.calls.map(call => call.args.notice.consignee.code).join(" ")
+}
+
+test "each journal entry is written before its message is sent" (
+  replies: List<Reply>,
+  fails_first: Bool,
+) {
+  for reply in replies.first_items(3) { Relay.send.answer_next(:ok(reply)) }
+  if fails_first { Journal.record.answer_next(:failed("the disk is full")) }
+  for _ in 0..5 { _ = run() }
+
+  expect Relay.send.calls.size >= 3
+  expect before Relay.send(notice, message_id) {
+    last Journal.record(entry) returned :ok
+      and entry is :sending(attempt)
+      and attempt.message_id == message_id
+      and attempt.consignee == notice.consignee.code
+      and attempt.revisions == notice.changes.map(change => change.revision)
+  }
+}
+
+test "a rerun sends nothing" {
+  _ = run()
+  expect run() == Report {}
+  expect tried() == "ann bo cy"
+}
+
+test "a refused message doesn't hold up the others, and is tried again" {
+  Relay.send.answer_next(:ok(:refused("no such user")))
+  _ = run()
+  _ = run()
+  expect tried() == "ann bo cy ann"
+}
+
+test "a relay that's down ends the run, and the next run sends everything" {
+  Relay.send.answer_next(:ok(:unavailable("connection refused")))
+  expect run().deliveries.size == 1
+  _ = run()
+  expect tried() == "ann ann bo cy"
+}
+
+test "an unconfirmed message ends the run, and is never repeated" {
+  Relay.send.answer_next(each(:ok(:unconfirmed("no reply")), :malformed))
+  expect run().deliveries.size == 1
+  _ = run()
+  expect tried() == "ann bo cy"
+  expect Journal.history.unconfirmed().map(attempt => attempt.consignee) == ["ann"]
+}
+
+test "nothing is sent while the journal can't be written" {
+  Journal.record.answer_next(:failed("the disk is full"))
+  expect run() == Report { journal_failure: "couldn't write to the journal: the disk is full" }
+  expect Relay.send never called
+}
