@@ -1,23 +1,42 @@
 // The command line: reads the coordinator's folder, and reports what was done.
 import cli
+import error
 import io
+import settings
 import system
+import ./delivery { Delivery, Relay, deliver_all }
+import ./history { History }
+import ./journal { Journal }
 import ./loading
 import ./messages
 import ./network { Network }
-import ./notices
+import ./notices { Notice }
+import ./smtp_relay { Login, Security, SmtpRelay }
 
 // Tells consignees when a delay changes the arrival of their goods.
 data Options { command: Command }
 
 type Command =
-  | notify(folder: cli.File)  // print a message for each affected consignee
+  | notify(folder: cli.File, Notify)  // mail each consignee whose arrivals have changed
+
+data Notify {
+  dry_run: Bool,              // print the messages instead of sending them
+  relay: settings.Peer?,      // the mail relay
+  from: Text?,                // the sender's email address
+  tls: Security = :starttls,  // how to secure the connection to the relay
+  user: Text?,                // sign in to the relay, with the password in SMTP_PASSWORD
+}
 
 Options is cli.Cli { command as "COMMAND" }
 
-table Exit | code: u8 {
-  done     | 0
-  not_run  | 2  // Nothing was sent, because of a mistake in the options or the files.
+Notify is cli.Cli {
+  relay as "--relay HOST:PORT", from as "--from EMAIL", tls as "--tls", user as "--user NAME"
+}
+
+table Exit   | code: u8 {
+  done       | 0
+  unfinished | 1  // Some consignee hasn't been told, or may not have been.
+  not_run    | 2  // Nothing was sent, because of a mistake in the options or the files.
 }
 
 fn warn(message: Str) { Log.line("delay-notifier: {system.unquoted_line(message)}") }
@@ -32,16 +51,60 @@ fn read_network(folder: Path) -> Network {
   })
 }
 
+fn read_login(user: Text?) -> Login? {
+  Login {
+    user: try user,
+    password: settings.secret("SMTP_PASSWORD") else fail error.other("--user needs SMTP_PASSWORD"),
+  }
+}
+
+fn read_relay(options: Notify) -> SmtpRelay {
+  peer = options.relay else fail error.other("give --relay and --from, or --dry-run")
+  from = options.from else fail error.other("give --from with --relay")
+  sender = smtp_relay.parse_sender(from) else fail error.other("--from isn't an email address")
+  if options.user is not none and options.tls is :off { fail error.other("--user needs TLS") }
+  SmtpRelay { peer, security: options.tls, login: read_login(options.user), sender }
+}
+
+fn due_notices(network: Network, history: History) -> List<Notice> {
+  notices.all_notices(network).filter_map(notice => history.news_in(notice))
+}
+
+fn count_messages(count: Int) -> Text { count.with_noun("message", "messages") }
+
 fn dry_run(folder: Path) -> Exit {
-  due = notices.all_notices(read_network(folder))
+  due = due_notices(read_network(folder), journal.peek(folder))
   for notice in due { Console.print(messages.preview(notice)) }
-  Console.print("Dry run: {due.size.with_noun("message", "messages")} would be sent.")
+  Console.print("Dry run: {count_messages(due.size)} would be sent.")
   :done
+}
+
+fn report_delivery(delivery: Delivery) {
+  message = "message {delivery.attempt.number} to {delivery.attempt.email}"
+  match delivery.reply {
+    :accepted => Console.print("Sent {message}")
+    :refused(reason) | :unavailable(reason) => warn("{message} failed: {reason}")
+    :unconfirmed(reason) => warn("{message} wasn't confirmed: {reason}")
+  }
+}
+
+fn send(folder: Path, relay: SmtpRelay) -> Exit {
+  network = read_network(folder)
+  (file, history) = journal.open(folder)
+  due = due_notices(network, history)
+  report = with Journal = take file, Relay = relay { deliver_all(due, history.next_number()) }
+
+  for delivery in report.deliveries { report_delivery(delivery) }
+  if report.journal_failure is some(reason) { warn(reason) }
+  sent_count = report.deliveries.count(delivery => delivery.reply is :accepted)
+  Console.print("Sent {sent_count} of {count_messages(due.size)}.")
+  if sent_count == due.size and report.journal_failure is none { :done } else { :unfinished }
 }
 
 fn run(command: Command) -> Exit {
   match command {
-    :notify(folder) => dry_run(folder.path())
+    :notify(folder, options) if options.dry_run => dry_run(folder.path())
+    :notify(folder, options) => send(folder.path(), read_relay(options))
   }
 }
 

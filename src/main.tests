@@ -1,6 +1,16 @@
 // These tests run the real main on a simulated machine, with the example in the folder "work".
-import server/scenarios { CommandResult, remove_file, run_command, write_file }
+import server/scenarios {
+  CommandResult, Checkpoint, OutgoingCall, mail_relay_address, read_file, set_peer, remove_file,
+  run_command, write_file,
+}
 import ./samples { example_files }
+
+// Every mail that the relay has taken.
+fn mails() -> List<OutgoingCall> { Checkpoint {}.outgoing_calls("MAIL") }
+
+fn recipient(mail: OutgoingCall) -> Text { mail.text.words().get(1) else panic("it follows MAIL") }
+
+fn recipients() -> Text { mails().map(recipient).join(" ") }
 
 fn with_example(scene: fn()) {
   example = example_files()
@@ -12,12 +22,13 @@ fn with_example(scene: fn()) {
     ("work/delays.csv", example.delays),
   ]
 
+  _ = mail_relay_address("smtp")
   scenarios.run(main, autostart: false, files: files, scene)
 }
 
 fn set_delays(rows: Str) { write_file("work/delays.csv", "leg,minutes_late\n{rows}\n") }
 
-const dry = "notify work"
+const dry = "notify work --dry-run"
 
 test "a dry run prints each affected consignee's message" with scenarios {
   with_example(() => {
@@ -84,6 +95,78 @@ test "a bad or missing file stops the run" with scenarios {
     expect run_command(dry) == CommandResult {
       exit_code: 2,
       stderr: "delay-notifier: \"work/hubs.csv\": no such file or folder\n",
+    }
+  })
+}
+
+fn notify(more: Str = "") -> CommandResult {
+  run_command("notify work --relay {mail_relay_address("smtp")} --from desk@carrier.example {more}")
+}
+
+const both = "goods@alpen.example lager@ruhr.example"
+
+test "the mail is what the dry run showed, and a rerun sends no more" with scenarios {
+  with_example(() => {
+    preview = notify("--dry-run").stdout
+    expect recipients() == "" and read_file("work/journal.jsonl") is none
+
+    expect notify() == CommandResult {
+      stdout: """
+        Sent message 1 to goods@alpen.example
+        Sent message 2 to lager@ruhr.example
+        Sent 2 of 2 messages.
+
+        """,
+    }
+
+    for mail in mails() {
+      subject = mail.header("subject")
+      expect preview.contains(
+        "<{recipient(mail)}>\nSubject: {subject}\n\n{mail.body.replace("\r\n", "\n")}"
+      )
+    }
+
+    expect notify() == CommandResult { stdout: "Sent 0 of 0 messages.\n" }
+    expect run_command(dry) == CommandResult { stdout: "Dry run: 0 messages would be sent.\n" }
+    expect recipients() == both
+  })
+}
+
+test "a longer delay is mailed only for the arrivals that it moves again" with scenarios {
+  with_example(() => {
+    _ = notify()
+    set_delays("V7,90\nV7,100")
+    expect notify().exit_code == 0
+    expect recipients() == "{both} goods@alpen.example"
+    expect mails()[2].body.contains("C-102") and not mails()[2].body.contains("C-101")
+  })
+}
+
+test "what a relay that's down couldn't take is sent by the next run" with scenarios {
+  with_example(() => {
+    set_peer("smtp", :down)
+    expect notify() == CommandResult {
+      exit_code: 1,
+      stdout: "Sent 0 of 2 messages.\n",
+      stderr: "delay-notifier: message 1 to goods@alpen.example failed: connection refused\n",
+    }
+
+    set_peer("smtp", :ok)
+    expect notify().exit_code == 0
+    expect recipients() == both
+  })
+}
+
+test "sending needs a relay, a sender and a safe way to sign in" with scenarios {
+  with_example(() => {
+    for (result, reason) in [
+      (run_command("notify work"), "give --relay and --from, or --dry-run"),
+      (run_command("notify work --relay a:25"), "give --from with --relay"),
+      (run_command("notify work --relay a:25 --from desk"), "--from isn't an email address"),
+      (notify("--user desk"), "--user needs SMTP_PASSWORD"),
+      (notify("--user desk --tls off"), "--user needs TLS"),
+    ] {
+      expect result == CommandResult { exit_code: 2, stderr: "delay-notifier: {reason}\n" }
     }
   })
 }

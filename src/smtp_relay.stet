@@ -1,0 +1,126 @@
+// Hands a message to a mail relay, over a connection of its own.
+import error
+import net
+import settings
+import smtp
+import tasks
+import tls { Tls }
+import ./delivery { Relay, Reply }
+import ./messages
+import ./notices { Notice }
+
+// RFC 5321 asks a client to wait this long for a command's reply, and for the message's.
+const command_timeout = 5m
+const confirmation_timeout = 10m
+
+pub type Security = starttls | implicit | off
+
+pub data Login { user: Text, password: settings.Secret }
+
+pub data SmtpRelay { peer: settings.Peer, security: Security, login: Login?, sender: smtp.Address }
+
+// `has_ended_body` is set before the body's end is written, since a write that fails may still have
+// delivered it.
+type Conversation { client: smtp.Client, has_ended_body: Bool = false }
+
+fn domain_of(address: smtp.Address) -> Str {
+  address.as_str().cut_last('@').1 else panic("an address has a domain")
+}
+
+// The client greets the relay with the sender's domain, so that has to be a host name as well.
+pub fn parse_sender(text: Str) -> smtp.Address? {
+  address = try smtp.Address.parse(text)
+  _ = try smtp.Client.new(domain_of(address), address, [address], smtp.Options {})
+  address
+}
+
+fn SmtpRelay.new_client(self, recipient: smtp.Address) -> smtp.Client {
+  options = smtp.Options {
+    start_tls: if @security is :starttls { :required } else { :never },
+    implicit_tls: @security is :implicit,
+    sign_in: if @login is none { :never } else { :password },
+  }
+
+  smtp.Client.new(domain_of(@sender), @sender, [recipient], options)
+    else panic("parse_sender has checked the domain")
+}
+
+fn SmtpRelay.compose(self, notice: Notice, message_id: Str) -> Text {
+  mail = smtp.Mail {
+    sender: smtp.Mailbox { name: "", address: @sender },
+    to: [notice.consignee.mailbox],
+    subject: messages.subject(notice),
+    text: messages.body(notice),
+  }
+
+  var text = ""
+  mail.write(Clock.now(), message_id, edit text) catch _ { panic("names are checked on loading") }
+  text
+}
+
+fn SmtpRelay.secure(self, connection: net.Conn) {
+  match Tls.connect(connection, @peer.host, [], none, none) {
+    :secured => {}
+    :refused(problem) => fail error.other("TLS failed: {problem.message()}")
+    :timed_out | :canceled | :malformed => fail error.other("TLS didn't finish")
+  }
+}
+
+// Returns once the relay has accepted the message.
+fn SmtpRelay.converse(self, edit talk: Conversation, text: Str) fails error.Error {
+  connection = net.connect(@peer.host, @peer.port)
+  if @security is :implicit { @secure(connection) }
+
+  var step = smtp.Step.need_input, out = List<u8>()
+  loop {
+    match step {
+      :need_input => {
+        timeout = if talk.has_ended_body { confirmation_timeout } else { command_timeout }
+        reply = tasks.limit_waits(timeout, () => {
+          if not out.is_empty() { connection.add(out) }
+          connection.next()
+        }) else fail error.other("the relay closed the connection")
+
+        out.clear()
+        step = talk.client.read(reply, edit out)
+      }
+      :start_tls => {
+        @secure(connection)
+        step = talk.client.confirm_tls(edit out)
+      }
+      :sign_in => {
+        login = @login else panic("the client only signs in if there's a login")
+        step = talk.client.sign_in(login.user, login.password.expose(), edit out)
+      }
+      :send_body => {
+        if not talk.client.write_data(text, edit out) { panic("the client asked for the body") }
+        talk.has_ended_body = true
+        step = talk.client.end_data(edit out)
+      }
+      :sent => {
+        // This is the QUIT. The message has been accepted, whether or not that gets through.
+        tasks.limit_waits(5s, () => connection.add(out)) catch _ {}
+        return
+      }
+      :partly_sent => panic("a message has one recipient")
+      :failed(failure) => fail talk.client.to_error(failure, talk.has_ended_body)
+    }
+  }
+}
+
+// Once the body has ended, only an outright refusal shows that the relay didn't take the message.
+fn Conversation.reply_after(self, reason: Str) -> Reply {
+  if @has_ended_body and not 400 <= @client.code <= 599 { return :unconfirmed(reason) }
+  if @client.has_sent_mail_command { :refused(reason) } else { :unavailable(reason) }
+}
+
+pub SmtpRelay is Relay {
+  fn send(self, notice: Notice, message_id: Str) -> Relay.send {
+    var talk = Conversation { client: @new_client(notice.consignee.mailbox.address) }
+    @converse(edit talk, @compose(notice, message_id)) catch e {
+      return :ok(talk.reply_after("{e}"))
+    }
+
+    :ok(:accepted)
+  }
+}
