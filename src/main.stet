@@ -4,8 +4,8 @@ import error
 import io
 import settings
 import system
-import ./delivery { Delivery, Relay, deliver_all }
-import ./history { History }
+import ./delivery { Delivery, Relay, deliver_all, record }
+import ./history { Attempt, History, Outcome, Settlement }
 import ./journal { Journal }
 import ./loading
 import ./messages
@@ -18,6 +18,7 @@ data Options { command: Command }
 
 type Command =
   | notify(folder: cli.File, Notify)  // mail each consignee whose arrivals have changed
+  | settle(folder: cli.File, number: Int, Settle)  // record whether a message went out
 
 data Notify {
   dry_run: Bool,              // print the messages instead of sending them
@@ -27,11 +28,17 @@ data Notify {
   user: Text?,                // sign in to the relay, with the password in SMTP_PASSWORD
 }
 
+data Settle {
+  outcome: Outcome,  // a message that's unsent is sent again by the next run
+}
+
 Options is cli.Cli { command as "COMMAND" }
 
 Notify is cli.Cli {
   relay as "--relay HOST:PORT", from as "--from EMAIL", tls as "--tls", user as "--user NAME"
 }
+
+Settle is cli.Cli { outcome as "--as" }
 
 table Exit   | code: u8 {
   done       | 0
@@ -72,8 +79,19 @@ fn due_notices(network: Network, history: History) -> List<Notice> {
 
 fn count_messages(count: Int) -> Text { count.with_noun("message", "messages") }
 
+fn warn_unconfirmed(attempt: Attempt) {
+  warn(
+    "message {attempt.number} to {attempt.email} may not have been sent. Look for "
+      + "{attempt.message_id} in the relay's log, and record the answer with `settle`."
+  )
+}
+
 fn dry_run(folder: Path) -> Exit {
-  due = due_notices(read_network(folder), journal.peek(folder))
+  network = read_network(folder)
+  history = journal.peek(folder)
+  for attempt in history.unconfirmed() { warn_unconfirmed(attempt) }
+
+  due = due_notices(network, history)
   for notice in due { Console.print(messages.preview(notice)) }
   Console.print("Dry run: {count_messages(due.size)} would be sent.")
   :done
@@ -84,13 +102,19 @@ fn report_delivery(delivery: Delivery) {
   match delivery.reply {
     :accepted => Console.print("Sent {message}")
     :refused(reason) | :unavailable(reason) => warn("{message} failed: {reason}")
-    :unconfirmed(reason) => warn("{message} wasn't confirmed: {reason}")
+    :unconfirmed(reason) => {
+      warn("{message} wasn't confirmed: {reason}")
+      warn_unconfirmed(delivery.attempt)
+    }
   }
 }
 
 fn send(folder: Path, relay: SmtpRelay) -> Exit {
   network = read_network(folder)
   (file, history) = journal.open(folder)
+  unconfirmed = history.unconfirmed()
+  for attempt in unconfirmed { warn_unconfirmed(attempt) }
+
   due = due_notices(network, history)
   report = with Journal = take file, Relay = relay { deliver_all(due, history.next_number()) }
 
@@ -98,13 +122,23 @@ fn send(folder: Path, relay: SmtpRelay) -> Exit {
   if report.journal_failure is some(reason) { warn(reason) }
   sent_count = report.deliveries.count(delivery => delivery.reply is :accepted)
   Console.print("Sent {sent_count} of {count_messages(due.size)}.")
-  if sent_count == due.size and report.journal_failure is none { :done } else { :unfinished }
+  is_done = sent_count == due.size and report.journal_failure is none and unconfirmed.is_empty()
+  if is_done { :done } else { :unfinished }
+}
+
+fn settle(folder: Path, number: Int, outcome: Outcome) -> Exit {
+  (file, history) = journal.open(folder)
+  if not history.has_message(number) { fail error.other("the journal has no message {number}") }
+  with Journal = take file { record(:settled(Settlement { number, outcome })) }
+  Console.print("Message {number} is recorded as {outcome.name}.")
+  :done
 }
 
 fn run(command: Command) -> Exit {
   match command {
     :notify(folder, options) if options.dry_run => dry_run(folder.path())
     :notify(folder, options) => send(folder.path(), read_relay(options))
+    :settle(folder, number, options) => settle(folder.path(), number, options.outcome)
   }
 }
 

@@ -1,4 +1,5 @@
 // These tests run the real main on a simulated machine, with the example in the folder "work".
+import tasks
 import server/scenarios {
   CommandResult, Checkpoint, OutgoingCall, mail_relay_address, read_file, set_peer, remove_file,
   run_command, write_file,
@@ -168,5 +169,63 @@ test "sending needs a relay, a sender and a safe way to sign in" with scenarios 
     ] {
       expect result == CommandResult { exit_code: 2, stderr: "delay-notifier: {reason}\n" }
     }
+  })
+}
+
+test "a message whose confirmation was lost waits for the coordinator" with scenarios {
+  with_example(() => {
+    set_peer("smtp", :drop)
+    expect notify().stderr.contains("message 1 to goods@alpen.example wasn't confirmed")
+
+    set_peer("smtp", :ok)
+    rerun = notify()
+    expect rerun.exit_code == 1 and recipients() == both
+    (id, _) = mails()[0].header("message-id").trim_prefix("<").cut('@')
+    expect rerun.stderr
+      == "delay-notifier: message 1 to goods@alpen.example may not have been sent. Look for {id} "
+        + "in the relay's log, and record the answer with `settle`.\n"
+    expect run_command(dry).stderr == rerun.stderr
+
+    (outcome, expected) = each(("sent", "{both}"), ("unsent", "{both} goods@alpen.example"))
+    expect run_command("settle work 1 --as {outcome}")
+      == CommandResult { stdout: "Message 1 is recorded as {outcome}.\n" }
+    expect notify().exit_code == 0
+    expect recipients() == expected
+  })
+}
+
+test "only a message in the journal can be settled" with scenarios {
+  with_example(() => {
+    _ = notify()
+    number = each(0, 3)
+    expect run_command("settle work {number} --as sent") == CommandResult {
+      exit_code: 2,
+      stderr: "delay-notifier: the journal has no message {number}\n",
+    }
+
+    expect notify().exit_code == 0
+  })
+}
+
+test "whatever fails, nobody is mailed twice, and nobody is missed without a warning"
+    with scenarios {
+  with_example(() => {
+    _ = simulate(() => notify())
+    rerun = notify()
+    for address in both.words() {
+      count = mails().count(mail => recipient(mail) == address)
+      expect count == 1
+        or (count == 0
+          and rerun.exit_code == 1
+          and rerun.stderr.contains("{address} may not have been sent"))
+    }
+  })
+}
+
+test "two runs at once mail each consignee once" with scenarios {
+  with_example(() => {
+    results = simulate(only: [], () => tasks.map_index(2, _ => notify()))
+    expect results.any(result => result.exit_code == 0)
+    expect recipients() == both
   })
 }

@@ -16,5 +16,5 @@ test "any sender that's accepted can greet the relay" {
   sender = parse_sender("desk@{domain}") else return
   peer = settings.parse_peer("relay.example:25") else panic("it has a host and a port")
   relay = SmtpRelay { peer, security: :off, login: none, sender }
-  _ = relay.new_client(sender)
+  expect relay.new_client(sender).stage() is :greeting
 }
