@@ -4,6 +4,7 @@ import error
 import io
 import settings
 import system
+import ./alerts { find_alerts }
 import ./delivery { Delivery, Relay, deliver_all, record }
 import ./history { Attempt, History, Outcome, Settlement }
 import ./journal { Journal }
@@ -86,10 +87,15 @@ fn warn_unconfirmed(attempt: Attempt) {
   )
 }
 
+fn warn_coordinator(network: Network, history: History) {
+  for alert in find_alerts(network, history) { warn(alert) }
+  for attempt in history.unconfirmed() { warn_unconfirmed(attempt) }
+}
+
 fn dry_run(folder: Path) -> Exit {
   network = read_network(folder)
   history = journal.peek(folder)
-  for attempt in history.unconfirmed() { warn_unconfirmed(attempt) }
+  warn_coordinator(network, history)
 
   due = due_notices(network, history)
   for notice in due { Console.print(messages.preview(notice)) }
@@ -112,8 +118,7 @@ fn report_delivery(delivery: Delivery) {
 fn send(folder: Path, relay: SmtpRelay) -> Exit {
   network = read_network(folder)
   (file, history) = journal.open(folder)
-  unconfirmed = history.unconfirmed()
-  for attempt in unconfirmed { warn_unconfirmed(attempt) }
+  warn_coordinator(network, history)
 
   due = due_notices(network, history)
   report = with Journal = take file, Relay = relay { deliver_all(due, history.next_number()) }
@@ -122,8 +127,8 @@ fn send(folder: Path, relay: SmtpRelay) -> Exit {
   if report.journal_failure is some(reason) { warn(reason) }
   sent_count = report.deliveries.count(delivery => delivery.reply is :accepted)
   Console.print("Sent {sent_count} of {count_messages(due.size)}.")
-  is_done = sent_count == due.size and report.journal_failure is none and unconfirmed.is_empty()
-  if is_done { :done } else { :unfinished }
+  is_all_sent = sent_count == due.size and history.unconfirmed().is_empty()
+  if is_all_sent and report.journal_failure is none { :done } else { :unfinished }
 }
 
 fn settle(folder: Path, number: Int, outcome: Outcome) -> Exit {

@@ -229,3 +229,32 @@ test "two runs at once mail each consignee once" with scenarios {
     expect recipients() == both
   })
 }
+
+test "the coordinator is warned of stranded goods, and their consignee is told once"
+    with scenarios {
+  with_example(() => {
+    set_delays("R7a,2000")
+    warnings = """
+      delay-notifier: C-101 is stranded at Duisburg: no departure follows T7 in time
+      delay-notifier: C-104 is stranded at Duisburg: no departure follows T8 in time
+
+      """
+    for more in ["--dry-run", "", ""] { expect notify(more).stderr == warnings }
+    expect recipients() == "{both} orders@jura.example"
+  })
+}
+
+test "a withdrawn delay mails nobody, and warns the coordinator" with scenarios {
+  with_example(() => {
+    set_delays("T8,10")
+    _ = notify()
+    set_delays("T8,10\nT8,0")
+    expect notify() == CommandResult {
+      stdout: "Sent 0 of 0 messages.\n",
+      stderr: "delay-notifier: C-104 is back on schedule, but Jura Tea was last told that it's late\n",
+    }
+
+    write_file("work/consignments.csv", "consignment,consignee,legs\nC-104,jura,V7\n")
+    expect notify().stderr == ""
+  })
+}

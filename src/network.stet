@@ -70,6 +70,10 @@ pub fn Network.booked_legs(self, consignment: Id<Consignment>) -> List<Id<Leg>> 
   @bookings.rights_of(consignment)
 }
 
+pub fn Network.last_booked_leg(self, consignment: Id<Consignment>) -> read Leg {
+  @timetable.legs.at(@booked_legs(consignment).last() else panic("a booking has a leg"))
+}
+
 // Replaces any earlier report for this leg. Returns false if it would arrive after the year 9999.
 pub fn Network.report_delay(edit self, leg: Id<Leg>, delay: Minutes) -> Bool {
   require @timetable.legs.has(leg)

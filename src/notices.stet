@@ -71,7 +71,7 @@ pub fn change_of(network: Network, id: Id<Consignment>) -> Change? {
   timetable = network.timetable
   booked = network.booked_legs(id)
   rides = journeys.rides(timetable, booked)
-  planned = timetable.legs.at(booked[booked.size - 1])
+  planned = network.last_booked_leg(id)
   last_leg = rides.get(booked.size - 1).map(ride => timetable.legs.at(ride))
   arrival = last_leg.map(leg => leg.late_arrival())
 
