@@ -60,6 +60,15 @@ fn deliver(notice: Notice, number: Int) -> Delivery {
 }
 
 pub fn deliver_all(due: [Notice], first_number: Int) -> Report {
+  // No message is sent unless the journal has just recorded it, with all of its revisions.
+  claim before Relay.send(notice, message_id) {
+    last Journal.record(entry) returned :ok
+      and entry is :sending(attempt)
+      and attempt.message_id == message_id
+      and attempt.consignee == notice.consignee.code
+      and attempt.revisions == notice.changes.map(change => change.revision)
+  }
+
   var report = Report {}
   {
     for at, notice in due {

@@ -71,6 +71,21 @@ pub fn History.is_news(self, consignee: Text, revision: Revision) -> Bool {
 
 // Returns the part of a notice that its consignee hasn't been told, or none if there's nothing new.
 pub fn History.news_in(self, notice: Notice) -> Notice? {
+  claim if result is some(news) {
+    news.consignee == notice.consignee
+      and not news.changes.is_empty()
+      and every change in news.changes {
+        notice.changes.has(change)
+          and @last_told(notice.consignee.code, change.revision.consignment) != change.revision
+      }
+  }
+
+  claim every change in notice.changes {
+    if @last_told(notice.consignee.code, change.revision.consignment) != change.revision {
+      result is some(news) and news.changes.has(change)
+    }
+  }
+
   changes = notice.changes.filter(change => @is_news(notice.consignee.code, change.revision))
   if changes.is_empty() { return none }
   Notice { consignee: notice.consignee, changes }

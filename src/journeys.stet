@@ -60,6 +60,13 @@ pub fn rides(timetable: Timetable, booked: [Id<Leg>]) -> List<Id<Leg>> {
       and timetable.legs.at(result[at]).route == timetable.legs.at(booked[at]).route
   }
 
+  // Nothing is rebooked while every connection holds.
+  claim if every at in 1..booked.size {
+    connects(timetable.legs.at(booked[at - 1]), timetable.legs.at(booked[at]))
+  } {
+    result == booked
+  }
+
   var taken: List<Id<Leg>> = [booked[0]]
   for at in 1..booked.size {
     inbound = timetable.legs.at(taken[at - 1])

@@ -14,6 +14,9 @@ import ./network { Network }
 import ./notices { Notice }
 import ./smtp_relay { Login, Security, SmtpRelay }
 
+// This is the only way to send, so its claim about the journal covers every message.
+claim never uses Relay except [deliver_all]
+
 // Tells consignees when a delay changes the arrival of their goods.
 data Options { command: Command }
 
@@ -93,6 +96,9 @@ fn warn_coordinator(network: Network, history: History) {
 }
 
 fn dry_run(folder: Path) -> Exit {
+  claim never uses network
+  claim never uses files except [io.read, io.read_text]
+
   network = read_network(folder)
   history = journal.peek(folder)
   warn_coordinator(network, history)
@@ -140,6 +146,10 @@ fn settle(folder: Path, number: Int, outcome: Outcome) -> Exit {
 }
 
 fn run(command: Command) -> Exit {
+  claim if command is :notify(_, options) and options.dry_run {
+    send never called and settle never called
+  }
+
   match command {
     :notify(folder, options) if options.dry_run => dry_run(folder.path())
     :notify(folder, options) => send(folder.path(), read_relay(options))

@@ -68,6 +68,23 @@ pub fn change_of(network: Network, id: Id<Consignment>) -> Change? {
     change.revision.consignment == network.consignments.at(id).name
   }
 
+  // There's a change exactly when the goods are stranded, or their last ride ends behind schedule.
+  claim {
+    legs = network.timetable.legs
+    plan = network.booked_legs(id)
+    taken = journeys.rides(network.timetable, plan)
+    scheduled = legs.at(plan[plan.size - 1]).arrives
+    last = legs.at(taken[taken.size - 1])
+    is_stranded = taken.size < plan.size
+    match result {
+      none => not is_stranded and last.arrives + last.delay <= scheduled
+      some(change) => change.revision.scheduled == scheduled and match change.revision.revised {
+        none => is_stranded
+        some(revised) => not is_stranded and revised == last.arrives + last.delay
+      }
+    }
+  }
+
   timetable = network.timetable
   booked = network.booked_legs(id)
   rides = journeys.rides(timetable, booked)
@@ -88,11 +105,39 @@ pub fn change_of(network: Network, id: Id<Consignment>) -> Change? {
 pub fn notice_for(network: Network, owner: Id<Consignee>) -> Notice? {
   require network.consignees.has(owner)
 
+  // A notice goes to its consignee, is never empty, and has nothing of anyone else's.
+  claim if result is some(notice) {
+    notice.consignee == network.consignees.at(owner)
+      and not notice.changes.is_empty()
+      and every change in notice.changes {
+        any id in network.owners.members_of(owner) {
+          network.owners.owner_of(id) == owner and change_of(network, id) == change
+        }
+      }
+  }
+
+  // None of the consignee's changes is left out.
+  claim every id: Id<Consignment> {
+    if network.owners.owner_of(id) == owner and change_of(network, id) is some(change) {
+      result is some(notice) and notice.changes.has(change)
+    }
+  }
+
   changes = network.owners.members_of(owner).filter_map(id => change_of(network, id))
   if changes.is_empty() { return none }
   Notice { consignee: network.consignees.at(owner), changes }
 }
 
 pub fn all_notices(network: Network) -> List<Notice> {
+  claim every notice in result {
+    any owner in network.consignees.by_id.ids() { notice_for(network, owner) == notice }
+  }
+
+  claim every owner: Id<Consignee> {
+    if network.consignees.has(owner) and notice_for(network, owner) is some(notice) {
+      result.has(notice)
+    }
+  }
+
   network.consignees.by_id.ids().filter_map(owner => notice_for(network, owner))
 }
