@@ -1,0 +1,152 @@
+// Compares the program, from the CSV text to the notices, with a plain model of the spec.
+import random
+import ./loading
+import ./notices
+
+const hub_count = 5
+const owner_count = 3
+const day_length = 30  // Times are few, so that ties and exact cutoffs are common.
+
+// A trip runs from the hub `from` to the next one, on one of two rival lines.
+data Trip { from: Int, line: Int, departs: Int, arrives: Int, delay: Int }
+data Booking { owner: Int, trips: List<Int> }
+data World { transfer_times: List<Int>, trips: List<Trip>, bookings: List<Booking> }
+
+fn random_trip(edit rng: random.Rng) -> Trip {
+  departs = rng.below(day_length)
+  Trip {
+    from: rng.below(hub_count - 1),
+    line: rng.below(2),
+    departs,
+    arrives: departs + 1 + rng.below(8),
+    delay: if rng.below(3) == 0 { rng.below(12) } else { 0 },
+  }
+}
+
+fn World.random_booking(self, edit rng: random.Rng) -> Booking {
+  var trips: List<Int> = [rng.below(@trips.size)]
+  while rng.below(5) > 0 {
+    inbound = @trips[trips[trips.size - 1]]
+    ready_at = inbound.arrives + @transfer_times[inbound.from + 1]
+    var choices = List<Int>()
+    for at, trip in @trips {
+      if trip.from == inbound.from + 1 and ready_at <= trip.departs < ready_at + 6 {
+        choices.push(at)
+      }
+    }
+
+    trips.push(rng.choice(choices) else break)
+  }
+
+  Booking { owner: rng.below(owner_count), trips }
+}
+
+fn random_world(seed: u64) -> World {
+  var rng = random.new(seed)
+  var world = World {
+    transfer_times: List.filled_by(hub_count, _ => rng.below(4)),
+    trips: List.filled_by(50, _ => random_trip(edit rng)),
+    bookings: [],
+  }
+
+  world.bookings = List.filled_by(12, _ => world.random_booking(edit rng))
+  world
+}
+
+fn clock(minute: Int) -> Text { "1970-01-01 00:{minute.zero_pad(2)}Z" }
+
+fn World.files(self) -> loading.Files {
+  var files = loading.Files {
+    hubs: "hub,min_transfer_minutes\n",
+    legs: "leg,route,from,to,departs,arrives\n",
+    consignees: "consignee,name,email\n",
+    consignments: "consignment,consignee,legs\n",
+    delays: "leg,minutes_late\n",
+  }
+
+  for hub, minutes in @transfer_times { files.hubs.add("H{hub},{minutes}\n") }
+  for owner in 0..owner_count { files.consignees.add("{owner},Owner,{owner}@example.com\n") }
+  for at, trip in @trips {
+    files.legs.add("{at},{trip.line},H{trip.from},H{trip.from + 1},")
+    files.legs.add("{clock(trip.departs)},{clock(trip.arrives)}\n")
+    if trip.delay > 0 { files.delays.add("{at},{trip.delay}\n") }
+  }
+
+  for at, booking in @bookings {
+    files.consignments.add(
+      "C{at},{booking.owner},{booking.trips.map(trip => "{trip}").join(" ")}\n"
+    )
+  }
+
+  files
+}
+
+// Waits at the hub a minute at a time, until something on the same route leaves.
+fn World.wait_for(self, missed: Trip, ready_at: Int) -> Trip? {
+  for now in ready_at..day_length {
+    leaving =
+      @trips.filter(trip => (trip.from, trip.line, trip.departs) == (missed.from, missed.line, now))
+    if leaving.min_by(trip => trip.arrives + trip.delay) is some(trip) { return trip }
+  }
+
+  none
+}
+
+// Returns the arrival, and the hubs where a connection broke.
+fn World.travel(self, booking: Booking) -> (Int?, List<Text>) {
+  var now = 0, hubs = List<Text>()
+  for step, at in booking.trips {
+    var trip = copy @trips[at]
+    ready_at = now + @transfer_times[trip.from]
+    if step > 0 and ready_at > trip.departs {
+      hubs.push("H{trip.from}")
+      trip = @wait_for(trip, ready_at) else return (none, hubs)
+    }
+
+    now = trip.arrives + trip.delay
+  }
+
+  (now, hubs)
+}
+
+// A consignment, its old and new arrivals, and the hubs where a connection broke.
+type Line = (Text, Int, Int?, List<Text>)
+
+fn World.expected_messages(self) -> List<(Text, List<Line>)> {
+  var messages = List<(Text, List<Line>)>()
+  for owner in 0..owner_count {
+    var lines = List<Line>()
+    for at, booking in @bookings {
+      scheduled = @trips[booking.trips[booking.trips.size - 1]].arrives
+      (arrival, hubs) = @travel(booking)
+      is_late = arrival.map(minute => minute > scheduled) else true
+      if booking.owner == owner and is_late { lines.push(("C{at}", scheduled, arrival, hubs)) }
+    }
+
+    if not lines.is_empty() { messages.push(("{owner}@example.com", lines)) }
+  }
+
+  messages
+}
+
+fn line_of(change: notices.Change) -> Line {
+  revision = change.revision
+  (
+    revision.consignment,
+    revision.scheduled,
+    revision.revised,
+    change.broken.map(broken => broken.hub),
+  )
+}
+
+test "the notices are those of a plain model" (seed: u64) {
+  world = random_world(seed)
+  found: List<(Text, List<Line>)> = notices.all_notices(loading.load(world.files()))
+    .map(notice => ("{notice.consignee.mailbox.address.as_str()}", notice.changes.map(line_of)))
+  expect found == world.expected_messages()
+}
+
+test "with no delays, nobody gets a notice" (seed: u64) {
+  files = loading.Files { ..random_world(seed).files(), delays: "leg,minutes_late\n" }
+  expect notices.all_notices(loading.load(files)).is_empty()
+}
