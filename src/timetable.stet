@@ -35,13 +35,22 @@ pub type Timetable {
       @departures.get(@legs.at(id).route) is some(ids) and ids.has(id)
     }
   }
+  // Each route's list is in order of departure.
+  claim every _, ids in @departures {
+    every later in 0..ids.size {
+      every earlier in 0..later {
+        @legs.at(ids[earlier]).departs <= @legs.at(ids[later]).departs
+      }
+    }
+  }
 
 pub fn Timetable.new() -> Timetable { Timetable {} }
 
 // Returns none if another leg has the same name.
 pub fn Timetable.add_leg(edit self, leg: Leg) -> Id<Leg>? {
   id = try @legs.add(leg.name, leg)
-  @departures.get_or_insert(leg.route, []).push(id)
+  edit ids = @departures.get_or_insert(leg.route, [])
+  ids.insert(ids.partition_point(other => @legs.at(other).departs <= leg.departs), id)
   id
 }
 
@@ -69,6 +78,8 @@ pub fn Timetable.next_departure(self, route: Route, ready_at: Int) -> Id<Leg>? {
   }
 
   ids = try @departures.get(route)
-  reachable = ids.filter(id => @legs.at(id).departs >= ready_at)
-  reachable.min_by(id => (@legs.at(id).departs, @legs.at(id).late_arrival()))
+  first = ids.partition_point(id => @legs.at(id).departs < ready_at)
+  departs = @legs.at(try ids.get(first)).departs
+  end = ids.partition_point(id => @legs.at(id).departs <= departs)
+  ids[first..end].min_by(id => @legs.at(id).late_arrival())
 }

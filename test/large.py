@@ -1,0 +1,41 @@
+#!/usr/bin/env python3
+"""Runs the built program, $PROGRAM, on 50,000 legs and 100,000 consignments."""
+import os
+import subprocess
+import time
+from datetime import datetime, timedelta
+from pathlib import Path
+
+ROUTES, DEPARTURES, CONSIGNEES, CONSIGNMENTS = 50, 1000, 10_000, 100_000
+
+
+def write(name, header, rows):
+    Path(f"{name}.csv").write_text("\n".join([header, *rows]) + "\n")
+
+
+def clock(hours):
+    return f"{datetime(2027, 1, 1) + timedelta(hours=hours):%Y-%m-%d %H:%M}Z"
+
+
+def itinerary(n):
+    route, departure = n % (ROUTES - 3), n % (DEPARTURES - 10)
+    return " ".join(f"L{route + step}-{departure + step}" for step in range(4))
+
+
+# Every route leaves each two hours and takes one, which leaves just enough time to transfer.
+legs = [(route, n) for route in range(ROUTES) for n in range(DEPARTURES)]
+write("hubs", "hub,min_transfer_minutes", (f"H{n},60" for n in range(ROUTES + 1)))
+write("legs", "leg,route,from,to,departs,arrives",
+      (f"L{r}-{n},R{r},H{r},H{r + 1},{clock(2 * n)},{clock(2 * n + 1)}" for r, n in legs))
+write("consignees", "consignee,name,email",
+      (f"K{n},Firm {n},k{n}@example.com" for n in range(CONSIGNEES)))
+write("consignments", "consignment,consignee,legs",
+      (f"C{n},K{n % CONSIGNEES},{itinerary(n)}" for n in range(CONSIGNMENTS)))
+write("delays", "leg,minutes_late", (f"L{r}-{n},1" for r, n in legs))
+
+start = time.monotonic()
+output = subprocess.run([os.environ["PROGRAM"], "notify", ".", "--dry-run"],
+                        check=True, stdout=subprocess.PIPE, text=True).stdout
+print(f"the dry run took {time.monotonic() - start:.1f} s")
+assert output.endswith(f"Dry run: {CONSIGNEES:,} messages would be sent.\n")
+assert output.count("Connection broken") == 3 * CONSIGNMENTS
