@@ -132,7 +132,7 @@ fn send(folder: Path, relay: SmtpRelay) -> Exit {
   for delivery in report.deliveries { report_delivery(delivery) }
   if report.journal_failure is some(reason) { warn(reason) }
   sent_count = report.deliveries.count(delivery => delivery.reply is :accepted)
-  Console.print("Sent {sent_count} of {count_messages(due.size)}.")
+  Console.print("Sent {sent_count.with_commas()} of {count_messages(due.size)}.")
   is_all_sent = sent_count == due.size and history.unconfirmed().is_empty()
   if is_all_sent and report.journal_failure is none { :done } else { :unfinished }
 }

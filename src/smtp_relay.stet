@@ -66,6 +66,18 @@ fn SmtpRelay.secure(self, connection: net.Conn) {
   }
 }
 
+fn explain(failure: smtp.Failure, client: smtp.Client) -> LogLine {
+  match failure {
+    // The reply's text is left out, because it could repeat the password.
+    :refused if client.stage() is :sign_in => "the relay refused the login with {client.code}"
+    :refused => "the relay answered {client.code} {client.last_reply_text}"
+    :malformed => "the relay's answer isn't SMTP"
+    :no_tls => "the relay doesn't offer STARTTLS"
+    :no_auth_method => "the relay doesn't take a password"
+    :no_eight_bit | :no_utf8 | :wrong_state => panic("mail is ASCII, and steps are taken in order")
+  }
+}
+
 // Returns once the relay has accepted the message.
 fn SmtpRelay.converse(self, edit talk: Conversation, text: Str) fails error.Error {
   connection = net.connect(@peer.host, @peer.port)
@@ -103,7 +115,7 @@ fn SmtpRelay.converse(self, edit talk: Conversation, text: Str) fails error.Erro
         return
       }
       :partly_sent => panic("a message has one recipient")
-      :failed(failure) => fail talk.client.to_error(failure, talk.has_ended_body)
+      :failed(failure) => fail error.other(explain(failure, talk.client))
     }
   }
 }

@@ -1,0 +1,126 @@
+#!/usr/bin/env python3
+"""Runs the built program, $PROGRAM, against a small SMTP relay on the loopback address."""
+import base64
+import email
+import email.policy
+import os
+import shutil
+import socketserver
+import ssl
+import subprocess
+import threading
+from pathlib import Path
+
+EXAMPLE = Path(__file__).resolve().parent.parent / "example"
+ALPEN, RUHR = "goods@alpen.example", "lager@ruhr.example"
+
+subprocess.run(
+    "openssl req -x509 -newkey rsa:2048 -nodes -keyout key.pem -out cert.pem -subj /CN=localhost"
+    " -addext subjectAltName=IP:127.0.0.1 -addext basicConstraints=CA:FALSE".split(),
+    check=True, capture_output=True)
+TLS = ssl.SSLContext(ssl.PROTOCOL_TLS_SERVER)
+TLS.load_cert_chain("cert.pem", "key.pem")
+
+
+class Session(socketserver.BaseRequestHandler):
+    def handle(self):
+        try:
+            self.converse(self.server)
+        except OSError:
+            pass  # The program hung up, as it does on a certificate that it doesn't trust.
+
+    def secure(self):
+        self.request = TLS.wrap_socket(self.request, server_side=True)
+
+    def say(self, reply):
+        self.request.sendall(reply.encode() + b"\r\n")
+
+    def converse(self, relay):
+        if relay.tls == "implicit":
+            self.secure()
+        lines = self.request.makefile("rb")
+        self.say("220 ready")
+        while command := lines.readline().decode().strip():
+            if command.startswith("EHLO"):
+                offer = "250-STARTTLS\r\n" if relay.tls == "starttls" else ""
+                self.say(f"250-hello\r\n{offer}250 AUTH PLAIN")
+            elif command == "STARTTLS":
+                self.say("220 go ahead")
+                self.secure()
+                lines = self.request.makefile("rb")
+            elif command.startswith("AUTH PLAIN"):
+                is_right = base64.b64decode(command.split()[2]) == b"\0desk\0secret"
+                self.say("235 welcome" if is_right else "535 wrong password")
+            elif command.startswith("RCPT"):
+                recipient = command.split("<")[1].rstrip(">")
+                self.say(relay.recipient_replies.get(recipient, "250 ok"))
+            elif command == "DATA":
+                self.say("354 go ahead")
+                data = b""
+                while (line := lines.readline()) not in (b".\r\n", b""):
+                    data += line
+                reply = relay.body_replies.get(recipient, "250 queued")
+                if reply == "250 queued":
+                    relay.mails.append((recipient, data))
+                if reply is None:
+                    return
+                self.say(reply)
+            else:
+                self.say("250 ok")
+
+
+class Relay(socketserver.ThreadingTCPServer):
+    """A new relay, and a new copy of the example to go with it."""
+    daemon_threads = True
+
+    def __init__(self, tls="off"):
+        super().__init__(("127.0.0.1", 0), Session)
+        self.tls, self.mails, self.recipient_replies, self.body_replies = tls, [], {}, {}
+        shutil.rmtree("work", ignore_errors=True)
+        shutil.copytree(EXAMPLE, "work", ignore=shutil.ignore_patterns("journal.jsonl"))
+        threading.Thread(target=self.serve_forever, daemon=True).start()
+
+    def expect(self, code, recipients, warning="", options="--tls off", **variables):
+        """Runs the program, and checks its exit code and all the mail taken so far."""
+        arguments = f"notify work --relay 127.0.0.1:{self.server_address[1]} --from desk@a.example"
+        run = subprocess.run(
+            [os.environ["PROGRAM"], *arguments.split(), *options.split()],
+            env={**os.environ, **variables}, capture_output=True, text=True, timeout=60)
+        assert run.returncode == code and warning in run.stderr, run
+        assert [recipient for recipient, _ in self.mails] == recipients, (self.mails, run)
+
+
+# A mail program can read what's sent, and a rerun sends no more.
+relay = Relay()
+relay.expect(0, [ALPEN, RUHR])
+relay.expect(0, [ALPEN, RUHR])
+mail = email.message_from_bytes(relay.mails[1][1], policy=email.policy.default)
+assert mail["To"] == f"Ruhr Bürobedarf <{RUHR}>", mail["To"]
+assert "Dear Ruhr Bürobedarf," in mail.get_content()
+assert "Connection broken at Rotterdam" in mail.get_content()
+
+# A refusal of the recipient or of the body holds up only that message, until the next run.
+relay = Relay()
+relay.recipient_replies = {ALPEN: "550 no such user"}
+relay.expect(1, [RUHR], "no such user")
+relay.recipient_replies, relay.body_replies = {}, {ALPEN: "451 try later"}
+relay.expect(1, [RUHR], "try later")
+relay.body_replies = {}
+relay.expect(0, [RUHR, ALPEN])
+
+# If the body gets no clear answer, it isn't sent again.
+for answer in [None, "nonsense", "299 odd"]:
+    relay = Relay()
+    relay.body_replies = {ALPEN: answer}
+    relay.expect(1, [], "wasn't confirmed")
+    relay.body_replies = {}
+    relay.expect(1, [RUHR], "may not have been sent")
+
+# TLS is required unless it's turned off, and needs a trusted certificate.
+Relay().expect(1, [], "TLS", options="")
+for tls in ["starttls", "implicit"]:
+    relay, options = Relay(tls), f"--tls {tls} --user desk"
+    trust = {"SSL_CERT_FILE": os.path.abspath("cert.pem")}
+    relay.expect(1, [], "TLS failed", options, SMTP_PASSWORD="secret")
+    relay.expect(1, [], "535", options, SMTP_PASSWORD="wrong", **trust)
+    relay.expect(0, [ALPEN, RUHR], "", options, SMTP_PASSWORD="secret", **trust)
