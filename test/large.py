@@ -1,12 +1,15 @@
 #!/usr/bin/env python3
-"""Runs the built program, $PROGRAM, on 50,000 legs and 100,000 consignments."""
+"""Runs the built program, $PROGRAM, on 10,000 legs and 20,000 consignments, times SCALE."""
 import os
 import subprocess
 import time
 from datetime import datetime, timedelta
 from pathlib import Path
 
-ROUTES, DEPARTURES, CONSIGNEES, CONSIGNMENTS = 50, 1000, 10_000, 100_000
+# The build that tests use checks a whole id map at each insert, so larger sizes are left to slow/.
+SCALE = int(os.environ.get("SCALE", 1))
+ROUTES, DEPARTURES = 10 * SCALE, 1000
+CONSIGNEES, CONSIGNMENTS = 2000 * SCALE, 20_000 * SCALE
 
 
 def write(name, header, rows):
