@@ -21,3 +21,23 @@
 4. If none of my arrivals changed, I get no message. If some did, I get one that has them all.
 5. A rerun never mails me the same revision twice, even after a crash.
 6. A dry run sends nothing and records nothing.
+
+## Other rules
+- Legs are of the same route if they have the same route name and the same two hubs.
+- Every change of leg needs the hub's minimum transfer time, even on the same vehicle.
+- Of two departures at the same time, the one that really arrives first is taken. Capacity isn't
+  considered, and a rebooking isn't written back to consignments.csv.
+- A late last leg changes the arrival, and is mailed, though no connection broke. A broken
+  connection that a later hub's slack absorbs isn't mailed.
+- A revision is a consignment's scheduled and revised arrival. It's compared with the last one that
+  its consignee was told, so an estimate that moves and then moves back is mailed each time.
+- A consignee is known by the `consignee` column. Two that share an address get a message each, and
+  a change of address doesn't repeat a message.
+- A message shows both arrivals at the UTC offset that legs.csv gives the scheduled one.
+- The first mistake in a file stops the run, with its line, before anything is sent. That includes
+  a booking that wouldn't connect even on time, a negative delay, a time with no offset or with
+  seconds, a space in a leg's name, and an email address that isn't ASCII. Extra columns are ignored.
+- A refused message doesn't hold up the others. A relay that can't be reached, refuses the login or
+  leaves a message in doubt ends the run, and the next run sends the rest.
+- A journal entry that a crash tore is dropped. Any other that can't be read stops the run.
+- Warnings of stranded goods and withdrawn delays repeat on every run, and don't change the exit code.
