@@ -56,5 +56,6 @@ These hold for the network once it's loaded, and for the contents of a message b
   networks.
 - Finding what a consignee was last told, and so that nobody is mailed twice. That's tried with
   kills, power cuts, disk and network faults, and two runs at once.
-- The wording, the warnings, and the conversation with the relay, including TLS and signing in.
+- That each message that's due is passed on to the relay, its wording, the warnings, and the
+  conversation with the relay, including TLS and signing in.
 - Size: slow/largest.sh dry-runs a million consignments on 500,000 legs, in about 12 s.

@@ -78,6 +78,15 @@ fn read_relay(options: Notify) -> SmtpRelay {
 }
 
 fn due_notices(network: Network, history: History) -> List<Notice> {
+  // What's due is the news in each notice, no more and no less.
+  claim every due in result {
+    any notice in notices.all_notices(network) { history.news_in(notice) == due }
+  }
+
+  claim every notice in notices.all_notices(network) {
+    if history.news_in(notice) is some(due) { result.has(due) }
+  }
+
   notices.all_notices(network).filter_map(notice => history.news_in(notice))
 }
 
