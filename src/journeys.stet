@@ -1,6 +1,6 @@
 // Works out which legs a consignment really takes, once the delays are known.
 import idmap { Id }
-import ./timetable { Leg, Timetable }
+import ./timetable { Leg, Timetable, is_as_soon }
 
 // The goods from `inbound` are at the hub in time for `onward`.
 pub spec fn connects(inbound: Leg, onward: Leg) -> Bool {
@@ -30,7 +30,7 @@ pub spec fn is_right_ride(
     if timetable.legs.get(other_id) is some(other)
         and other.route == planned.route
         and connects(inbound, other) {
-      ride is some(id) and timetable.legs.get(id) is some(taken) and taken.departs <= other.departs
+      ride is some(id) and timetable.legs.get(id) is some(taken) and is_as_soon(taken, other)
     }
   }
 }
