@@ -71,7 +71,7 @@ pub fn change_of(network: Network, id: Id<Consignment>) -> Change? {
   // There's a change exactly when the goods are stranded, or their last ride ends behind schedule.
   claim {
     legs = network.timetable.legs
-    plan = network.booked_legs(id)
+    plan = network.consignments.at(id).legs
     taken = journeys.rides(network.timetable, plan)
     scheduled = legs.at(plan[plan.size - 1]).arrives
     last = legs.at(taken[taken.size - 1])
