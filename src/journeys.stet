@@ -35,6 +35,16 @@ pub spec fn is_right_ride(
   }
 }
 
+// The goods start on their first booked leg, and follow that rule at each hub that they reach.
+pub spec fn is_journey(timetable: Timetable, booked: [Id<Leg>], taken: [Id<Leg>]) -> Bool {
+  1 <= taken.size <= booked.size
+    and taken[0] == booked[0]
+    and (every id in taken { timetable.legs.has(id) })
+    and every at in 1..min(taken.size + 1, booked.size) {
+      is_right_ride(timetable, timetable.legs.at(taken[at - 1]), booked[at], taken.get(at))
+    }
+}
+
 fn onward_ride(timetable: Timetable, inbound: Leg, booked: Id<Leg>) -> Id<Leg>? {
   require timetable.legs.has(booked)
   claim is_right_ride(timetable, inbound, booked, result)
@@ -48,11 +58,7 @@ fn onward_ride(timetable: Timetable, inbound: Leg, booked: Id<Leg>) -> Id<Leg>? 
 // a hub that has no later departure for them.
 pub fn rides(timetable: Timetable, booked: [Id<Leg>]) -> List<Id<Leg>> {
   require not booked.is_empty(), booked.all(id => timetable.legs.has(id))
-  claim 1 <= result.size <= booked.size and result[0] == booked[0]
-  claim every id in result { timetable.legs.has(id) }
-  claim every at in 1..min(result.size + 1, booked.size) {
-    is_right_ride(timetable, timetable.legs.at(result[at - 1]), booked[at], result.get(at))
-  }
+  claim is_journey(timetable, booked, result)
 
   // Goods are never put on a leg that leaves before they can be on it, or that goes elsewhere.
   claim every at in 1..result.size {

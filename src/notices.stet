@@ -3,7 +3,7 @@ import idmap { Id }
 import json { Json }
 import time
 import ./journeys
-import ./network { Consignee, Consignment, Network }
+import ./network { Consignee, Consignment, Network, is_itinerary }
 import ./times { Minute }
 import ./timetable { Leg, Timetable }
 
@@ -45,13 +45,56 @@ pub fn revise(consignment: Str, scheduled: Minute, arrival: Minute?) -> Revision
   Revision { consignment, scheduled, revised: arrival }
 }
 
+spec fn leg_at(timetable: Timetable, ids: [Id<Leg>], step: Int) -> Leg? {
+  id = ids.get(step) else return none
+  timetable.legs.get(id)
+}
+
+// At this step of their journey, the goods reach a hub too late for the leg that they're booked on.
+spec fn is_missed(timetable: Timetable, booked: [Id<Leg>], rides: [Id<Leg>], step: Int) -> Bool {
+  leg_at(timetable, rides, step - 1) is some(inbound)
+    and leg_at(timetable, booked, step) is some(onward)
+    and not journeys.connects(inbound, onward)
+}
+
+// `broken` names the hub that the goods have come to, the leg that they miss and the one they take.
+spec fn describes(
+  broken: BrokenConnection,
+  timetable: Timetable,
+  booked: [Id<Leg>],
+  rides: [Id<Leg>],
+  step: Int,
+) -> Bool {
+  broken.hub == leg_at(timetable, rides, step - 1)?.route.to.name
+    and broken.missed == leg_at(timetable, booked, step)?.name
+    and broken.rebooked == leg_at(timetable, rides, step)?.name
+}
+
+// `broken` has each connection that broke before step `end`, in travel order, and no others.
+spec fn lists_broken(
+  broken: [BrokenConnection],
+  timetable: Timetable,
+  booked: [Id<Leg>],
+  rides: [Id<Leg>],
+  end: Int,
+) -> Bool {
+  steps = range_list(0, end).filter(step => is_missed(timetable, booked, rides, step))
+  broken.size == steps.size
+    and every nth in 0..steps.size { describes(broken[nth], timetable, booked, rides, steps[nth]) }
+}
+
 fn broken_connections(
   timetable: Timetable,
   booked: [Id<Leg>],
   rides: [Id<Leg>],
 ) -> List<BrokenConnection> {
+  proved require is_itinerary(timetable, booked), journeys.is_journey(timetable, booked, rides)
+  claim lists_broken(result, timetable, booked, rides, min(rides.size + 1, booked.size))
+
   var broken = List<BrokenConnection>()
   for at, id in booked.first_items(rides.size + 1) {
+    invariant lists_broken(broken, timetable, booked, rides, at)
+
     if rides.get(at) == id { continue }
     missed = timetable.legs.at(id)
     rebooked = rides.get(at).map(ride => timetable.legs.at(ride).name)
@@ -83,6 +126,27 @@ pub fn change_of(network: Network, id: Id<Consignment>) -> Change? {
         some(revised) => not is_stranded and revised == last.arrives + last.delay
       }
     }
+  }
+
+  // The change names the destination, each connection that broke, and a last leg that's late.
+  claim if result is some(change) {
+    legs = network.timetable.legs
+    plan = network.consignments.at(id).legs
+    taken = journeys.rides(network.timetable, plan)
+    planned = legs.at(plan[plan.size - 1])
+    last = legs.at(taken[taken.size - 1])
+    lists_broken(change.broken, network.timetable, plan, taken, min(taken.size + 1, plan.size))
+      and change.destination == planned.route.to.name
+      and change.offset == planned.arrival_offset
+      and change.late_last_leg
+        == if taken.size == plan.size and last.delay > 0 { last } else { none }
+  }
+
+  // Goods whose own legs all run on time are never reported late.
+  claim if every leg in network.consignments.at(id).legs {
+    network.timetable.legs.at(leg).delay == 0
+  } {
+    result is none
   }
 
   timetable = network.timetable
