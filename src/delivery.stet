@@ -69,6 +69,41 @@ pub fn deliver_all(due: [Notice], first_number: Int) -> Report {
       and attempt.revisions == notice.changes.map(change => change.revision)
   }
 
+  // The notices go to the relay in order, each at most once, and the report has its replies.
+  claim before Relay.send(notice, _) { due.get(Relay.send.calls.size) == notice }
+  claim result.deliveries.size == Relay.send.calls.size
+  claim every at, call in Relay.send.calls {
+    result.deliveries[at].attempt.number == first_number + at
+      and (result.deliveries[at].reply is :accepted) == (call.result is some(:ok(:accepted)))
+  }
+
+  // None is left out, unless the journal or the relay has stopped working.
+  claim result.deliveries.size == due.size
+    or result.journal_failure is not none
+    or Relay.send.calls.last() is some(call)
+      and call.result is not some(:ok(:accepted | :refused(_)))
+  claim (result.journal_failure is none)
+    == every Journal.record(_) returned answer { answer is :ok }
+
+  // Once a message may have gone out, the journal never hears that it's unsent.
+  claim before Journal.record(entry) {
+    match entry {
+      :sending(attempt) => attempt.number == first_number + Relay.send.calls.size
+      :settled(settlement) => settlement.number == first_number + Relay.send.calls.size - 1
+        and last Relay.send returned :ok(reply)
+        and match settlement.outcome {
+          :sent => reply is :accepted
+          :unsent => reply is :refused(_) | :unavailable(_)
+        }
+    }
+  }
+
+  // The journal hears of every clear reply, so a refused message is due again.
+  claim Journal.record.calls.count(call => call.args.entry is :settled(_))
+    == Relay.send.calls.count(
+      call => call.result is some(:ok(reply)) and reply is not :unconfirmed(_)
+    )
+
   var report = Report {}
   {
     for at, notice in due {

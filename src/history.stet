@@ -86,6 +86,8 @@ pub fn History.news_in(self, notice: Notice) -> Notice? {
     }
   }
 
+  claim if notice.has_no_repeats() and result is some(news) { news.has_no_repeats() }
+
   changes = notice.changes.filter(change => @is_news(notice.consignee.code, change.revision))
   if changes.is_empty() { return none }
   Notice { consignee: notice.consignee, changes }

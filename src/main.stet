@@ -87,6 +87,8 @@ fn due_notices(network: Network, history: History) -> List<Notice> {
     if history.news_in(notice) is some(due) { result.has(due) }
   }
 
+  claim notices.is_one_each(result)
+
   notices.all_notices(network).filter_map(notice => history.news_in(notice))
 }
 

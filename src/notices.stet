@@ -32,6 +32,17 @@ pub data Change {
 // The contents of one consignee's message.
 pub data Notice { consignee: Consignee, changes: List<Change> }
 
+// No consignment is listed twice.
+pub spec fn Notice.has_no_repeats(self) -> Bool {
+  @changes.all_distinct(change => change.revision.consignment)
+}
+
+// No consignee has two of these notices, and no notice lists a consignment twice.
+pub spec fn is_one_each(notices: [Notice]) -> Bool {
+  notices.all_distinct(notice => notice.consignee.code)
+    and every notice in notices { notice.has_no_repeats() }
+}
+
 // Returns none if the arrival stands. That includes goods that a faster replacement brings early.
 pub fn revise(consignment: Str, scheduled: Minute, arrival: Minute?) -> Revision? {
   claim (result is none) == (arrival is some(minute) and minute <= scheduled)
@@ -187,7 +198,15 @@ pub fn notice_for(network: Network, owner: Id<Consignee>) -> Notice? {
     }
   }
 
-  changes = network.owners.members_of(owner).filter_map(id => change_of(network, id))
+  claim if result is some(notice) { notice.has_no_repeats() }
+
+  ids = network.owners.members_of(owner)
+  changes = ids.filter_map(id => change_of(network, id))
+  proof distinct_values(
+    ids.map(id => change_of(network, id)),
+    changes,
+    change => change.revision.consignment,
+  )
   if changes.is_empty() { return none }
   Notice { consignee: network.consignees.at(owner), changes }
 }
@@ -203,5 +222,32 @@ pub fn all_notices(network: Network) -> List<Notice> {
     }
   }
 
-  network.consignees.by_id.ids().filter_map(owner => notice_for(network, owner))
+  claim is_one_each(result)
+
+  ids = network.consignees.by_id.ids()
+  notices = ids.filter_map(id => notice_for(network, id))
+  proof distinct_values(
+    ids.map(id => notice_for(network, id)),
+    notices,
+    notice => notice.consignee.code,
+  )
+
+  notices
+}
+
+// If no two of these optionals have the same key, then nor do the values that are in them.
+proof fn distinct_values<T: Exact>(optionals: [T?], values: [T], key: fn(T) -> Text) {
+  require identical(values, optionals.filter_map(optional => optional))
+  require every later in 0..optionals.size {
+    every earlier in 0..later {
+      if optionals[earlier] is some(a) and optionals[later] is some(b) { key(a) != key(b) }
+    }
+  }
+
+  claim values.all_distinct(key)
+
+  if optionals.size > 0 {
+    rest = optionals[..optionals.size - 1]
+    distinct_values(rest, rest.filter_map(optional => optional), key)
+  }
 }
