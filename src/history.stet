@@ -2,6 +2,8 @@
 import json { Json }
 import ./notices { Notice, Revision }
 
+part proofs/history
+
 // A message that's about to be handed to the relay. Messages are numbered from 1.
 pub data Attempt {
   number: Int,
@@ -31,8 +33,31 @@ pub type History {
   messages: List<Message> = [],
   mentions: Map<(Text, Text), List<Mention>> = Map(),  // by consignee and consignment, oldest first
 }
+  claim every at, message in @messages { message.attempt.number == at + 1 }
+  // `mentions` is an exact index of the messages.
+  claim every key: (Text, Text) {
+    (@mentions.get(key) else []) == mentions_in(@messages, key.0, key.1)
+  }
 
-pub fn History.new() -> History { History {} }
+// The revision of this consignment in the consignee's latest message that has one, leaving out the
+// messages that are known to be unsent.
+spec fn last_word(messages: [Message], consignee: Text, consignment: Text) -> Revision? {
+  latest = messages.last() else return none
+  if latest.attempt.consignee == consignee
+      and latest.outcome != :unsent
+      and latest.attempt.revisions.last_where(each => each.consignment == consignment)
+        is some(revision) {
+    return revision
+  }
+
+  last_word(messages[..messages.size - 1], consignee, consignment)
+}
+
+pub fn History.new() -> History {
+  claim result.messages.is_empty()
+
+  History {}
+}
 
 pub fn History.next_number(self) -> Int { @messages.size + 1 }
 
@@ -40,10 +65,39 @@ pub fn History.has_message(self, number: Int) -> Bool { 1 <= number <= @messages
 
 // Returns false if the entry's number doesn't fit the entries before it.
 pub fn History.add(edit self, entry: Entry) -> Bool {
+  claim result == match entry {
+    :sending(attempt) => attempt.number == old @messages.size + 1
+    :settled(settlement) => 1 <= settlement.number <= old @messages.size
+  }
+
+  // An entry adds one message or settles one, and no other is changed or forgotten.
+  claim @messages
+    == if not result {
+      old @messages
+    } else {
+      match entry {
+        :sending(attempt) => old @messages + [Message { attempt, outcome: none }]
+        :settled(Settlement { number, outcome }) => (old @messages).with_item_at(
+          number - 1,
+          Message { attempt: (old @messages)[number - 1].attempt, outcome },
+        )
+      }
+    }
+
   match entry {
     :sending(attempt) => {
       if attempt.number != @next_number() { return false }
-      for revision in attempt.revisions {
+      for at, revision in attempt.revisions {
+        invariant every key: (Text, Text) {
+          (@mentions.get(key) else [])
+            == mentions_in(@messages, key.0, key.1)
+              + if key.0 == attempt.consignee {
+                mentions_of(attempt.revisions[..at], @messages.size, key.1)
+              } else {
+                []
+              }
+        }
+
         mention = Mention { message: @messages.size, revision }
         @mentions.get_or_insert((attempt.consignee, revision.consignment), []).push(mention)
       }
@@ -53,6 +107,7 @@ pub fn History.add(edit self, entry: Entry) -> Bool {
     :settled(settlement) => {
       if not @has_message(settlement.number) { return false }
       @messages[settlement.number - 1].outcome = settlement.outcome
+      proof outcomes_leave_mentions(old @messages, @messages)
     }
   }
 
@@ -61,6 +116,9 @@ pub fn History.add(edit self, entry: Entry) -> Bool {
 
 // An unconfirmed message counts as told, because sending it again could mail someone twice.
 pub fn History.last_told(self, consignee: Text, consignment: Text) -> Revision? {
+  claim result == last_word(@messages, consignee, consignment)
+
+  proof last_mention_is_last_word(@messages, @messages.size, consignee, consignment)
   mentions = try @mentions.get((consignee, consignment))
   mentions.last_where(mention => @messages[mention.message].outcome != :unsent)?.revision
 }
@@ -94,5 +152,7 @@ pub fn History.news_in(self, notice: Notice) -> Notice? {
 }
 
 pub fn History.unconfirmed(self) -> List<Attempt> {
+  claim every message in @messages { result.has(message.attempt) == (message.outcome is none) }
+
   @messages.filter(message => message.outcome is none).map(message => message.attempt)
 }
