@@ -1,6 +1,6 @@
 // What the journal's entries say that each consignee has been told.
 import json { Json }
-import ./notices { Notice, Revision }
+import ./notices { Change, Notice, Revision }
 
 part proofs/history
 
@@ -27,6 +27,11 @@ pub Entry is Json {
 // A message with no outcome is unconfirmed: the run or the relay stopped at the wrong moment.
 data Message { attempt: Attempt, outcome: Outcome? = none }
 
+// The consignee has this message, or may have.
+spec fn Message.reaches(self, consignee: Text) -> Bool {
+  @attempt.consignee == consignee and @outcome != :unsent
+}
+
 data Mention { message: Size, revision: Revision }
 
 pub type History {
@@ -43,8 +48,7 @@ pub type History {
 // messages that are known to be unsent.
 spec fn last_word(messages: [Message], consignee: Text, consignment: Text) -> Revision? {
   latest = messages.last() else return none
-  if latest.attempt.consignee == consignee
-      and latest.outcome != :unsent
+  if latest.reaches(consignee)
       and latest.attempt.revisions.last_where(each => each.consignment == consignment)
         is some(revision) {
     return revision
@@ -155,4 +159,55 @@ pub fn History.unconfirmed(self) -> List<Attempt> {
   claim every message in @messages { result.has(message.attempt) == (message.outcome is none) }
 
   @messages.filter(message => message.outcome is none).map(message => message.attempt)
+}
+
+// Nobody is mailed twice. Once a run has recorded the news in a notice, a rerun finds nothing more
+// in it, whether the message was confirmed or the run was cut off, and whoever else was mailed.
+pub proof fn recorded_news_is_not_repeated(
+  earlier: History,
+  later: History,
+  notice: Notice,
+  news: Notice,
+  at: Int,
+) {
+  require notice.has_no_repeats(), earlier.news_in(notice) == news
+  require earlier.messages.is_prefix_of(later.messages),
+    earlier.messages.size <= at < later.messages.size
+  require later.messages[at].reaches(news.consignee.code)
+  require later.messages[at].attempt.revisions == news.changes.map(change => change.revision)
+  require every other in earlier.messages.size..later.messages.size {
+    other == at or not later.messages[other].reaches(notice.consignee.code)
+  }
+
+  claim later.news_in(notice) is none
+
+  spec code = notice.consignee.code
+  others_leave_last_word(later.messages, earlier.messages.size, at, code)
+  others_leave_last_word(later.messages, at + 1, later.messages.size, code)
+  prove later.messages[..earlier.messages.size] == earlier.messages
+  prove every change in notice.changes {
+    last_word(later.messages[..at + 1], code, change.revision.consignment) == change.revision
+  }
+}
+
+// Nobody is forgotten. News stays due while the only messages since are unsent, or someone else's.
+pub proof fn unsent_news_stays_due(
+  earlier: History,
+  later: History,
+  notice: Notice,
+  change: Change,
+) {
+  require earlier.messages.is_prefix_of(later.messages)
+  require every at in earlier.messages.size..later.messages.size {
+    not later.messages[at].reaches(notice.consignee.code)
+  }
+
+  claim if earlier.news_in(notice) is some(news) and news.changes.has(change) {
+    later.news_in(notice) is some(still) and still.changes.has(change)
+  }
+
+  others_leave_last_word(
+    later.messages, earlier.messages.size, later.messages.size, notice.consignee.code,
+  )
+  prove later.messages[..earlier.messages.size] == earlier.messages
 }

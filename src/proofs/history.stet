@@ -53,3 +53,14 @@ proof fn last_mention_is_last_word(
     last_mention(messages[count - 1].attempt.revisions, count - 1, consignment)
   }
 }
+
+proof fn others_leave_last_word(messages: [Message], from: Int, to: Int, consignee: Text) {
+  require 0 <= from <= to <= messages.size,
+    every at in from..to { not messages[at].reaches(consignee) }
+  claim every consignment: Text {
+    last_word(messages[..to], consignee, consignment)
+      == last_word(messages[..from], consignee, consignment)
+  }
+
+  if from < to { others_leave_last_word(messages, from, to - 1, consignee) }
+}
