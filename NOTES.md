@@ -39,5 +39,7 @@
   seconds, a space in a leg's name, and an email address that isn't ASCII. Extra columns are ignored.
 - A refused message doesn't hold up the others. A relay that can't be reached, refuses the login or
   leaves a message in doubt ends the run, and the next run sends the rest.
+- A run that sends takes the journal, and creates it if it's missing, before it reads the other
+  files. So it never mails older delays than a run before it did.
 - A journal entry that a crash tore is dropped. Any other that can't be read stops the run.
 - Warnings of stranded goods and withdrawn delays repeat on every run, and don't change the exit code.

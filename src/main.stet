@@ -133,8 +133,12 @@ fn report_delivery(delivery: Delivery) {
 }
 
 fn send(folder: Path, relay: SmtpRelay) -> Exit {
-  network = read_network(folder)
+  // The journal's lock comes first. Otherwise a run that's held up could mail the delays that it
+  // read after another run has mailed newer ones, and the next run would mail the newer ones again.
+  claim before read_network(_) { journal.open returned _ }
+
   (file, history) = journal.open(folder)
+  network = read_network(folder)
   warn_coordinator(network, history)
 
   due = due_notices(network, history)

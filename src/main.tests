@@ -1,4 +1,5 @@
 // These tests run the real main on a simulated machine, with the example in the folder "work".
+import sim
 import tasks
 import server/scenarios {
   CommandResult, Checkpoint, OutgoingCall, mail_relay_address, read_file, set_peer, remove_file,
@@ -143,6 +144,22 @@ test "a longer delay is mailed only for the arrivals that it moves again" with s
   })
 }
 
+test "a mistake in a file stops a run that would send, and the next one sends it all"
+    with scenarios {
+  with_example(() => {
+    set_delays("V7,90\nV9,5")
+    expect notify() == CommandResult {
+      exit_code: 2,
+      stderr: "delay-notifier: delays.csv, line 3: leg V9 isn't in legs.csv\n",
+    }
+
+    expect recipients() == "" and read_file("work/journal.jsonl") == ""
+    set_delays("V7,90")
+    expect notify().exit_code == 0
+    expect recipients() == both
+  })
+}
+
 test "what a relay that's down couldn't take is sent by the next run" with scenarios {
   with_example(() => {
     set_peer("smtp", :down)
@@ -227,6 +244,30 @@ test "two runs at once mail each consignee once" with scenarios {
     results = simulate(only: [], () => tasks.map_index(2, _ => notify()))
     expect results.any(result => result.exit_code == 0)
     expect recipients() == both
+  })
+}
+
+test "a run that's held up doesn't mail older delays after a later run's" with scenarios {
+  with_example(() => {
+    set_delays("T8,10")
+    operation = each(1..=60)
+    (_, later) = sim.pause_at_file_operation(
+      operation,
+      1m,
+      () => notify(),
+      _ => {
+        set_delays("T8,10\nT8,20")
+        notify()
+      },
+    )
+
+    if operation == 60 { expect later is none }  // So no operation was left out.
+    set_delays("T8,10\nT8,20")
+    expect notify().exit_code == 0
+
+    // The older estimate may be mailed first, or not at all.
+    estimates = mails().map(mail => if mail.body.contains("23:20") { "newer" } else { "older" })
+    expect estimates.join(" ") is "older newer" | "newer"
   })
 }
 
