@@ -60,6 +60,11 @@ pub fn open(folder: Path) -> (JournalFile, History) {
 
 pub JournalFile is Journal {
   fn record(edit self, entry: Entry) -> Journal.record {
+    claim if result is :ok {
+      @log.added == old @log.added + json.encode(entry).bytes + ['\n']
+        and @log.synced_size == @log.size
+    }
+
     {
       @log.add("{json.encode(entry)}\n")
       @log.sync()
@@ -69,4 +74,9 @@ pub JournalFile is Journal {
 
     :ok
   }
+}
+
+// An entry reads back as it was recorded.
+pub proof fn entry_reads_back(entry: Entry) {
+  claim json.try_decode<Entry>(json.encode(entry)) == entry
 }

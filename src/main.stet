@@ -14,8 +14,10 @@ import ./network { Network }
 import ./notices { Notice }
 import ./smtp_relay { Login, Security, SmtpRelay }
 
-// This is the only way to send, so its claim about the journal covers every message.
+// This is the only way to send, so the claims of `send` and `deliver_all` cover every message.
 claim never uses Relay except [deliver_all]
+claim never uses network except [deliver_all]
+claim never uses deliver_all except [send]
 
 // Tells consignees when a delay changes the arrival of their goods.
 data Options { command: Command }
@@ -137,6 +139,25 @@ fn send(folder: Path, relay: SmtpRelay) -> Exit {
   // read after another run has mailed newer ones, and the next run would mail the newer ones again.
   claim before read_network(_) { journal.open returned _ }
 
+  // A run delivers once, and delivers just what's due by this folder's files and journal.
+  claim deliver_all.calls.size <= 1
+  claim if succeeds { deliver_all called }
+  claim before deliver_all(due, first_number) {
+    last read_network(folder) returned network and any journal.open(opened) returned (_, history) {
+      opened == folder
+        and due == due_notices(network, history)
+        and first_number == history.next_number()
+    }
+  }
+
+  // It reports success only if the relay has accepted everything that was due.
+  claim every deliver_all(due, _) returned report {
+    if succeeds and result is :done {
+      report.deliveries.size == due.size
+        and every delivery in report.deliveries { delivery.reply is :accepted }
+    }
+  }
+
   (file, history) = journal.open(folder)
   network = read_network(folder)
   warn_coordinator(network, history)
@@ -164,6 +185,8 @@ fn run(command: Command) -> Exit {
   claim if command is :notify(_, options) and options.dry_run {
     send never called and settle never called
   }
+
+  claim send.calls.size <= 1
 
   match command {
     :notify(folder, options) if options.dry_run => dry_run(folder.path())

@@ -128,6 +128,10 @@ fn Conversation.reply_after(self, reason: Str) -> Reply {
 
 pub SmtpRelay is Relay {
   fn send(self, notice: Notice, message_id: Str) -> Relay.send {
+    // The message goes to its consignee alone, and only once.
+    claim before smtp.Client.new(_, _, to, _) { to == [notice.consignee.mailbox.address] }
+    claim smtp.Client.new.calls.size <= 1
+
     var talk = Conversation { client: @new_client(notice.consignee.mailbox.address) }
     @converse(edit talk, @compose(notice, message_id)) catch e {
       return :ok(talk.reply_after("{e}"))
