@@ -8,9 +8,9 @@ const owner_count = 3
 const day_length = 30  // Times are few, so that ties and exact cutoffs are common.
 
 // A trip runs from the hub `from` to the next one, on one of two rival lines.
-data Trip { from: Int, line: Int, departs: Int, arrives: Int, delay: Int }
-data Booking { owner: Int, trips: List<Int> }
-data World { transfer_times: List<Int>, trips: List<Trip>, bookings: List<Booking> }
+pub data Trip { from: Int, line: Int, departs: Int, arrives: Int, delay: Int }
+pub data Booking { owner: Int, trips: List<Int> }
+pub data World { transfer_times: List<Int>, trips: List<Trip>, bookings: List<Booking> }
 
 fn random_trip(edit rng: random.Rng) -> Trip {
   departs = rng.below(day_length)
@@ -41,7 +41,7 @@ fn World.random_booking(self, edit rng: random.Rng) -> Booking {
   Booking { owner: rng.below(owner_count), trips }
 }
 
-fn random_world(seed: u64) -> World {
+pub fn random_world(seed: u64) -> World {
   var rng = random.new(seed)
   var world = World {
     transfer_times: List.filled_by(hub_count, _ => rng.below(4)),
@@ -55,7 +55,7 @@ fn random_world(seed: u64) -> World {
 
 fn clock(minute: Int) -> Text { "1970-01-01 00:{minute.zero_pad(2)}Z" }
 
-fn World.files(self) -> loading.Files {
+pub fn World.files(self) -> loading.Files {
   var files = loading.Files {
     hubs: "hub,min_transfer_minutes\n",
     legs: "leg,route,from,to,departs,arrives\n",
@@ -110,9 +110,9 @@ fn World.travel(self, booking: Booking) -> (Int?, List<Text>) {
 }
 
 // A consignment, its old and new arrivals, and the hubs where a connection broke.
-type Line = (Text, Int, Int?, List<Text>)
+pub type Line = (Text, Int, Int?, List<Text>)
 
-fn World.expected_messages(self) -> List<(Text, List<Line>)> {
+pub fn World.expected_messages(self) -> List<(Text, List<Line>)> {
   var messages = List<(Text, List<Line>)>()
   for owner in 0..owner_count {
     var lines = List<Line>()

@@ -1,0 +1,174 @@
+// Runs the real main through a series of mornings, with changing delays, a relay that fails, power
+// cuts and `settle`. After each, it compares the mail with a plain model of who has been told what.
+import random
+import server/scenarios {
+  Checkpoint, OutgoingCall, PeerResponse, mail_relay_address, power_loss, run_command, set_peer,
+  write_file,
+}
+import ./main
+import ./model { Line, World, random_world }
+
+const morning_count = 12
+
+type Fate = sent | unsent | in_doubt
+
+// A run stops at the first message that a relay is down for, or leaves in doubt.
+table Relay | fate: Fate | takes_mail: Bool | ends_run: Bool {
+  working   | :sent      | true             | false
+  refusing  | :unsent    | false            | false
+  down      | :unsent    | false            | true
+  dropping  | :in_doubt  | true             | true
+}
+
+table response_of(relay: Relay) -> PeerResponse {
+  :working  => :ok
+  :refusing => :status(550)
+  :down     => :down
+  :dropping => :drop
+}
+
+data Letter { to: Text, lines: List<Line>, fate: Fate = :in_doubt }
+
+// The coordinator's desk. `letters` has every message that a run has tried to send.
+data Desk { world: World, delay_rows: Text, letters: List<Letter> = [] }
+
+// Returns the arrivals that each consignment's owner was last given, as far as anyone knows.
+fn Desk.told(self) -> Map<Text, (Int, Int?)> {
+  var told = Map<Text, (Int, Int?)>()
+  for letter in @letters.filter(each => each.fate is not :unsent) {
+    for (name, scheduled, revised, _) in letter.lines { told[name] = (scheduled, revised) }
+  }
+
+  told
+}
+
+fn Desk.due(self) -> List<Letter> {
+  told = @told()
+  @world.expected_messages()
+    .map(((to, lines)) => Letter {
+      to,
+      lines: lines.filter(line => told.get(line.0) != (line.1, line.2)),
+    })
+    .filter(letter => not letter.lines.is_empty())
+}
+
+// Returns how each of a run's warnings begins, in order.
+fn Desk.warnings(self) -> List<Text> {
+  late = @world.expected_messages().flat_map(((_, lines)) => lines)
+  var warnings = List<Text>()
+  for at in 0..@world.bookings.size {
+    name = "C{at}"
+    match late.first_where(line => line.0 == name) {
+      some((_, _, none, hubs)) => warnings.push("{name} is stranded at {hubs[hubs.size - 1]}:")
+      some(_) => {}
+      none => if @told().has(name) { warnings.push("{name} is back on schedule") }
+    }
+  }
+
+  for at, letter in @letters {
+    if letter.fate is :in_doubt {
+      warnings.push("message {at + 1} to {letter.to} may not have been sent")
+    }
+  }
+
+  warnings
+}
+
+fn clock(minute: Int) -> Text { "Thu 1970-01-01 00:{minute.zero_pad(2)} UTC" }
+
+// Returns the facts that the spec asks a message to give.
+fn Letter.facts(self) -> List<Text> {
+  var facts: List<Text> = [@to]
+  for (name, scheduled, revised, hubs) in @lines {
+    facts.push(name)
+    facts.push("Scheduled arrival: {clock(scheduled)}")
+    facts.push("Revised arrival:   {revised.map(clock) else "not known yet"}")
+    facts.extend(hubs)
+  }
+
+  facts
+}
+
+fn facts_in(mail: OutgoingCall) -> List<Text> {
+  var facts: List<Text> = [mail.text.words().get(1) else panic("it follows MAIL")]
+  for line in mail.body.lines() {
+    if line.strip_prefix("Consignment ") is some(rest) { facts.push(rest.cut(' ').0) }
+    if line.contains(" arrival: ") { facts.push(line.trim()) }
+    if line.strip_prefix("  Connection broken at ") is some(rest) { facts.push(rest.cut(':').0) }
+  }
+
+  facts
+}
+
+// There are few legs and few delays to choose from, so that estimates often move back.
+fn Desk.report_delay(edit self, edit rng: random.Rng) {
+  trip = @world.bookings[rng.below(3)].trips[0]
+  minutes = [0, 3, 11][rng.below(3)]
+  @world.trips[trip].delay = minutes
+  @delay_rows.add("{trip},{minutes}\n")
+  write_file("work/delays.csv", @delay_rows)
+}
+
+// Settles a message that's in doubt if there is one, and otherwise any, as after a bounce.
+fn Desk.settle(edit self, edit rng: random.Rng) {
+  if @letters.is_empty() { return }
+  at = @letters.find_where(letter => letter.fate is :in_doubt) else rng.below(@letters.size)
+  fate: Fate = if rng.below(2) == 0 { :sent } else { :unsent }
+  expect run_command("settle work {at + 1} --as {fate.name}").exit_code == 0
+  @letters[at].fate = fate
+}
+
+fn Desk.check_dry_run(self) {
+  result = run_command("notify work --dry-run")
+  expect result.exit_code == 0
+  expect result.stdout.lines().filter(line => line.starts_with("To: ")).join("\n")
+    == @due().map(letter => "To: Owner <{letter.to}>").join("\n")
+
+  (found, expected) = (result.stderr.lines(), @warnings())
+  expect found.size == expected.size
+  for at, warning in expected { expect found[at].starts_with("delay-notifier: {warning}") }
+}
+
+fn Desk.check_run(edit self, relay: Relay) {
+  set_peer("smtp", response_of(relay), optional: true)
+  start = scenarios.checkpoint()
+  result = run_command("notify work --relay {mail_relay_address("smtp")} --from desk@a.example")
+
+  due = @due()
+  tried = due.first_items(if relay.ends_run { 1 } else { due.size })
+  taken = if relay.takes_mail { tried } else { [] }
+  expect start.outgoing_calls("MAIL").map(facts_in) == taken.map(letter => letter.facts())
+
+  for letter in tried { @letters.push(Letter { ..letter, fate: relay.fate }) }
+  is_everyone_told = @due().is_empty() and @letters.all(letter => letter.fate is not :in_doubt)
+  expect result.exit_code == if is_everyone_told { 0 } else { 1 }
+}
+
+test "each morning's mail is that of a plain model" (world_seed: u64, seed: u64) with scenarios {
+  world = random_world(world_seed)
+  sheets = world.files()
+  files: [(Str, [u8])] = [
+    ("work/hubs.csv", sheets.hubs),
+    ("work/legs.csv", sheets.legs),
+    ("work/consignees.csv", sheets.consignees),
+    ("work/consignments.csv", sheets.consignments),
+    ("work/delays.csv", sheets.delays),
+  ]
+
+  _ = mail_relay_address("smtp")
+  scenarios.run(main.main, autostart: false, files: files, () => {
+    var rng = random.new(seed), desk = Desk { world, delay_rows: sheets.delays }
+    for _ in 0..morning_count {
+      if rng.below(4) > 0 { desk.report_delay(edit rng) }
+      if rng.below(3) == 0 { desk.settle(edit rng) }
+      if rng.below(4) == 0 { power_loss() }
+      desk.check_dry_run()
+      desk.check_run(
+        if rng.below(2) == 0 { :working } else { Relay.all[rng.below(Relay.all.size)] }
+      )
+    }
+
+    // Once the relay works, one run tells everyone, and the next has nothing to send.
+    for _ in 0..2 { desk.check_run(:working) }
+  })
+}
