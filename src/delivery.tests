@@ -2,10 +2,12 @@ import ./history { History }
 import ./notices
 import ./samples { book, corridor, delay }
 
-type FakeJournal { history: History = History.new() }
+type FakeJournal { history: History = History.new(), room: Int? = none }
 
 FakeJournal is Journal {
   fn record(edit self, entry: Entry) -> Journal.record {
+    if @room == 0 { return :failed("the disk is full") }
+    @room = @room.map(entries => entries - 1)
     expect @history.add(entry)
     :ok
   }
@@ -85,4 +87,21 @@ test "nothing is sent while the journal can't be written" {
   Journal.record.answer_next(:failed("the disk is full"))
   expect run() == Report { journal_failure: "couldn't write to the journal: the disk is full" }
   expect Relay.send never called
+}
+
+test "nothing is sent after a write to the journal that was interrupted" {
+  Journal.record.answer_next(:malformed)
+  expect run() == Report { journal_failure: "couldn't write to the journal: it was interrupted" }
+  expect Relay.send never called
+}
+
+test "a message whose outcome couldn't be recorded ends the run, and is never repeated" {
+  Journal.room = 1
+  expect run().journal_failure == "couldn't write to the journal: the disk is full"
+  expect tried() == "ann"
+
+  Journal.room = none
+  _ = run()
+  expect tried() == "ann bo cy"
+  expect Journal.history.unconfirmed().map(attempt => attempt.consignee) == ["ann"]
 }

@@ -1,5 +1,5 @@
 import system { FakeDisk }
-import ./history { Settlement }
+import ./history { Attempt, Settlement }
 
 with Fs, Disk, FileInfo, FileControl = FakeDisk.new()
 
@@ -27,6 +27,40 @@ test "an entry that a crash tore is dropped, and the next one takes its place" {
   }
 
   expect io.read_text("work/journal.jsonl") == "{first_entry}\n{second_entry}\n"
+}
+
+test "a journal that's cut off anywhere gives the entries that were whole" (
+  drawn: List<(Attempt, Bool?)>,
+  cut: u16,
+) {
+  var entries = List<Entry>()
+  for at, (attempt, was_sent) in drawn.first_items(3) {
+    entries.push(:sending(Attempt { ..attempt, number: at + 1 }))
+    if was_sent is some(is_sent) {
+      entries.push(:settled(Settlement {
+        number: at + 1,
+        outcome: if is_sent { :sent } else { :unsent },
+      }))
+    }
+  }
+
+  // These are the file's size and the history after each entry.
+  var history = History.new()
+  var stages: List<(Int, History)> = [(0, history)]
+  start_with("")
+  for entry in entries {
+    (file, found) = open("work")
+    expect found == history
+    with Journal = take file { expect Journal.record(entry) is :ok }
+    expect history.add(entry)
+    stages.push((io.read("work/journal.jsonl").size, history))
+  }
+
+  expect peek("work") == history
+  contents = io.read("work/journal.jsonl")
+  size = Int(cut) % (contents.size + 1)
+  io.save("work/journal.jsonl", contents[..size])
+  expect peek("work") == stages.last_where(stage => stage.0 <= size)?.1
 }
 
 test "any other damage is refused, and left as it is" {

@@ -3,7 +3,7 @@ import sim
 import tasks
 import server/scenarios {
   CommandResult, Checkpoint, OutgoingCall, mail_relay_address, read_file, set_peer, remove_file,
-  run_command, write_file,
+  run_command, write_file, check_all_or_nothing, check_concurrent,
 }
 import ./samples { example_files }
 
@@ -236,6 +236,57 @@ test "whatever fails, nobody is mailed twice, and nobody is missed without a war
           and rerun.exit_code == 1
           and rerun.stderr.contains("{address} may not have been sent"))
     }
+  })
+}
+
+test "whatever fails on a later morning, the earlier mail isn't repeated" with scenarios {
+  with_example(() => {
+    _ = notify()
+    set_delays("V7,90\nT8,10")
+    _ = simulate(() => notify())
+    rerun = notify()
+    expect recipients().starts_with(both)
+    expect mails()[2..].all(mail => mail.body.contains("23:10") and not mail.body.contains("C-102"))
+    expect mails().count(mail => recipient(mail) == "lager@ruhr.example") == 1
+    for address in ["goods@alpen.example", "orders@jura.example"] {
+      count = mails()[2..].count(mail => recipient(mail) == address)
+      expect count == 1
+        or (count == 0
+          and rerun.exit_code == 1
+          and rerun.stderr.contains("{address} may not have been sent"))
+    }
+  })
+}
+
+test "a message is settled completely or not at all" with scenarios {
+  with_example(() => {
+    _ = notify()
+    check_all_or_nothing("settle work 1 --as unsent", reads: [dry], ignored_files: [
+      "work/journal.jsonl",
+    ])
+  })
+}
+
+test "two messages can be settled at once" with scenarios {
+  with_example(() => {
+    _ = notify()
+    check_concurrent("settle work 1 --as unsent", "settle work 2 --as unsent", reads: [dry], busy: [
+      "busy", "in use",
+    ])
+  })
+}
+
+test "a damaged journal stops every command" with scenarios {
+  with_example(() => {
+    write_file("work/journal.jsonl", "nonsense\n")
+    for result in [notify(), run_command(dry), run_command("settle work 1 --as unsent")] {
+      expect result == CommandResult {
+        exit_code: 2,
+        stderr: "delay-notifier: journal.jsonl, line 1: the entry is damaged or out of order\n",
+      }
+    }
+
+    expect recipients() == ""
   })
 }
 
