@@ -25,14 +25,16 @@
 ## Other rules
 - Legs are of the same route if they have the same route name and the same two hubs.
 - Every change of leg needs the hub's minimum transfer time, even on the same vehicle.
-- Of two departures at the same time, the one that really arrives first is taken. Capacity isn't
-  considered, and a rebooking isn't written back to consignments.csv.
+- Of two departures at the same time, the one that really arrives first is taken, or else the one
+  that legs.csv lists first.
+- Capacity isn't considered, and a rebooking isn't written back to consignments.csv.
 - A late last leg changes the arrival, and is mailed, though no connection broke. A broken
   connection that a later hub's slack absorbs isn't mailed.
 - A revision is a consignment's scheduled and revised arrival. It's compared with the last one that
   its consignee was told, so an estimate that moves and then moves back is mailed each time.
 - A consignee is known by the `consignee` column. Two that share an address get a message each, and
-  a change of address doesn't repeat a message.
+  a change of address doesn't repeat a message. A late consignment that changes hands is mailed to
+  its new consignee.
 - A message shows both arrivals at the UTC offset that legs.csv gives the scheduled one.
 - The first mistake in a file stops the run, with its line, before anything is sent. That includes
   a booking that wouldn't connect even on time, a negative delay, a time with no offset or with

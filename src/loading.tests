@@ -34,6 +34,19 @@ test "a later report for a leg replaces an earlier one" {
   expect delay_of_ferry("leg,minutes_late\nV7,90\nV7,15\n") == 15
 }
 
+test "a route is its name and both of its hubs" {
+  var files = example_files()
+  files.legs.add("""
+    on,Rhine shuttle,Rotterdam,Basel,2027-01-07 11:00+01:00,2027-01-07 12:00+01:00
+    in,Rhine shuttle,Basel,Duisburg,2027-01-07 11:00+01:00,2027-01-07 12:00+01:00
+    rival,Rhine barge,Rotterdam,Duisburg,2027-01-07 11:00+01:00,2027-01-07 12:00+01:00
+    """)
+  network = load(files)
+  missed = network.timetable.legs.at(find_leg(network, "R7a"))
+  expect network.timetable.next_departure(missed.route, missed.departs + 1)
+    == find_leg(network, "R7b")
+}
+
 test "a spreadsheet's byte-order mark, padding, extra columns and empty rows are accepted" {
   expect delay_of_ferry("\u{feff}note, minutes_late, leg\r\nfog, 90, V7\r\n,,\r\n") == 90
 }
@@ -67,6 +80,7 @@ test "a bad consignee or consignment is reported with its line" {
   for (row, reason) in [
     ("jura,Jura,a@b.example", "consignee jura is listed twice"),
     ("new,New,nobody", "nobody isn't an email address"),
+    ("new,New,jörg@b.example", "jörg@b.example isn't an email address"),
     ("new,\"New\nBcc: x\",a@b.example", "name: can't have a control character"),
   ] {
     expect complaint_with(:consignees, row) == "consignees.csv, line 5: {reason}"

@@ -144,6 +144,65 @@ test "a longer delay is mailed only for the arrivals that it moves again" with s
   })
 }
 
+fn set_consignees(alpen: Str, ruhr: Str) {
+  write_file(
+    "work/consignees.csv",
+    "consignee,name,email\nalpen,Alpen,{alpen}\nruhr,Ruhr,{ruhr}\njura,Jura,orders@jura.example\n",
+  )
+}
+
+test "consignees who share an address get a message each, and a new address repeats none"
+    with scenarios {
+  with_example(() => {
+    set_consignees("agent@port.example", "agent@port.example")
+    _ = notify()
+    expect recipients() == "agent@port.example agent@port.example"
+    expect mails().map(mail => mail.body.contains("C-103")) == [false, true]
+
+    set_consignees("goods@alpen.example", "lager@ruhr.example")
+    expect notify() == CommandResult { stdout: "Sent 0 of 0 messages.\n" }
+  })
+}
+
+test "a consignment that changes hands is news to its new consignee alone" with scenarios {
+  with_example(() => {
+    _ = notify()
+    write_file("work/consignments.csv", "consignment,consignee,legs\nC-103,jura,V7 R7a\n")
+    expect notify().exit_code == 0
+    expect recipients() == "{both} orders@jura.example"
+  })
+}
+
+// Gives the name to a consignee and to its one consignment, which is late.
+fn notify_with_name(name: Str) -> CommandResult {
+  cell = "\"{name.replace("\"", "\"\"")}\""
+  write_file("work/consignees.csv", "consignee,name,email\n{cell},{cell},a@b.example\n")
+  write_file("work/consignments.csv", "consignment,consignee,legs\n{cell},{cell},V7\n")
+  notify()
+}
+
+test "a name is either refused on loading, or mailed once" (name: Text) with scenarios {
+  with_example(() => {
+    trimmed = name.trim_chars(ascii_set(" \t"))
+    is_valid = not trimmed.is_empty() and trimmed.chars.all(char => not char.is_unsafe_to_print())
+    for _ in 0..2 {
+      expect notify_with_name(name).exit_code == if is_valid { 0 } else { 2 }
+    }
+
+    expect recipients() == if is_valid { "a@b.example" } else { "" }
+  })
+}
+
+test "a long or odd name reaches the relay as it is" with scenarios {
+  name = each("x".repeat(3000), "é".repeat(900), "=?utf-8?q?a?=", "a\" <x@y.example>, \\", ".")
+  with_example(() => {
+    expect notify_with_name(name).exit_code == 0
+    expect recipients() == "a@b.example"
+    expect mails()[0].header("subject") == "Revised arrival for consignment {name}"
+    expect mails()[0].body.starts_with("Dear {name},")
+  })
+}
+
 test "a mistake in a file stops a run that would send, and the next one sends it all"
     with scenarios {
   with_example(() => {

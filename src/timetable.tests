@@ -33,6 +33,10 @@ test "of two departures at once, the one that really arrives first is chosen" {
   expect timetable.report_delay(fast, 101)
   expect timetable.next_name(300) == "slow"
 
+  // If they arrive together too, it's the one that was added first.
+  expect timetable.report_delay(fast, 100)
+  expect timetable.next_name(300) == "slow"
+
   expect timetable.report_delay(fast, 5)
   expect timetable.next_name(300) == "fast"
 }
