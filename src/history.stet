@@ -184,7 +184,6 @@ pub proof fn recorded_news_is_not_repeated(
   spec code = notice.consignee.code
   others_leave_last_word(later.messages, earlier.messages.size, at, code)
   others_leave_last_word(later.messages, at + 1, later.messages.size, code)
-  prove later.messages[..earlier.messages.size] == earlier.messages
   prove every change in notice.changes {
     last_word(later.messages[..at + 1], code, change.revision.consignment) == change.revision
   }
@@ -209,5 +208,4 @@ pub proof fn unsent_news_stays_due(
   others_leave_last_word(
     later.messages, earlier.messages.size, later.messages.size, notice.consignee.code,
   )
-  prove later.messages[..earlier.messages.size] == earlier.messages
 }
