@@ -38,24 +38,55 @@ A run that sends exits with 0 if everyone has been told, and 1 if a message fail
 2 means that a mistake in the options or the files, or another run, kept it from starting.
 
 ## What's proved
-These hold for the network once it's loaded, and for the contents of a message before it's worded.
+The proofs start from the hubs, legs, bookings and delays once they've been read from the files, and
+from the journal's entries once they've been read back. They stop at a message's contents, before
+it's worded. They don't rule out a panic.
+
+The network:
+- A booking keeps the consignee and the legs that it was given, in their order. It's refused only if
+  its name is taken, or it has no legs, or they wouldn't connect on time. Every stored id resolves.
+- A delay replaces that of its own leg, and changes nothing else.
+
+Arrivals:
 - Goods leave a booked leg only if the late arrival plus the hub's minimum transfer time passes its
   departure. They then take the same route's first departure that they can make, and are stranded
-  only if there's none.
+  only if there's none. Of two that leave together, they take one that really arrives no later.
 - A revised arrival is when the last leg that's taken really arrives, and is always later than the
-  scheduled one.
-- A message is never empty, and lists only its consignee's changed consignments. It lists all of
-  them, apart from exactly those that repeat what the consignee was last told.
-- Every leg id that a booking stores resolves.
-- A message goes to the relay only after the journal has reported recording it.
+  scheduled one. Goods whose booked legs all run on time are never reported late.
+
+Messages:
+- A message is never empty, and lists only its consignee's changed consignments, once each. It lists
+  all of them, apart from exactly those that repeat what the consignee was last told.
+- For each, it has exactly the connections that broke, in travel order, with the hub, the leg that
+  was missed and the one that was taken.
+- A run passes each consignee's message to the relay at most once, with that consignee as its only
+  recipient. It leaves none out, unless the journal or the relay stops working, and it exits with 0
+  only if each was reported as accepted.
 - A dry run uses no network and writes no file.
 
+The journal:
+- A message goes to the relay only after the journal has reported recording it, which it does only
+  once the entry is synced. An entry's JSON reads back as the same entry.
+- `notify` records a message as unsent only if it was reported as refused, or the relay as
+  unavailable.
+- What a consignee was last told of a consignment comes from their latest message about it that
+  isn't recorded as unsent. So once a message is among the entries, confirmed or not, a rerun on the
+  same files has nothing for that consignee. If it's recorded as unsent, its contents are due again.
+
+## What's checked on every call
+A leg has to arrive after it departs, and within the calendar. An id that's passed to the network
+has to be one of its own. Loading refuses input that would break these, and anything else would
+panic.
+
 ## What's only tested
-- Reading the CSV files, keeping a booking's legs in order, naming the broken connections, and
-  giving each consignee a single message. These are compared with a plain model on generated
-  networks.
-- Finding what a consignee was last told, and so that nobody is mailed twice. That's tried with
-  kills, power cuts, disk and network faults, and two runs at once.
-- That each message that's due is passed on to the relay, its wording, the warnings, and the
-  conversation with the relay, including TLS and signing in.
-- Size: slow/largest.sh dry-runs a million consignments on 500,000 legs, in about 12 s.
+- Reading the CSV files, and passing each row on to the network. That's compared with a plain model
+  on generated networks.
+- That the journal's file gives back every entry that was synced, and that its lock keeps other runs
+  out. "Nobody is mailed twice" rests on these too. They're tried with kills, power cuts, disk and
+  network faults, a file that's cut off at any byte, and two runs at once.
+- A message's wording, what a dry run prints, the warnings and `settle`. src/mornings.tests compares
+  the mail and the warnings with a plain model, over many mornings of changing delays, refusals,
+  lost replies and settlements.
+- The conversation with the relay, including TLS and signing in, and whether its answer counts as
+  accepted, refused or in doubt. That's tried against a simulated relay and a small local one.
+- Size: slow/largest.sh dry-runs a million consignments on 500,000 legs, in about 15 s.
