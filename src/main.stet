@@ -150,9 +150,9 @@ fn send(folder: Path, relay: SmtpRelay) -> Exit {
     }
   }
 
-  // It reports success only if the relay has accepted everything that was due.
+  // Its exit code is 0 only if the relay has accepted everything that was due.
   claim every deliver_all(due, _) returned report {
-    if succeeds and result is :done {
+    if succeeds and result.code == 0 {
       report.deliveries.size == due.size
         and every delivery in report.deliveries { delivery.reply is :accepted }
     }
