@@ -409,3 +409,20 @@ test "a withdrawn delay mails nobody, and warns the coordinator" with scenarios 
     expect notify().stderr == ""
   })
 }
+
+test "stranded goods that are booked anew warn the coordinator, since nobody is mailed"
+    with scenarios {
+  with_example(() => {
+    set_delays("R7a,2000")
+    _ = notify()
+
+    charter = "X1,Charter,Duisburg,Basel,2027-01-09 08:00+01:00,2027-01-09 16:00+01:00\n"
+    write_file("work/legs.csv", example_files().legs + charter)
+    write_file("work/consignments.csv", "consignment,consignee,legs\nC-104,jura,V7 R7a X1\n")
+    expect notify() == CommandResult {
+      stdout: "Sent 0 of 0 messages.\n",
+      stderr: "delay-notifier: C-104 is now scheduled for Sat 2027-01-09 16:00 UTC+01:00, but "
+        + "Jura Tea was last told that its arrival isn't known\n",
+    }
+  })
+}
