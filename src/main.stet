@@ -104,7 +104,7 @@ fn warn_unconfirmed(attempt: Attempt) {
 }
 
 fn warn_coordinator(network: Network, history: History) {
-  for alert in find_alerts(network, history) { warn(alert) }
+  for alert in find_alerts(network, history) { warn(alert.describe()) }
   for attempt in history.unconfirmed() { warn_unconfirmed(attempt) }
 }
 
