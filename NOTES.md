@@ -8,6 +8,10 @@
   the scheduled arrival stands, so nobody is mailed.
 - **What if a delay is withdrawn after it was mailed?** The arrival is the scheduled one again, and
   the spec gives such a consignee no message. The coordinator is warned instead.
+- **What if goods are booked anew, or their timetable changes, after a message?** They're on their
+  new schedule, so again there's no message, even for a consignee who was told that the arrival isn't
+  known. The coordinator is warned, unless the new arrival is the one that was mailed. A name that's
+  used again for the same consignee's next goods looks the same, and gets that warning too.
 - **What if the route has no later departure?** The consignee is told that the arrival isn't known
   yet, and the coordinator is warned.
 - **Does a second message repeat the first?** No. It lists only the consignments whose arrival
@@ -21,6 +25,8 @@
 4. If none of my arrivals changed, I get no message. If some did, I get one that has them all.
 5. A rerun never mails me the same revision twice, even after a crash.
 6. A dry run sends nothing and records nothing.
+7. If goods that are listed as mine won't arrive when I was last told, I'm mailed or the coordinator
+   is warned.
 
 ## Other rules
 - Legs are of the same route if they have the same route name and the same two hubs.
@@ -44,4 +50,5 @@
 - A run that sends takes the journal, and creates it if it's missing, before it reads the other
   files. So it never mails older delays than a run before it did.
 - A journal entry that a crash tore is dropped. Any other that can't be read stops the run.
-- Warnings of stranded goods and withdrawn delays repeat on every run, and don't change the exit code.
+- Warnings of stranded goods, withdrawn delays and new bookings repeat on every run until the
+  consignment leaves consignments.csv or is put right, and don't change the exit code.

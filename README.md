@@ -62,6 +62,8 @@ Messages:
 - A run passes each consignee's message to the relay at most once, with that consignee as its only
   recipient. It leaves none out, unless the journal or the relay stops working, and it exits with 0
   only if each was reported as accepted.
+- Goods that are on schedule get no message. If their consignee was last told any other arrival, as
+  when a delay is withdrawn or the goods are booked anew, they're among the coordinator's warnings.
 - A dry run uses no network and writes no file.
 
 The journal:
@@ -84,9 +86,9 @@ panic.
 - That the journal's file gives back every entry that was synced, and that its lock keeps other runs
   out. "Nobody is mailed twice" rests on these too. They're tried with kills, power cuts, disk and
   network faults, a file that's cut off at any byte, and two runs at once.
-- A message's wording, what a dry run prints, the warnings and `settle`. src/mornings.tests compares
-  the mail and the warnings with a plain model, over many mornings of changing delays, refusals,
-  lost replies and settlements.
+- A message's wording, what a dry run prints, the warning of stranded goods, the printing of any
+  warning, and `settle`. src/mornings.tests compares the mail and the warnings with a plain model,
+  over many mornings of changing delays, refusals, lost replies and settlements.
 - The conversation with the relay, including TLS and signing in, and whether its answer counts as
   accepted, refused or in doubt. That's tried against a simulated relay and a small local one.
 - Size: slow/largest.sh dry-runs a million consignments on 500,000 legs, in about 15 s.

@@ -3,6 +3,7 @@ import idmap { Id }
 import ./history { History }
 import ./network { Consignee, Consignment, Network }
 import ./notices { BrokenConnection, Revision }
+import ./times
 import ./timetable { Leg }
 
 pub type Alert =
@@ -13,9 +14,15 @@ pub fn Alert.describe(self) -> Text {
   match self {
     :stranded(name, broken) =>
       "{name} is stranded at {broken.hub}: no departure follows {broken.missed} in time"
-    :misinformed(consignee, told, _) =>
+    :misinformed(consignee, told, last_leg) if told.scheduled == last_leg.arrives =>
       "{told.consignment} is back on schedule, but {consignee.mailbox.name} was last told that "
         + "it's late"
+    :misinformed(consignee, told, last_leg) => {
+      scheduled = times.format(last_leg.arrives, last_leg.arrival_offset)
+      revised = told.revised.map(minute => times.format(minute, last_leg.arrival_offset))
+      "{told.consignment} is now scheduled for {scheduled}, but {consignee.mailbox.name} was last "
+        + "told that its arrival {revised.map(time => "is {time}") else "isn't known"}"
+    }
   }
 }
 
@@ -44,11 +51,10 @@ fn alert_for(network: Network, history: History, id: Id<Consignment>) -> Alert? 
     return if broken.rebooked is none { :stranded(name, broken) } else { none }
   }
 
-  // A different schedule means that the name has been used again, or the goods booked anew.
   owner = network.consignees.at(network.owners.owner_of(id) else panic("booking sets an owner"))
   told = try history.last_told(owner.code, name)
   last_leg = network.last_booked_leg(id)
-  if told.scheduled == last_leg.arrives { :misinformed(owner, told, last_leg) } else { none }
+  if told.revised != last_leg.arrives { :misinformed(owner, told, last_leg) } else { none }
 }
 
 pub fn find_alerts(network: Network, history: History) -> List<Alert> {

@@ -404,9 +404,21 @@ test "a withdrawn delay mails nobody, and warns the coordinator" with scenarios 
       stdout: "Sent 0 of 0 messages.\n",
       stderr: "delay-notifier: C-104 is back on schedule, but Jura Tea was last told that it's late\n",
     }
+  })
+}
 
-    write_file("work/consignments.csv", "consignment,consignee,legs\nC-104,jura,V7\n")
-    expect notify().stderr == ""
+test "a new booking warns the coordinator, unless it arrives when its consignee was told"
+    with scenarios {
+  with_example(() => {
+    _ = notify()
+    set_delays("")
+    write_file("work/consignments.csv", "consignment,consignee,legs\nC-103,ruhr,V7\n")
+    expect notify().stderr
+      == "delay-notifier: C-103 is now scheduled for Thu 2027-01-07 06:00 UTC+01:00, but "
+        + "Ruhr Bürobedarf was last told that its arrival is Thu 2027-01-07 20:00 UTC+01:00\n"
+
+    write_file("work/consignments.csv", "consignment,consignee,legs\nC-103,ruhr,V7 R7b\n")
+    expect notify() == CommandResult { stdout: "Sent 0 of 0 messages.\n" }
   })
 }
 
