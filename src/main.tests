@@ -438,3 +438,35 @@ test "stranded goods that are booked anew warn the coordinator, since nobody is 
     }
   })
 }
+
+fn journal_text() -> Text {
+  read_file("work/journal.jsonl") else panic("a run has made it")
+}
+
+test "a journal that's lost its last line break doesn't repeat a message" with scenarios {
+  with_example(() => {
+    set_peer("smtp", :drop)
+    _ = notify()
+    write_file("work/journal.jsonl", journal_text().trim_end())
+
+    set_peer("smtp", :ok)
+    for _ in 0..2 {
+      expect notify().stderr.contains("goods@alpen.example may not have been sent")
+    }
+
+    expect recipients() == both
+  })
+}
+
+test "a journal whose end was wiped isn't cut back without a warning" with scenarios {
+  with_example(() => {
+    _ = notify()
+    entries = journal_text()
+    write_file("work/journal.jsonl", entries[..50] + "\u{0}".repeat(entries.size - 50))
+
+    expect notify().stderr
+      == "delay-notifier: journal.jsonl, line 1: the entry is unfinished, and is left out. Unless a "
+        + "crash or a full disk did that, messages may be repeated.\n"
+    expect notify().stderr == ""
+  })
+}
