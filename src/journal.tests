@@ -76,3 +76,24 @@ test "a second run is kept out" {
   _first = open("work")
   expect open("work") fails io.Error { reason: :busy, .. }
 }
+
+test "however its lines end, a journal keeps every entry or is refused" {
+  endings = ["\n", "\r\n", "\n\n", "\r", " ", ""]
+  (inner, last) = (endings[each(0..6)], endings[each(0..6)])
+  contents = "{first_entry}{inner}{second_entry}{last}"
+  start_with(contents)
+  if not inner.has('\n') {
+    expect peek("work") fails DamagedJournal { line: 1 }
+    expect open("work") fails DamagedJournal { line: 1 }
+    expect io.read_text("work/journal.jsonl") == contents
+    return
+  }
+
+  var expected = parse("{first_entry}\n{second_entry}\n")
+  (file, found) = open("work")
+  expect found == expected and peek("work") == expected
+
+  bounce: Entry = :settled(Settlement { number: 1, outcome: :unsent })
+  with Journal = take file { expect Journal.record(bounce) is :ok }
+  expect expected.add(bounce) and peek("work") == expected
+}

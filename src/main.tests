@@ -470,3 +470,32 @@ test "a journal whose end was wiped isn't cut back without a warning" with scena
     expect notify().stderr == ""
   })
 }
+
+test "wherever a journal is cut or wiped, nobody is mailed twice without a warning" (
+  start: u16,
+  wiped_size: u16?,
+) with scenarios {
+  with_example(() => {
+    _ = notify()
+    entries = journal_text()
+    from = Int(start) % entries.size
+    damaged = match wiped_size {
+      none => entries[..from]
+      some(size) => {
+        to = min(from + Int(size) % entries.size, entries.size)
+        entries[..from] + "\u{0}".repeat(to - from) + entries[to..]
+      }
+    }
+
+    write_file("work/journal.jsonl", damaged)
+    rerun = notify()
+
+    // Nothing in a file shows that it was cut between two entries, so only those that are left
+    // count.
+    if wiped_size is none and (from == 0 or entries[from - 1..=from].has('\n')) {
+      expect mails().size == 4 - damaged.lines().count(line => line.contains("sending"))
+    } else if damaged != entries {
+      expect rerun.stderr.starts_with("delay-notifier: journal.jsonl, line ")
+    }
+  })
+}
