@@ -49,6 +49,7 @@
   leaves a message in doubt ends the run, and the next run sends the rest.
 - A run that sends takes the journal, and creates it if it's missing, before it reads the other
   files. So it never mails older delays than a run before it did.
-- A journal entry that a crash tore is dropped. Any other that can't be read stops the run.
+- A last journal entry that a crash may have torn is dropped, with a warning. One that only lacks its
+  line break is kept. Any other that can't be read stops the run.
 - Warnings of stranded goods, withdrawn delays and new bookings repeat on every run until the
   consignment leaves consignments.csv or is put right, and don't change the exit code.

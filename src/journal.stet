@@ -2,6 +2,7 @@
 import io
 import json
 import ./history { Entry, History }
+import ./warnings { warn }
 
 pub port Journal {
   // The entry is on the disk when this returns :ok.
@@ -16,16 +17,27 @@ DamagedJournal is Shown {
   }
 }
 
-// A crash can leave the last entry without its end, or with zeros in it. Nothing was sent on the
-// strength of that entry, so it's left out. Any other damage could hide a message that was sent.
+// A crash can leave one entry without its end, or with zeros in it. It can't leave two on a line.
+fn may_be_torn(line: [u8]) -> Bool {
+  if line.is_empty() or line[1..].contains(`{"entry":`) { return false }
+  if line.ends_with("\n") { return line.has(0) }
+  _ = json.decode<Entry>(line) catch _ { return true }
+  false
+}
+
+// Leaves out a last entry that a crash tore, since nothing was sent on the strength of it. Other
+// damage can look the same and hide a message that was sent, so the coordinator is told.
 fn whole_entries(contents: [u8]) -> [u8] {
-  end = contents.find_last('\n') else return []
-  start = contents[..end].find_last('\n').map(at => at + 1) else 0
-  if end + 1 == contents.size and contents[start..].has(0) {
-    contents[..start]
-  } else {
-    contents[..=end]
-  }
+  start = (contents.strip_suffix("\n") else contents).find_last('\n').map(at => at + 1) else 0
+  if not may_be_torn(contents[start..]) { return contents }
+
+  line_number = contents[..start].count(byte => byte == '\n') + 1
+  warn(
+    "journal.jsonl, line {line_number}: the entry is unfinished, and is left out. Unless a crash "
+      + "or a full disk did that, messages may be repeated."
+  )
+
+  contents[..start]
 }
 
 fn parse(entries: [u8]) -> History {
@@ -55,6 +67,10 @@ pub fn open(folder: Path) -> (JournalFile, History) {
   entries = whole_entries(contents)
   history = parse(entries)
   log.cut_to(entries.size)
+  if entries.last() is some(byte) and byte != '\n' { log.add("\n") }
+
+  // With all of that on the disk, a crash can tear only the entry that's being added.
+  log.sync()
   (JournalFile { log }, history)
 }
 

@@ -18,7 +18,7 @@ test "peeking at a missing journal doesn't create it" {
 }
 
 test "an entry that a crash tore is dropped, and the next one takes its place" {
-  start_with("{first_entry}\n{each("", `{"entry":"sett`, second_entry, "\u{0}\u{0}\"sent\"\}\n")}")
+  start_with("{first_entry}\n{each("", `{"entry":"sett`, "\u{0}\u{0}\"sent\"\}\n")}")
   expect peek("work").unconfirmed().size == 1
 
   (file, _) = open("work")
@@ -44,7 +44,7 @@ test "a journal that's cut off anywhere gives the entries that were whole" (
     }
   }
 
-  // These are the file's size and the history after each entry.
+  // These are where each entry ends, before its line break, and the history up to there.
   var history = History.new()
   var stages: List<(Int, History)> = [(0, history)]
   start_with("")
@@ -53,7 +53,7 @@ test "a journal that's cut off anywhere gives the entries that were whole" (
     expect found == history
     with Journal = take file { expect Journal.record(entry) is :ok }
     expect history.add(entry)
-    stages.push((io.read("work/journal.jsonl").size, history))
+    stages.push((io.read("work/journal.jsonl").size - 1, history))
   }
 
   expect peek("work") == history

@@ -3,7 +3,6 @@ import cli
 import error
 import io
 import settings
-import system
 import ./alerts { find_alerts }
 import ./delivery { Delivery, Relay, deliver_all, record }
 import ./history { Attempt, History, Outcome, Settlement }
@@ -13,6 +12,7 @@ import ./messages
 import ./network { Network }
 import ./notices { Notice }
 import ./smtp_relay { Login, Security, SmtpRelay }
+import ./warnings { warn }
 
 // This is the only way to send, so the claims of `send` and `deliver_all` cover every message.
 claim never uses Relay except [deliver_all]
@@ -51,8 +51,6 @@ table Exit   | code: u8 {
   unfinished | 1  // Some consignee hasn't been told, or may not have been.
   not_run    | 2  // Nothing was sent, because of a mistake in the options or the files.
 }
-
-fn warn(message: Str) { Log.line("delay-notifier: {system.unquoted_line(message)}") }
 
 fn read_network(folder: Path) -> Network {
   loading.load(loading.Files {
