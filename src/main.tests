@@ -101,6 +101,22 @@ test "a bad or missing file stops the run" with scenarios {
   })
 }
 
+test "a letter that isn't UTF-8 is reported with its line" with scenarios {
+  with_example(() => {
+    u_umlaut_in_windows_1252: [u8; 1] = [0xfc]
+    write_file("work/consignees.csv", concat([
+      "consignee,name,email\nalpen,Alpen,a@b.example\nruhr,B",
+      u_umlaut_in_windows_1252,
+      "ro,c@d.example\n",
+    ]))
+
+    expect run_command(dry) == CommandResult {
+      exit_code: 2,
+      stderr: "delay-notifier: consignees.csv, line 3: the text isn't UTF-8\n",
+    }
+  })
+}
+
 fn notify(more: Str = "") -> CommandResult {
   run_command("notify work --relay {mail_relay_address("smtp")} --from desk@carrier.example {more}")
 }
