@@ -14,6 +14,15 @@ BadInput is Shown {
   fn text(self) -> Text { "{@file}, line {@line}: {@reason}" }
 }
 
+pub fn decode(file: Str, contents: [u8]) -> Text {
+  if contents.find_invalid_utf8() is some(at) {
+    line = contents[..at].count(byte => byte == '\n') + 1
+    fail BadInput { file, line, reason: "the text isn't UTF-8" }
+  }
+
+  contents.utf8() else panic("it has no invalid byte")
+}
+
 // Names go into messages, where a line break or an escape code could pass for the sender's words.
 type Name = Text
   where not it.is_empty(), "can't be blank",

@@ -52,13 +52,15 @@ table Exit   | code: u8 {
   not_run    | 2  // Nothing was sent, because of a mistake in the options or the files.
 }
 
+fn read_csv(folder: Path, file: Str) -> Text { loading.decode(file, io.read("{folder}/{file}")) }
+
 fn read_network(folder: Path) -> Network {
   loading.load(loading.Files {
-    hubs: io.read_text("{folder}/hubs.csv"),
-    legs: io.read_text("{folder}/legs.csv"),
-    consignees: io.read_text("{folder}/consignees.csv"),
-    consignments: io.read_text("{folder}/consignments.csv"),
-    delays: io.read_text("{folder}/delays.csv"),
+    hubs: read_csv(folder, "hubs.csv"),
+    legs: read_csv(folder, "legs.csv"),
+    consignees: read_csv(folder, "consignees.csv"),
+    consignments: read_csv(folder, "consignments.csv"),
+    delays: read_csv(folder, "delays.csv"),
   })
 }
 
@@ -108,7 +110,7 @@ fn warn_coordinator(network: Network, history: History) {
 
 fn dry_run(folder: Path) -> Exit {
   claim never uses network
-  claim never uses files except [io.read, io.read_text]
+  claim never uses files except [io.read]
 
   network = read_network(folder)
   history = journal.peek(folder)
