@@ -186,7 +186,11 @@ fn run(command: Command) -> Exit {
     send never called and settle never called
   }
 
+  // Any other `notify` sends once, from the folder that it was given, and ends as that did.
   claim send.calls.size <= 1
+  claim if succeeds and command is :notify(folder, options) and not options.dry_run {
+    last send(sent_from, _) returned exit and sent_from == folder.path() and exit == result
+  }
 
   match command {
     :notify(folder, options) if options.dry_run => dry_run(folder.path())
@@ -196,6 +200,9 @@ fn run(command: Command) -> Exit {
 }
 
 fn main() -> u8 {
+  // A command that has started exits with 0 only if it's done.
+  claim if result == 0 and run called { run returned :done }
+
   options = cli.read<Options>("delay-notifier") catch e { return cli.report(e) }
   exit = run(options.command) catch e {
     warn("{e}")
