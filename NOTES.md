@@ -1,6 +1,9 @@
 # Notes
 
 ## Open questions
+- **Who should hear of a missed transfer that doesn't delay the arrival?** Nobody does. In example/,
+  C-104 misses R7a and is counted on R7b, but neither a message nor the coordinator's output says so.
+  If a person has to make that rebooking, the run should list every one.
 - **Does a late leg also leave late?** A delay here moves only a leg's arrival. Its cutoff stays as
   scheduled, so goods never count on an onward leg being held for them.
 - **What if the next departure is faster, and beats the original schedule?** The spec asks both for
@@ -16,6 +19,15 @@
   yet, and the coordinator is warned.
 - **Does a second message repeat the first?** No. It lists only the consignments whose arrival
   differs from what that consignee was last told.
+- **Is it news if only the scheduled arrival changes?** Yes. Correcting legs.csv, or writing back a
+  rebooking onto a late leg, mails the same revised arrival again. Comparing the revised arrival
+  alone would stop that.
+- **Should a relay that goes silent partway through a message end the run?** It doesn't, so that one
+  address can't hold up the rest. But if it does so for every message, each waits 5 minutes, and the
+  results are printed only at the end.
+- **Does the journal need a second record?** It has none. If it's deleted, replaced by an older copy
+  or cut between two entries, what it has lost is mailed again without a warning. If its end is wiped
+  or cut inside an entry, that looks like a crash, so the run warns and then mails it again.
 
 ## Rules that must always hold
 1. My goods leave their booked leg only if the late arrival plus the hub's minimum transfer time
@@ -34,8 +46,7 @@
 - Of two departures at the same time, the one that really arrives first is taken, or else the one
   that legs.csv lists first.
 - Capacity isn't considered, and a rebooking isn't written back to consignments.csv.
-- A late last leg changes the arrival, and is mailed, though no connection broke. A broken
-  connection that a later hub's slack absorbs isn't mailed.
+- A late last leg changes the arrival, and is mailed, though no connection broke.
 - A revision is a consignment's scheduled and revised arrival. It's compared with the last one that
   its consignee was told, so an estimate that moves and then moves back is mailed each time.
 - A consignee is known by the `consignee` column. Two that share an address get a message each, and
@@ -43,8 +54,10 @@
   its new consignee.
 - A message shows both arrivals at the UTC offset that legs.csv gives the scheduled one.
 - The first mistake in a file stops the run, with its line, before anything is sent. That includes
-  a booking that wouldn't connect even on time, a negative delay, a time with no offset or with
-  seconds, a space in a leg's name, and an email address that isn't ASCII. Extra columns are ignored.
+  a booking that wouldn't connect even on time, a negative delay, a time with no offset or that
+  isn't a whole minute, a space in a leg's name, an email address that isn't ASCII, and two columns
+  with the same name. Extra columns are otherwise ignored.
+- A file that's a link to somewhere outside the folder is refused. The folder itself may be a link.
 - A refused message doesn't hold up the others. A relay that can't be reached, refuses the login or
   leaves a message in doubt ends the run, and the next run sends the rest.
 - A run that sends takes the journal, and creates it if it's missing, before it reads the other

@@ -30,12 +30,14 @@ under way. A later row for a leg replaces an earlier one, so 0 withdraws a delay
 Each message is recorded in the folder's journal.jsonl before it's sent, so a rerun sends only
 what's new, and whatever the relay refused. If a crash or a lost connection leaves a message in
 doubt, it isn't repeated. Every run warns of it until you look in the relay's log and record the
-answer, as `sent` or `unsent`. The next run sends an unsent one, which also suits one that bounced.
+answer, as `sent` or `unsent`. The next run sends what's still news in an unsent one, which also
+suits one that bounced.
 
     out/delay-notifier settle example 1 --as unsent
 
-A run that sends exits with 0 if everyone has been told, and 1 if a message failed or is in doubt.
-2 means that a mistake in the options or the files, or another run, kept it from starting.
+A run that sends exits with 0 if every message that was due has gone out, and 1 if one failed or is
+in doubt. 2 means that a mistake in the options or the files, or another run, kept it from starting.
+Read its warnings even after a 0: they name the consignees whom no message will put right.
 
 ## What's proved
 The proofs start from the hubs, legs, bookings and delays once they've been read from the files, and
@@ -73,7 +75,8 @@ The journal:
   unavailable.
 - What a consignee was last told of a consignment comes from their latest message about it that
   isn't recorded as unsent. So once a message is among the entries, confirmed or not, a rerun on the
-  same files has nothing for that consignee. If it's recorded as unsent, its contents are due again.
+  same files has nothing for that consignee. If their latest messages are recorded as unsent, what
+  was due before those is due again.
 
 ## What's checked on every call
 A leg has to arrive after it departs, and within the calendar. An id that's passed to the network
@@ -85,7 +88,7 @@ panic.
   on generated networks.
 - That the journal's file gives back every entry that was synced, and that its lock keeps other runs
   out. "Nobody is mailed twice" rests on these too. They're tried with kills, power cuts, disk and
-  network faults, a file that's cut off at any byte, and two runs at once.
+  network faults, a file that's cut off or wiped at any byte, other line endings, and two runs at once.
 - A message's wording, what a dry run prints, the warning of stranded goods, the printing of any
   warning, and `settle`. src/mornings.tests compares the mail and the warnings with a plain model,
   over many mornings of changing delays, refusals, lost replies and settlements.
