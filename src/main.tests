@@ -160,6 +160,31 @@ test "a longer delay is mailed only for the arrivals that it moves again" with s
   })
 }
 
+fn set_consignments(rows: Str) {
+  write_file("work/consignments.csv", "consignment,consignee,legs\n{rows}\n")
+}
+
+test "a rebooking that's written back doesn't repeat its arrival" with scenarios {
+  with_example(() => {
+    set_delays("V7,90\nR7b,30")
+    _ = notify()
+    expect mails()[1].body.contains("Revised arrival:   Thu 2027-01-07 20:30")
+
+    set_consignments("C-103,ruhr,V7 R7b")
+    expect notify() == CommandResult { stdout: "Sent 0 of 0 messages.\n" }
+    expect recipients() == both
+  })
+}
+
+test "goods that are still stranded on a new booking aren't mailed again" with scenarios {
+  with_example(() => {
+    set_delays("R7a,2000")
+    _ = notify()
+    set_consignments("C-101,alpen,V7 R7a T8")
+    expect notify().stdout == "Sent 0 of 0 messages.\n"
+  })
+}
+
 fn set_consignees(alpen: Str, ruhr: Str) {
   write_file(
     "work/consignees.csv",
