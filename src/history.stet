@@ -127,23 +127,29 @@ pub fn History.last_told(self, consignee: Text, consignment: Text) -> Revision? 
   mentions.last_where(mention => @messages[mention.message].outcome != :unsent)?.revision
 }
 
+// This is the arrival that the consignee was last given, whatever the schedule was then.
+pub spec fn History.expects(self, consignee: Text, revision: Revision) -> Bool {
+  last_word(@messages, consignee, revision.consignment) is some(told)
+    and told.revised == revision.revised
+}
+
 pub fn History.is_news(self, consignee: Text, revision: Revision) -> Bool {
   @last_told(consignee, revision.consignment) != revision
 }
 
 // Returns the part of a notice that its consignee hasn't been told, or none if there's nothing new.
 pub fn History.news_in(self, notice: Notice) -> Notice? {
+  // Nobody is told the same arrival twice running, and any other arrival is news.
   claim if result is some(news) {
     news.consignee == notice.consignee
       and not news.changes.is_empty()
       and every change in news.changes {
-        notice.changes.has(change)
-          and @last_told(notice.consignee.code, change.revision.consignment) != change.revision
+        notice.changes.has(change) and not @expects(notice.consignee.code, change.revision)
       }
   }
 
   claim every change in notice.changes {
-    if @last_told(notice.consignee.code, change.revision.consignment) != change.revision {
+    if not @expects(notice.consignee.code, change.revision) {
       result is some(news) and news.changes.has(change)
     }
   }
