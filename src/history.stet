@@ -134,7 +134,8 @@ pub spec fn History.expects(self, consignee: Text, revision: Revision) -> Bool {
 }
 
 pub fn History.is_news(self, consignee: Text, revision: Revision) -> Bool {
-  @last_told(consignee, revision.consignment) != revision
+  told = @last_told(consignee, revision.consignment) else return true
+  told.revised != revision.revised
 }
 
 // Returns the part of a notice that its consignee hasn't been told, or none if there's nothing new.
@@ -191,7 +192,8 @@ pub proof fn recorded_news_is_not_repeated(
   others_leave_last_word(later.messages, earlier.messages.size, at, code)
   others_leave_last_word(later.messages, at + 1, later.messages.size, code)
   prove every change in notice.changes {
-    last_word(later.messages[..at + 1], code, change.revision.consignment) == change.revision
+    last_word(later.messages[..at + 1], code, change.revision.consignment) is some(told)
+      and told.revised == change.revision.revised
   }
 }
 

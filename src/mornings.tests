@@ -32,11 +32,11 @@ data Letter { to: Text, lines: List<Line>, fate: Fate = :in_doubt }
 // The coordinator's desk. `letters` has every message that a run has tried to send.
 data Desk { world: World, delay_rows: Text, letters: List<Letter> = [] }
 
-// Returns the arrivals that each consignment's owner was last given, as far as anyone knows.
-fn Desk.told(self) -> Map<Text, (Int, Int?)> {
-  var told = Map<Text, (Int, Int?)>()
+// Returns the arrival that each consignment's owner was last given, as far as anyone knows.
+fn Desk.told(self) -> Map<Text, Int?> {
+  var told = Map<Text, Int?>()
   for letter in @letters.filter(each => each.fate is not :unsent) {
-    for (name, scheduled, revised, _) in letter.lines { told[name] = (scheduled, revised) }
+    for (name, _, revised, _) in letter.lines { told[name] = revised }
   }
 
   told
@@ -47,7 +47,7 @@ fn Desk.due(self) -> List<Letter> {
   @world.expected_messages()
     .map(((to, lines)) => Letter {
       to,
-      lines: lines.filter(line => told.get(line.0) != (line.1, line.2)),
+      lines: lines.filter(line => told.get(line.0) != some(line.2)),
     })
     .filter(letter => not letter.lines.is_empty())
 }
