@@ -3,7 +3,7 @@ import sim
 import tasks
 import server/scenarios {
   CommandResult, Checkpoint, OutgoingCall, mail_relay_address, read_file, set_peer, remove_file,
-  run_command, write_file, check_all_or_nothing, check_concurrent,
+  run_command, start_command, write_file, check_all_or_nothing, check_concurrent,
 }
 import ./samples { example_files }
 
@@ -117,9 +117,11 @@ test "a letter that isn't UTF-8 is reported with its line" with scenarios {
   })
 }
 
-fn notify(more: Str = "") -> CommandResult {
-  run_command("notify work --relay {mail_relay_address("smtp")} --from desk@carrier.example {more}")
+fn notify_command() -> Text {
+  "notify work --relay {mail_relay_address("smtp")} --from desk@carrier.example"
 }
+
+fn notify(more: Str = "") -> CommandResult { run_command("{notify_command()} {more}") }
 
 const both = "goods@alpen.example lager@ruhr.example"
 
@@ -272,6 +274,16 @@ test "what a relay that's down couldn't take is sent by the next run" with scena
     set_peer("smtp", :ok)
     expect notify().exit_code == 0
     expect recipients() == both
+  })
+}
+
+test "a message's result is shown while the relay is still slow with the next" with scenarios {
+  with_example(() => {
+    set_peer("smtp", :slow(1m))
+    process = start_command(notify_command(), has_piped_output: true)
+    expect process.wait_for_exit(90s) is none
+    expect process.stdout().ends_with("Sent message 1 to goods@alpen.example\n")
+    expect process.wait_for_exit(1m) == 0
   })
 }
 

@@ -4,7 +4,9 @@ import base64
 import email
 import email.policy
 import os
+import select
 import shutil
+import signal
 import socketserver
 import ssl
 import subprocess
@@ -53,6 +55,9 @@ class Session(socketserver.BaseRequestHandler):
                 self.say("235 welcome" if is_right else "535 wrong password")
             elif command.startswith("RCPT"):
                 recipient = command.split("<")[1].rstrip(">")
+                if recipient == relay.stalls_on:
+                    relay.has_stalled.set()
+                    relay.may_go_on.wait(60)
                 self.say(relay.recipient_replies.get(recipient, "250 ok"))
             elif command == "DATA":
                 self.say("354 go ahead")
@@ -76,15 +81,19 @@ class Relay(socketserver.ThreadingTCPServer):
     def __init__(self, tls="off"):
         super().__init__(("127.0.0.1", 0), Session)
         self.tls, self.mails, self.recipient_replies, self.body_replies = tls, [], {}, {}
+        self.stalls_on, self.has_stalled, self.may_go_on = None, threading.Event(), threading.Event()
         shutil.rmtree("work", ignore_errors=True)
         shutil.copytree(EXAMPLE, "work", ignore=shutil.ignore_patterns("journal.jsonl"))
         threading.Thread(target=self.serve_forever, daemon=True).start()
 
+    def command(self, options="--tls off"):
+        arguments = f"notify work --relay 127.0.0.1:{self.server_address[1]} --from desk@a.example"
+        return [os.environ["PROGRAM"], *arguments.split(), *options.split()]
+
     def expect(self, code, recipients, warning="", options="--tls off", **variables):
         """Runs the program, and checks its exit code and all the mail taken so far."""
-        arguments = f"notify work --relay 127.0.0.1:{self.server_address[1]} --from desk@a.example"
         run = subprocess.run(
-            [os.environ["PROGRAM"], *arguments.split(), *options.split()],
+            self.command(options),
             env={**os.environ, **variables}, capture_output=True, text=True, timeout=60)
         assert run.returncode == code and warning in run.stderr, run
         assert [recipient for recipient, _ in self.mails] == recipients, (self.mails, run)
@@ -115,6 +124,27 @@ for answer in [None, "nonsense", "299 odd"]:
     relay.expect(1, [], "wasn't confirmed")
     relay.body_replies = {}
     relay.expect(1, [RUHR], "may not have been sent")
+
+# By the time that the relay stalls on a message, the result of the one before has left the program.
+for reply, shown in [("250 ok", f"Sent message 1 to {ALPEN}\n"), ("550 no", "answered 550 no\n")]:
+    relay = Relay()
+    relay.recipient_replies, relay.stalls_on = {ALPEN: reply}, RUHR
+    with subprocess.Popen(relay.command(), stdout=subprocess.PIPE, stderr=subprocess.STDOUT) as run:
+        assert relay.has_stalled.wait(60)
+        is_ready = select.select([run.stdout], [], [], 0)[0]
+        output = run.stdout.read1().decode() if is_ready else ""
+        relay.may_go_on.set()
+        run.communicate(timeout=60)
+    assert output.endswith(shown), output
+    assert relay.mails[-1][0] == RUHR
+
+# A reader that has gone, as after `| head`, doesn't stop the mail.
+relay = Relay()
+reader, writer = os.pipe()
+os.close(reader)
+assert subprocess.run(relay.command(), stdout=writer, timeout=60).returncode == -signal.SIGPIPE
+assert [recipient for recipient, _ in relay.mails] == [ALPEN, RUHR]
+relay.expect(0, [ALPEN, RUHR])
 
 # TLS is required unless it's turned off, and needs a trusted certificate.
 Relay().expect(1, [], "TLS", options="")
