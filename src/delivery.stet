@@ -3,6 +3,7 @@ import uuid
 import ./history { Attempt, Entry, Outcome, Settlement }
 import ./journal { Journal }
 import ./notices { Notice }
+import ./warnings { warn }
 
 // The last three hold the reason.
 pub type Reply =
@@ -59,6 +60,25 @@ fn deliver(notice: Notice, number: Int) -> Delivery {
   Delivery { attempt, reply }
 }
 
+pub fn warn_unconfirmed(attempt: Attempt) {
+  warn(
+    "message {attempt.number} to {attempt.email} may not have been sent. Look for "
+      + "{attempt.message_id} in the relay's log, and record the answer with `settle`."
+  )
+}
+
+pub fn report_delivery(delivery: Delivery) {
+  message = "message {delivery.attempt.number} to {delivery.attempt.email}"
+  match delivery.reply {
+    :accepted => Console.print("Sent {message}")
+    :refused(reason) | :unavailable(reason) => warn("{message} failed: {reason}")
+    :unconfirmed(reason) => {
+      warn("{message} wasn't confirmed: {reason}")
+      warn_unconfirmed(delivery.attempt)
+    }
+  }
+}
+
 pub fn deliver_all(due: [Notice], first_number: Int) -> Report {
   // No message is sent unless the journal has just recorded it, with all of its revisions.
   claim before Relay.send(notice, message_id) {
@@ -75,6 +95,15 @@ pub fn deliver_all(due: [Notice], first_number: Int) -> Report {
   claim every at, call in Relay.send.calls {
     result.deliveries[at].attempt.number == first_number + at
       and (result.deliveries[at].reply is :accepted) == (call.result is some(:ok(:accepted)))
+  }
+
+  // The coordinator is shown each message's result once, and before the next message is started.
+  claim report_delivery.calls.size == Relay.send.calls.size
+  claim before deliver(_, _) { report_delivery.calls.size == Relay.send.calls.size }
+  claim before report_delivery(delivery) {
+    delivery.attempt.number == first_number + report_delivery.calls.size
+      and last Relay.send returned answer
+      and (delivery.reply is :accepted) == (answer is :ok(:accepted))
   }
 
   // None is left out, unless the journal or the relay has stopped working.

@@ -4,8 +4,8 @@ import error
 import io
 import settings
 import ./alerts { find_alerts }
-import ./delivery { Delivery, Relay, deliver_all, record }
-import ./history { Attempt, History, Outcome, Settlement }
+import ./delivery { Relay, deliver_all, record, report_delivery, warn_unconfirmed }
+import ./history { History, Outcome, Settlement }
 import ./journal { Journal }
 import ./loading
 import ./messages
@@ -96,13 +96,6 @@ fn due_notices(network: Network, history: History) -> List<Notice> {
 
 fn count_messages(count: Int) -> Text { count.with_noun("message", "messages") }
 
-fn warn_unconfirmed(attempt: Attempt) {
-  warn(
-    "message {attempt.number} to {attempt.email} may not have been sent. Look for "
-      + "{attempt.message_id} in the relay's log, and record the answer with `settle`."
-  )
-}
-
 fn warn_coordinator(network: Network, history: History) {
   for alert in find_alerts(network, history) { warn(alert.describe()) }
   for attempt in history.unconfirmed() { warn_unconfirmed(attempt) }
@@ -120,18 +113,6 @@ fn dry_run(folder: Path) -> Exit {
   for notice in due { Console.print(messages.preview(notice)) }
   Console.print("Dry run: {count_messages(due.size)} would be sent.")
   :done
-}
-
-fn report_delivery(delivery: Delivery) {
-  message = "message {delivery.attempt.number} to {delivery.attempt.email}"
-  match delivery.reply {
-    :accepted => Console.print("Sent {message}")
-    :refused(reason) | :unavailable(reason) => warn("{message} failed: {reason}")
-    :unconfirmed(reason) => {
-      warn("{message} wasn't confirmed: {reason}")
-      warn_unconfirmed(delivery.attempt)
-    }
-  }
 }
 
 fn send(folder: Path, relay: SmtpRelay) -> Exit {
