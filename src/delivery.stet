@@ -1,9 +1,9 @@
 // Sends the notices, writing each to the journal first, so that none can be sent twice.
 import uuid
+import ./coordinator { show, warn }
 import ./history { Attempt, Entry, Outcome, Settlement }
 import ./journal { Journal }
 import ./notices { Notice }
-import ./warnings { warn }
 
 // The last three hold the reason.
 pub type Reply =
@@ -67,10 +67,10 @@ pub fn warn_unconfirmed(attempt: Attempt) {
   )
 }
 
-pub fn report_delivery(delivery: Delivery) {
+fn report_delivery(delivery: Delivery) {
   message = "message {delivery.attempt.number} to {delivery.attempt.email}"
   match delivery.reply {
-    :accepted => Console.print("Sent {message}")
+    :accepted => show("Sent {message}\n")
     :refused(reason) | :unavailable(reason) => warn("{message} failed: {reason}")
     :unconfirmed(reason) => {
       warn("{message} wasn't confirmed: {reason}")
@@ -134,19 +134,25 @@ pub fn deliver_all(due: [Notice], first_number: Int) -> Report {
     )
 
   var report = Report {}
-  {
-    for at, notice in due {
-      delivery = deliver(notice, first_number + at)
-      report.deliveries.push(delivery)
-      if outcome_of(delivery.reply) is some(outcome) {
-        record(:settled(Settlement { number: delivery.attempt.number, outcome }))
-      }
-
-      // A relay that has stopped confirming could leave every remaining message in doubt.
-      if delivery.reply is :unavailable(_) | :unconfirmed(_) { break }
+  for at, notice in due {
+    delivery = deliver(notice, first_number + at) catch e {
+      report.journal_failure = "{e}"
+      break
     }
-  } catch e {
-    report.journal_failure = "{e}"
+
+    report.deliveries.push(delivery)
+    if outcome_of(delivery.reply) is some(outcome) {
+      record(:settled(Settlement { number: delivery.attempt.number, outcome })) catch e {
+        report.journal_failure = "{e}"
+      }
+    }
+
+    // Printing can wait on its reader, so it comes once the message is no longer in doubt.
+    report_delivery(delivery)
+    if report.journal_failure is not none { break }
+
+    // A relay that has stopped confirming could leave every remaining message in doubt.
+    if delivery.reply is :unavailable(_) | :unconfirmed(_) { break }
   }
 
   report

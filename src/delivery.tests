@@ -1,3 +1,4 @@
+import system { FakeStdout }
 import ./history { History }
 import ./notices
 import ./samples { book, corridor, delay }
@@ -19,7 +20,7 @@ FakeRelay is Relay {
   fn send(self, _notice: Notice, _message_id: Str) -> Relay.send { :ok(:accepted) }
 }
 
-with Journal = FakeJournal {}, Relay = FakeRelay {}
+with Journal = FakeJournal {}, Relay = FakeRelay {}, Stdout = FakeStdout.new()
 
 // Sends what's still due to ann, bo and cy.
 fn run() -> Report {
@@ -99,6 +100,7 @@ test "a message whose outcome couldn't be recorded ends the run, and is never re
   Journal.room = 1
   expect run().journal_failure == "couldn't write to the journal: the disk is full"
   expect tried() == "ann"
+  expect Stdout.out.utf8() == "Sent message 1 to ann@example.com\n"
 
   Journal.room = none
   _ = run()

@@ -1,8 +1,8 @@
 // The journal's file, which has a line of JSON for each entry.
 import io
 import json
+import ./coordinator { warn }
 import ./history { Entry, History }
-import ./warnings { warn }
 
 pub port Journal {
   // The entry is on the disk when this returns :ok.

@@ -4,7 +4,8 @@ import error
 import io
 import settings
 import ./alerts { find_alerts }
-import ./delivery { Relay, deliver_all, record, report_delivery, warn_unconfirmed }
+import ./coordinator { warn }
+import ./delivery { Relay, deliver_all, record, warn_unconfirmed }
 import ./history { History, Outcome, Settlement }
 import ./journal { Journal }
 import ./loading
@@ -12,7 +13,6 @@ import ./messages
 import ./network { Network }
 import ./notices { Notice }
 import ./smtp_relay { Login, Security, SmtpRelay }
-import ./warnings { warn }
 
 // This is the only way to send, so the claims of `send` and `deliver_all` cover every message.
 claim never uses Relay except [deliver_all]
@@ -146,7 +146,6 @@ fn send(folder: Path, relay: SmtpRelay) -> Exit {
   due = due_notices(network, history)
   report = with Journal = take file, Relay = relay { deliver_all(due, history.next_number()) }
 
-  for delivery in report.deliveries { report_delivery(delivery) }
   if report.journal_failure is some(reason) { warn(reason) }
   sent_count = report.deliveries.count(delivery => delivery.reply is :accepted)
   Console.print("Sent {sent_count.with_commas()} of {count_messages(due.size)}.")
