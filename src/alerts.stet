@@ -32,7 +32,8 @@ fn alert_for(network: Network, history: History, id: Id<Consignment>) -> Alert? 
   // No message tells of goods that are on schedule. So the coordinator hears of them exactly when
   // their consignee was last told anything other than the scheduled arrival.
   claim every owner: Id<Consignee> {
-    if network.owners.owner_of(id) == owner and notices.change_of(network, id) is none {
+    if network.owners.owner_of(id) == owner
+        and notices.forecast_of(network, id).revision.is_on_schedule() {
       consignee = network.consignees.at(owner)
       booking = network.consignments.at(id)
       last_leg = network.timetable.legs.at(booking.legs[booking.legs.size - 1])
@@ -46,8 +47,9 @@ fn alert_for(network: Network, history: History, id: Id<Consignment>) -> Alert? 
   }
 
   name = network.consignments.at(id).name
-  if notices.change_of(network, id) is some(change) {
-    broken = try change.broken.last()
+  forecast = notices.forecast_of(network, id)
+  if not forecast.revision.is_on_schedule() {
+    broken = try forecast.broken.last()
     return if broken.rebooked is none { :stranded(name, broken) } else { none }
   }
 

@@ -48,7 +48,7 @@ fn deliver(notice: Notice, number: Int) -> Delivery {
     consignee: notice.consignee.code,
     email: notice.consignee.mailbox.address.as_str(),
     message_id: "{uuid.v4(Random.bytes(16))}",
-    revisions: notice.changes.map(change => change.revision),
+    revisions: notice.changes.map(change => change.forecast.revision),
   }
 
   record(:sending(attempt))
@@ -86,7 +86,7 @@ pub fn deliver_all(due: [Notice], first_number: Int) -> Report {
       and entry is :sending(attempt)
       and attempt.message_id == message_id
       and attempt.consignee == notice.consignee.code
-      and attempt.revisions == notice.changes.map(change => change.revision)
+      and attempt.revisions == notice.changes.map(change => change.forecast.revision)
   }
 
   // The notices go to the relay in order, each at most once, and the report has its replies.

@@ -29,7 +29,7 @@ fn run() -> Report {
   delay(edit network, "ab1", 60)
   history = copy Journal.history
   deliver_all(
-    notices.all_notices(network).filter_map(notice => history.news_in(notice)),
+    notices.all_outlooks(network).filter_map(outlook => history.news_in(outlook)),
     history.next_number(),
   )
 }
@@ -52,7 +52,7 @@ test "each journal entry is written before its message is sent" (
       and entry is :sending(attempt)
       and attempt.message_id == message_id
       and attempt.consignee == notice.consignee.code
-      and attempt.revisions == notice.changes.map(change => change.revision)
+      and attempt.revisions == notice.changes.map(change => change.forecast.revision)
   }
 }
 

@@ -1,6 +1,7 @@
 // What the journal's entries say that each consignee has been told.
 import json { Json }
-import ./notices { Change, Notice, Revision }
+import ./notices { Change, Forecast, Notice, Outlook, Revision }
+import ./times { Minute }
 
 part proofs/history
 
@@ -127,39 +128,49 @@ pub fn History.last_told(self, consignee: Text, consignment: Text) -> Revision? 
   mentions.last_where(mention => @messages[mention.message].outcome != :unsent)?.revision
 }
 
-// This is the arrival that the consignee was last given, whatever the schedule was then.
-pub spec fn History.expects(self, consignee: Text, revision: Revision) -> Bool {
-  last_word(@messages, consignee, revision.consignment) is some(told)
-    and told.revised == revision.revised
+// The arrival that the consignee was last given, whatever the schedule was then, or else the
+// scheduled one. It's none if they were told that it isn't known.
+spec fn History.expected_arrival(self, consignee: Text, revision: Revision) -> Minute? {
+  told = last_word(@messages, consignee, revision.consignment) else return revision.scheduled
+  told.revised
 }
 
 pub fn History.is_news(self, consignee: Text, revision: Revision) -> Bool {
-  told = @last_told(consignee, revision.consignment) else return true
+  told = @last_told(consignee, revision.consignment) else return not revision.is_on_schedule()
   told.revised != revision.revised
 }
 
-// Returns the part of a notice that its consignee hasn't been told, or none if there's nothing new.
-pub fn History.news_in(self, notice: Notice) -> Notice? {
+// Returns the part of an outlook that its consignee hasn't been told, or none if nothing is new.
+pub fn History.news_in(self, outlook: Outlook) -> Notice? {
   // Nobody is told the same arrival twice running, and any other arrival is news.
   claim if result is some(news) {
-    news.consignee == notice.consignee
+    news.consignee == outlook.consignee
       and not news.changes.is_empty()
       and every change in news.changes {
-        notice.changes.has(change) and not @expects(notice.consignee.code, change.revision)
+        revision = change.forecast.revision
+        outlook.forecasts.has(change.forecast)
+          and @expected_arrival(outlook.consignee.code, revision) != revision.revised
       }
   }
 
-  claim every change in notice.changes {
-    if not @expects(notice.consignee.code, change.revision) {
-      result is some(news) and news.changes.has(change)
+  claim every forecast in outlook.forecasts {
+    revision = forecast.revision
+    if not revision.is_on_schedule()
+        and @expected_arrival(outlook.consignee.code, revision) != revision.revised {
+      result is some(news) and any change in news.changes { change.forecast == forecast }
     }
   }
 
-  claim if notice.has_no_repeats() and result is some(news) { news.has_no_repeats() }
+  claim if outlook.has_no_repeats() and result is some(news) { news.has_no_repeats() }
 
-  changes = notice.changes.filter(change => @is_news(notice.consignee.code, change.revision))
+  code = outlook.consignee.code
+  changes = outlook.forecasts
+    .filter(
+      forecast => not forecast.revision.is_on_schedule() and @is_news(code, forecast.revision)
+    )
+    .map(forecast => Change { forecast })
   if changes.is_empty() { return none }
-  Notice { consignee: notice.consignee, changes }
+  Notice { consignee: outlook.consignee, changes }
 }
 
 pub fn History.unconfirmed(self) -> List<Attempt> {
@@ -168,32 +179,34 @@ pub fn History.unconfirmed(self) -> List<Attempt> {
   @messages.filter(message => message.outcome is none).map(message => message.attempt)
 }
 
-// Nobody is mailed twice. Once a run has recorded the news in a notice, a rerun finds nothing more
-// in it, whether the message was confirmed or the run was cut off, and whoever else was mailed.
+// Nobody is mailed twice. Once a run has recorded the news in an outlook, a rerun finds nothing
+// more in it, whether the message was confirmed or the run was cut off, and whoever else was
+// mailed.
 pub proof fn recorded_news_is_not_repeated(
   earlier: History,
   later: History,
-  notice: Notice,
+  outlook: Outlook,
   news: Notice,
   at: Int,
 ) {
-  require notice.has_no_repeats(), earlier.news_in(notice) == news
+  require outlook.has_no_repeats(), earlier.news_in(outlook) == news
   require earlier.messages.is_prefix_of(later.messages),
     earlier.messages.size <= at < later.messages.size
   require later.messages[at].reaches(news.consignee.code)
-  require later.messages[at].attempt.revisions == news.changes.map(change => change.revision)
+  require later.messages[at].attempt.revisions
+    == news.changes.map(change => change.forecast.revision)
   require every other in earlier.messages.size..later.messages.size {
-    other == at or not later.messages[other].reaches(notice.consignee.code)
+    other == at or not later.messages[other].reaches(outlook.consignee.code)
   }
 
-  claim later.news_in(notice) is none
+  claim later.news_in(outlook) is none
 
-  spec code = notice.consignee.code
+  spec code = outlook.consignee.code
   others_leave_last_word(later.messages, earlier.messages.size, at, code)
   others_leave_last_word(later.messages, at + 1, later.messages.size, code)
-  prove every change in notice.changes {
-    last_word(later.messages[..at + 1], code, change.revision.consignment) is some(told)
-      and told.revised == change.revision.revised
+  prove every change in news.changes {
+    revision = change.forecast.revision
+    last_word(later.messages[..at + 1], code, revision.consignment) == revision
   }
 }
 
@@ -201,19 +214,19 @@ pub proof fn recorded_news_is_not_repeated(
 pub proof fn unsent_news_stays_due(
   earlier: History,
   later: History,
-  notice: Notice,
+  outlook: Outlook,
   change: Change,
 ) {
   require earlier.messages.is_prefix_of(later.messages)
   require every at in earlier.messages.size..later.messages.size {
-    not later.messages[at].reaches(notice.consignee.code)
+    not later.messages[at].reaches(outlook.consignee.code)
   }
 
-  claim if earlier.news_in(notice) is some(news) and news.changes.has(change) {
-    later.news_in(notice) is some(still) and still.changes.has(change)
+  claim if earlier.news_in(outlook) is some(news) and news.changes.has(change) {
+    later.news_in(outlook) is some(still) and still.changes.has(change)
   }
 
   others_leave_last_word(
-    later.messages, earlier.messages.size, later.messages.size, notice.consignee.code,
+    later.messages, earlier.messages.size, later.messages.size, outlook.consignee.code,
   )
 }

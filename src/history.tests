@@ -1,9 +1,6 @@
 import ./notices
-import ./times { Minute }
 
-fn bolts_at(arrival: Minute?) -> Revision {
-  notices.revise("bolts", 100, arrival) else panic("the test's arrivals are late")
-}
+fn bolts_at(arrival: Minute?) -> Revision { notices.revise("bolts", 100, arrival) }
 
 fn sending(number: Int, revision: Revision) -> Entry {
   :sending(Attempt {

@@ -80,18 +80,18 @@ fn read_relay(options: Notify) -> SmtpRelay {
 }
 
 fn due_notices(network: Network, history: History) -> List<Notice> {
-  // What's due is the news in each notice, no more and no less.
+  // What's due is the news in each outlook, no more and no less.
   claim every due in result {
-    any notice in notices.all_notices(network) { history.news_in(notice) == due }
+    any outlook in notices.all_outlooks(network) { history.news_in(outlook) == due }
   }
 
-  claim every notice in notices.all_notices(network) {
-    if history.news_in(notice) is some(due) { result.has(due) }
+  claim every outlook in notices.all_outlooks(network) {
+    if history.news_in(outlook) is some(due) { result.has(due) }
   }
 
   claim notices.is_one_each(result)
 
-  notices.all_notices(network).filter_map(notice => history.news_in(notice))
+  notices.all_outlooks(network).filter_map(outlook => history.news_in(outlook))
 }
 
 fn count_messages(count: Int) -> Text { count.with_noun("message", "messages") }

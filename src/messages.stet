@@ -4,7 +4,7 @@ import ./times
 
 pub fn subject(notice: Notice) -> Text {
   if notice.changes is [change] {
-    return "Revised arrival for consignment {change.revision.consignment}"
+    return "Revised arrival for consignment {change.forecast.revision.consignment}"
   }
 
   "Revised arrivals for {notice.changes.size} consignments"
@@ -20,16 +20,18 @@ fn describe_connection(broken: BrokenConnection) -> Text {
 }
 
 fn describe_change(change: Change) -> Text {
-  revision = change.revision
-  revised = revision.revised.map(minute => times.format(minute, change.offset)) else "not known yet"
+  forecast = change.forecast
+  revision = forecast.revision
+  revised =
+    revision.revised.map(minute => times.format(minute, forecast.offset)) else "not known yet"
   var lines: List<Text> = [
-    "Consignment {revision.consignment} to {change.destination}",
-    "Scheduled arrival: {times.format(revision.scheduled, change.offset)}",
+    "Consignment {revision.consignment} to {forecast.destination}",
+    "Scheduled arrival: {times.format(revision.scheduled, forecast.offset)}",
     "Revised arrival:   {revised}",
   ]
 
-  for broken in change.broken { lines.push(describe_connection(broken)) }
-  if change.late_last_leg is some(leg) {
+  for broken in forecast.broken { lines.push(describe_connection(broken)) }
+  if forecast.late_last_leg is some(leg) {
     lines.push("The last leg, {leg.name}, is {leg.delay.with_noun("minute", "minutes")} late")
   }
 

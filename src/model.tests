@@ -2,6 +2,7 @@
 import random
 import ./loading
 import ./notices
+import ./samples { first_notices }
 
 const hub_count = 5
 const owner_count = 3
@@ -130,23 +131,23 @@ pub fn World.expected_messages(self) -> List<(Text, List<Line>)> {
 }
 
 fn line_of(change: notices.Change) -> Line {
-  revision = change.revision
+  revision = change.forecast.revision
   (
     revision.consignment,
     revision.scheduled,
     revision.revised,
-    change.broken.map(broken => broken.hub),
+    change.forecast.broken.map(broken => broken.hub),
   )
 }
 
 test "the notices are those of a plain model" (seed: u64) {
   world = random_world(seed)
-  found: List<(Text, List<Line>)> = notices.all_notices(loading.load(world.files()))
+  found: List<(Text, List<Line>)> = first_notices(loading.load(world.files()))
     .map(notice => ("{notice.consignee.mailbox.address.as_str()}", notice.changes.map(line_of)))
   expect found == world.expected_messages()
 }
 
 test "with no delays, nobody gets a notice" (seed: u64) {
   files = loading.Files { ..random_world(seed).files(), delays: "leg,minutes_late\n" }
-  expect notices.all_notices(loading.load(files)).is_empty()
+  expect first_notices(loading.load(files)).is_empty()
 }

@@ -1,4 +1,4 @@
-// Finds the consignments whose arrival has changed, and gathers them by consignee.
+// Forecasts each consignment's arrival, and gathers the forecasts by consignee.
 import idmap { Id }
 import json { Json }
 import time
@@ -13,15 +13,17 @@ pub type Revision {
   pub readonly scheduled: Minute,
   pub readonly revised: Minute?,
 }
-  // A revised arrival is always later than the scheduled one.
-  claim if @revised is some(revised) { revised > @scheduled }
+  // A revised arrival is never earlier than the scheduled one.
+  claim if @revised is some(revised) { revised >= @scheduled }
 
 pub Revision is Json
+
+pub fn Revision.is_on_schedule(self) -> Bool { @revised == @scheduled }
 
 pub data BrokenConnection { hub: Text, missed: Text, rebooked: Text? }
 
 // A revision, and the reasons for it.
-pub data Change {
+pub data Forecast {
   revision: Revision,
   destination: Text,
   offset: time.Offset,  // of the destination's clocks
@@ -29,12 +31,22 @@ pub data Change {
   late_last_leg: Leg?,
 }
 
+// The forecasts of all of one consignee's consignments, whether or not they're news.
+pub data Outlook { consignee: Consignee, forecasts: List<Forecast> }
+
+// A forecast that's news to its consignee.
+pub data Change { forecast: Forecast }
+
 // The contents of one consignee's message.
 pub data Notice { consignee: Consignee, changes: List<Change> }
 
 // No consignment is listed twice.
+pub spec fn Outlook.has_no_repeats(self) -> Bool {
+  @forecasts.all_distinct(forecast => forecast.revision.consignment)
+}
+
 pub spec fn Notice.has_no_repeats(self) -> Bool {
-  @changes.all_distinct(change => change.revision.consignment)
+  @changes.all_distinct(change => change.forecast.revision.consignment)
 }
 
 // No consignee has two of these notices, and no notice lists a consignment twice.
@@ -43,17 +55,13 @@ pub spec fn is_one_each(notices: [Notice]) -> Bool {
     and every notice in notices { notice.has_no_repeats() }
 }
 
-// Returns none if the arrival stands. That includes goods that a faster replacement brings early.
-pub fn revise(consignment: Str, scheduled: Minute, arrival: Minute?) -> Revision? {
-  claim (result is none) == (arrival is some(minute) and minute <= scheduled)
-  claim if result is some(revision) {
-    revision.consignment == consignment
-      and revision.scheduled == scheduled
-      and revision.revised == arrival
-  }
+// The scheduled arrival stands for goods that a faster replacement brings early.
+pub fn revise(consignment: Str, scheduled: Minute, arrival: Minute?) -> Revision {
+  claim result.consignment == consignment and result.scheduled == scheduled
+  claim result.is_on_schedule() == (arrival is some(minute) and minute <= scheduled)
+  claim result.is_on_schedule() or result.revised == arrival
 
-  if arrival is some(minute) and minute <= scheduled { return none }
-  Revision { consignment, scheduled, revised: arrival }
+  Revision { consignment, scheduled, revised: arrival.map(minute => max(minute, scheduled)) }
 }
 
 spec fn leg_at(timetable: Timetable, ids: [Id<Leg>], step: Int) -> Leg? {
@@ -115,14 +123,12 @@ fn broken_connections(
   broken
 }
 
-// Returns none if the consignment's arrival hasn't changed.
-pub fn change_of(network: Network, id: Id<Consignment>) -> Change? {
+pub fn forecast_of(network: Network, id: Id<Consignment>) -> Forecast {
   require network.consignments.has(id)
-  claim if result is some(change) {
-    change.revision.consignment == network.consignments.at(id).name
-  }
+  claim result.revision.consignment == network.consignments.at(id).name
 
-  // There's a change exactly when the goods are stranded, or their last ride ends behind schedule.
+  // Stranded goods have no arrival. Others arrive with their last ride, but never ahead of
+  // schedule.
   claim {
     legs = network.timetable.legs
     plan = network.consignments.at(id).legs
@@ -130,26 +136,23 @@ pub fn change_of(network: Network, id: Id<Consignment>) -> Change? {
     scheduled = legs.at(plan[plan.size - 1]).arrives
     last = legs.at(taken[taken.size - 1])
     is_stranded = taken.size < plan.size
-    match result {
-      none => not is_stranded and last.arrives + last.delay <= scheduled
-      some(change) => change.revision.scheduled == scheduled and match change.revision.revised {
-        none => is_stranded
-        some(revised) => not is_stranded and revised == last.arrives + last.delay
-      }
+    result.revision.scheduled == scheduled and match result.revision.revised {
+      none => is_stranded
+      some(revised) => not is_stranded and revised == max(last.arrives + last.delay, scheduled)
     }
   }
 
-  // The change names the destination, each connection that broke, and a last leg that's late.
-  claim if result is some(change) {
+  // The forecast names the destination, each connection that broke, and a last leg that's late.
+  claim {
     legs = network.timetable.legs
     plan = network.consignments.at(id).legs
     taken = journeys.rides(network.timetable, plan)
     planned = legs.at(plan[plan.size - 1])
     last = legs.at(taken[taken.size - 1])
-    lists_broken(change.broken, network.timetable, plan, taken, min(taken.size + 1, plan.size))
-      and change.destination == planned.route.to.name
-      and change.offset == planned.arrival_offset
-      and change.late_last_leg
+    lists_broken(result.broken, network.timetable, plan, taken, min(taken.size + 1, plan.size))
+      and result.destination == planned.route.to.name
+      and result.offset == planned.arrival_offset
+      and result.late_last_leg
         == if taken.size == plan.size and last.delay > 0 { last } else { none }
   }
 
@@ -157,7 +160,7 @@ pub fn change_of(network: Network, id: Id<Consignment>) -> Change? {
   claim if every leg in network.consignments.at(id).legs {
     network.timetable.legs.at(leg).delay == 0
   } {
-    result is none
+    result.revision.revised == result.revision.scheduled
   }
 
   timetable = network.timetable
@@ -167,8 +170,8 @@ pub fn change_of(network: Network, id: Id<Consignment>) -> Change? {
   last_leg = rides.get(booked.size - 1).map(ride => timetable.legs.at(ride))
   arrival = last_leg.map(leg => leg.late_arrival())
 
-  Change {
-    revision: try revise(network.consignments.at(id).name, planned.arrives, arrival),
+  Forecast {
+    revision: revise(network.consignments.at(id).name, planned.arrives, arrival),
     destination: planned.route.to.name,
     offset: planned.arrival_offset,
     broken: broken_connections(timetable, booked, rides),
@@ -176,78 +179,40 @@ pub fn change_of(network: Network, id: Id<Consignment>) -> Change? {
   }
 }
 
-// Returns none if none of this consignee's arrivals has changed.
-pub fn notice_for(network: Network, owner: Id<Consignee>) -> Notice? {
+pub fn outlook_for(network: Network, owner: Id<Consignee>) -> Outlook {
   require network.consignees.has(owner)
 
-  // A notice goes to its consignee, is never empty, and has nothing of anyone else's.
-  claim if result is some(notice) {
-    notice.consignee == network.consignees.at(owner)
-      and not notice.changes.is_empty()
-      and every change in notice.changes {
-        any id in network.owners.members_of(owner) {
-          network.owners.owner_of(id) == owner and change_of(network, id) == change
-        }
-      }
-  }
-
-  // None of the consignee's changes is left out.
-  claim every id: Id<Consignment> {
-    if network.owners.owner_of(id) == owner and change_of(network, id) is some(change) {
-      result is some(notice) and notice.changes.has(change)
+  // An outlook is its consignee's, and has nothing of anyone else's.
+  claim result.consignee == network.consignees.at(owner) and every forecast in result.forecasts {
+    any id in network.owners.members_of(owner) {
+      network.owners.owner_of(id) == owner and forecast_of(network, id) == forecast
     }
   }
 
-  claim if result is some(notice) { notice.has_no_repeats() }
+  // None of the consignee's consignments is left out.
+  claim every id: Id<Consignment> {
+    if network.owners.owner_of(id) == owner { result.forecasts.has(forecast_of(network, id)) }
+  }
 
-  ids = network.owners.members_of(owner)
-  changes = ids.filter_map(id => change_of(network, id))
-  proof distinct_values(
-    ids.map(id => change_of(network, id)),
-    changes,
-    change => change.revision.consignment,
-  )
-  if changes.is_empty() { return none }
-  Notice { consignee: network.consignees.at(owner), changes }
+  claim result.has_no_repeats()
+
+  Outlook {
+    consignee: network.consignees.at(owner),
+    forecasts: network.owners.members_of(owner).map(id => forecast_of(network, id)),
+  }
 }
 
-pub fn all_notices(network: Network) -> List<Notice> {
-  claim every notice in result {
-    any owner in network.consignees.by_id.ids() { notice_for(network, owner) == notice }
+pub fn all_outlooks(network: Network) -> List<Outlook> {
+  claim every outlook in result {
+    any owner in network.consignees.by_id.ids() { outlook_for(network, owner) == outlook }
   }
 
   claim every owner: Id<Consignee> {
-    if network.consignees.has(owner) and notice_for(network, owner) is some(notice) {
-      result.has(notice)
-    }
+    if network.consignees.has(owner) { result.has(outlook_for(network, owner)) }
   }
 
-  claim is_one_each(result)
+  claim result.all_distinct(outlook => outlook.consignee.code)
+    and every outlook in result { outlook.has_no_repeats() }
 
-  ids = network.consignees.by_id.ids()
-  notices = ids.filter_map(id => notice_for(network, id))
-  proof distinct_values(
-    ids.map(id => notice_for(network, id)),
-    notices,
-    notice => notice.consignee.code,
-  )
-
-  notices
-}
-
-// If no two of these optionals have the same key, then nor do the values that are in them.
-proof fn distinct_values<T: Exact>(optionals: [T?], values: [T], key: fn(T) -> Text) {
-  require identical(values, optionals.filter_map(optional => optional))
-  require every later in 0..optionals.size {
-    every earlier in 0..later {
-      if optionals[earlier] is some(a) and optionals[later] is some(b) { key(a) != key(b) }
-    }
-  }
-
-  claim values.all_distinct(key)
-
-  if optionals.size > 0 {
-    rest = optionals[..optionals.size - 1]
-    distinct_values(rest, rest.filter_map(optional => optional), key)
-  }
+  network.consignees.by_id.ids().map(id => outlook_for(network, id))
 }

@@ -1,10 +1,11 @@
-import ./samples { book, corridor, delay, leg, network_of }
+import ./samples { book, corridor, delay, first_notices, leg, network_of }
 
 fn summary(network: Network) -> Text {
-  lines = all_notices(network).map(notice => {
+  lines = first_notices(network).map(notice => {
     arrivals = notice.changes.map(change => {
-      revised = change.revision.revised.map(minute => "{minute}") else "stranded"
-      "{change.revision.consignment} {change.revision.scheduled}>{revised}"
+      revision = change.forecast.revision
+      revised = revision.revised.map(minute => "{minute}") else "stranded"
+      "{revision.consignment} {revision.scheduled}>{revised}"
     })
 
     "{notice.consignee.code}: {arrivals.join(", ")}"
@@ -26,11 +27,11 @@ test "each consignee gets one notice, of their own changed consignments" {
   expect summary(network) == "ann: bolts 380>580, nuts 100>121; bo: tea 250>450"
 }
 
-test "a change names every hub where a connection broke" {
+test "a forecast names every hub where a connection broke" {
   var network = corridor()
   bolts = book(edit network, "bolts", "ann", "ab1 bc1 cd1")
   delay(edit network, "ab1", 21)
-  expect change_of(network, bolts)?.broken == [
+  expect forecast_of(network, bolts).broken == [
     BrokenConnection { hub: "B", missed: "bc1", rebooked: "bc2" },
     BrokenConnection { hub: "C", missed: "cd1", rebooked: "cd2" },
   ]
@@ -41,7 +42,7 @@ test "stranded goods have no arrival, and no broken connections beyond their hub
   bolts = book(edit network, "bolts", "ann", "ab1 bc1 cd1")
   delay(edit network, "ab1", 500)
   expect summary(network) == "ann: bolts 380>stranded"
-  expect change_of(network, bolts)?.broken
+  expect forecast_of(network, bolts).broken
     == [BrokenConnection { hub: "B", missed: "bc1", rebooked: none }]
 }
 

@@ -1,8 +1,10 @@
 // Short ways to build a network in a test. Every hub needs 30 minutes for a transfer.
 import idmap { Id }
 import smtp
+import ./history { History }
 import ./loading { Files }
 import ./network { Consignee, Consignment, Network }
+import ./notices { Notice }
 import ./times { Minute, Minutes }
 import ./timetable { Hub, Leg, Route, Timetable }
 
@@ -54,6 +56,11 @@ pub fn book(edit network: Network, name: Str, owner: Str, legs: Str) -> Id<Consi
 
 pub fn delay(edit network: Network, name: Str, minutes: Minutes) {
   expect network.report_delay(leg_id(network, name), minutes)
+}
+
+// The notices that are due if nobody has been told anything yet.
+pub fn first_notices(network: Network) -> List<Notice> {
+  notices.all_outlooks(network).filter_map(outlook => History.new().news_in(outlook))
 }
 
 // The files in example/.
