@@ -140,6 +140,18 @@ pub fn History.is_news(self, consignee: Text, revision: Revision) -> Bool {
   told.revised != revision.revised
 }
 
+fn History.change_for(self, consignee: Text, forecast: Forecast) -> Change {
+  revision = forecast.revision
+  Change {
+    forecast,
+    corrects: if revision.is_on_schedule() {
+      @last_told(consignee, revision.consignment)
+    } else {
+      none
+    },
+  }
+}
+
 // Returns the part of an outlook that its consignee hasn't been told, or none if nothing is new.
 pub fn History.news_in(self, outlook: Outlook) -> Notice? {
   // Nobody is told the same arrival twice running, and any other arrival is news.
@@ -154,21 +166,29 @@ pub fn History.news_in(self, outlook: Outlook) -> Notice? {
   }
 
   claim every forecast in outlook.forecasts {
-    revision = forecast.revision
-    if not revision.is_on_schedule()
-        and @expected_arrival(outlook.consignee.code, revision) != revision.revised {
+    if @expected_arrival(outlook.consignee.code, forecast.revision) != forecast.revision.revised {
       result is some(news) and any change in news.changes { change.forecast == forecast }
+    }
+  }
+
+  // News of goods that are on schedule, and no other, quotes the last word that it corrects.
+  claim if result is some(news) {
+    every change in news.changes {
+      revision = change.forecast.revision
+      if revision.revised == revision.scheduled {
+        change.corrects is some(told)
+          and told == last_word(@messages, outlook.consignee.code, revision.consignment)
+      } else {
+        change.corrects is none
+      }
     }
   }
 
   claim if outlook.has_no_repeats() and result is some(news) { news.has_no_repeats() }
 
-  code = outlook.consignee.code
   changes = outlook.forecasts
-    .filter(
-      forecast => not forecast.revision.is_on_schedule() and @is_news(code, forecast.revision)
-    )
-    .map(forecast => Change { forecast })
+    .filter(forecast => @is_news(outlook.consignee.code, forecast.revision))
+    .map(forecast => @change_for(outlook.consignee.code, forecast))
   if changes.is_empty() { return none }
   Notice { consignee: outlook.consignee, changes }
 }

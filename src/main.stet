@@ -19,7 +19,7 @@ claim never uses Relay except [deliver_all]
 claim never uses network except [deliver_all]
 claim never uses deliver_all except [send]
 
-// Tells consignees when a delay changes the arrival of their goods.
+// Tells consignees when the arrival of their goods changes.
 data Options { command: Command }
 
 type Command =
@@ -97,7 +97,7 @@ fn due_notices(network: Network, history: History) -> List<Notice> {
 fn count_messages(count: Int) -> Text { count.with_noun("message", "messages") }
 
 fn warn_coordinator(network: Network, history: History) {
-  for alert in find_alerts(network, history) { warn(alert.describe()) }
+  for alert in find_alerts(network) { warn(alert.describe()) }
   for attempt in history.unconfirmed() { warn_unconfirmed(attempt) }
 }
 

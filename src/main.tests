@@ -448,46 +448,98 @@ test "the coordinator is warned of stranded goods, and their consignee is told o
   })
 }
 
-test "a withdrawn delay mails nobody, and warns the coordinator" with scenarios {
+fn body_of(mail: OutgoingCall) -> Text { mail.body.replace("\r\n", "\n") }
+
+test "a withdrawn delay mails one correction, and only to those who were told" with scenarios {
   with_example(() => {
-    set_delays("T8,10")
     _ = notify()
-    set_delays("T8,10\nT8,0")
-    expect notify() == CommandResult {
-      stdout: "Sent 0 of 0 messages.\n",
-      stderr: "delay-notifier: C-104 is back on schedule, but Jura Tea was last told that it's late\n",
-    }
+    set_delays(each("V7,90\nV7,0", ""))
+    rerun = notify()
+    expect rerun.exit_code == 0 and rerun.stderr == ""
+    expect mails()[3].header("subject") == "Revised arrival for consignment C-103"
+    expect body_of(mails()[3]) == """
+      Dear Ruhr Bürobedarf,
+
+      The arrival of this consignment has changed.
+
+      Consignment C-103 to Duisburg
+        Last advised:      Thu 2027-01-07 20:00 UTC+01:00
+        Revised arrival:   Thu 2027-01-07 14:00 UTC+01:00
+
+      """
+
+    expect notify() == CommandResult { stdout: "Sent 0 of 0 messages.\n" }
+    expect recipients() == "{both} {both}"
   })
 }
 
-test "a new booking warns the coordinator, unless it arrives when its consignee was told"
-    with scenarios {
+test "a new booking is corrected, unless it arrives when its consignee was told" with scenarios {
   with_example(() => {
     _ = notify()
     set_delays("")
-    write_file("work/consignments.csv", "consignment,consignee,legs\nC-103,ruhr,V7\n")
-    expect notify().stderr
-      == "delay-notifier: C-103 is now scheduled for Thu 2027-01-07 06:00 UTC+01:00, but "
-        + "Ruhr Bürobedarf was last told that its arrival is Thu 2027-01-07 20:00 UTC+01:00\n"
-
-    write_file("work/consignments.csv", "consignment,consignee,legs\nC-103,ruhr,V7 R7b\n")
+    set_consignments("C-103,ruhr,V7 R7b")
     expect notify() == CommandResult { stdout: "Sent 0 of 0 messages.\n" }
+
+    set_consignments("C-103,ruhr,V7")
+    expect notify().stderr == ""
+    expect body_of(mails()[2]).ends_with("""
+      Consignment C-103 to Rotterdam
+        Last advised:      Thu 2027-01-07 20:00 UTC+01:00
+        Revised arrival:   Thu 2027-01-07 06:00 UTC+01:00
+
+      """)
   })
 }
 
-test "stranded goods that are booked anew warn the coordinator, since nobody is mailed"
-    with scenarios {
+test "a new timetable is corrected at its own offset" with scenarios {
+  with_example(() => {
+    _ = notify()
+    set_delays("")
+    set_consignments("C-103,ruhr,V7 R7a")
+    write_file("work/legs.csv", example_files().legs.replace("07 14:00+01:00", "08 09:00-05:00"))
+    expect notify().stderr == ""
+    expect body_of(mails()[2]).ends_with("""
+      Consignment C-103 to Duisburg
+        Last advised:      Thu 2027-01-07 14:00 UTC-05:00
+        Revised arrival:   Fri 2027-01-08 09:00 UTC-05:00
+
+      """)
+  })
+}
+
+test "stranded goods that are booked anew get their arrival" with scenarios {
   with_example(() => {
     set_delays("R7a,2000")
     _ = notify()
 
     charter = "X1,Charter,Duisburg,Basel,2027-01-09 08:00+01:00,2027-01-09 16:00+01:00\n"
     write_file("work/legs.csv", example_files().legs + charter)
-    write_file("work/consignments.csv", "consignment,consignee,legs\nC-104,jura,V7 R7a X1\n")
-    expect notify() == CommandResult {
-      stdout: "Sent 0 of 0 messages.\n",
-      stderr: "delay-notifier: C-104 is now scheduled for Sat 2027-01-09 16:00 UTC+01:00, but "
-        + "Jura Tea was last told that its arrival isn't known\n",
+    set_consignments("C-104,jura,V7 R7a X1")
+    expect notify()
+      == CommandResult { stdout: "Sent message 4 to orders@jura.example\nSent 1 of 1 message.\n" }
+
+    expect body_of(mails()[3]).ends_with("""
+      Consignment C-104 to Basel
+        Last advised:      not known yet
+        Revised arrival:   Sat 2027-01-09 16:00 UTC+01:00
+
+      """)
+  })
+}
+
+test "whatever fails, a correction is mailed once, or its doubt is reported" with scenarios {
+  with_example(() => {
+    _ = notify()
+    set_delays("V7,90\nV7,0")
+    _ = simulate(() => notify())
+    rerun = notify()
+    expect mails()[2..].all(mail => mail.body.contains("Last advised"))
+    for address in both.words() {
+      count = mails()[2..].count(mail => recipient(mail) == address)
+      expect count == 1
+        or (count == 0
+          and rerun.exit_code == 1
+          and rerun.stderr.contains("{address} may not have been sent"))
     }
   })
 }

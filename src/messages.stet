@@ -1,5 +1,6 @@
 // The words of a consignee's message.
-import ./notices { BrokenConnection, Change, Notice }
+import time
+import ./notices { BrokenConnection, Change, Notice, Revision }
 import ./times
 
 pub fn subject(notice: Notice) -> Text {
@@ -19,31 +20,44 @@ fn describe_connection(broken: BrokenConnection) -> Text {
   "Connection broken at {broken.hub}: missed {broken.missed}, {outcome}"
 }
 
+fn describe_arrival(revision: Revision, offset: time.Offset) -> Text {
+  revision.revised.map(minute => times.format(minute, offset)) else "not known yet"
+}
+
 fn describe_change(change: Change) -> Text {
   forecast = change.forecast
   revision = forecast.revision
-  revised =
-    revision.revised.map(minute => times.format(minute, forecast.offset)) else "not known yet"
   var lines: List<Text> = [
     "Consignment {revision.consignment} to {forecast.destination}",
-    "Scheduled arrival: {times.format(revision.scheduled, forecast.offset)}",
-    "Revised arrival:   {revised}",
+    match change.corrects {
+      some(told) => "Last advised:      {describe_arrival(told, forecast.offset)}"
+      none => "Scheduled arrival: {times.format(revision.scheduled, forecast.offset)}"
+    },
+    "Revised arrival:   {describe_arrival(revision, forecast.offset)}",
   ]
 
   for broken in forecast.broken { lines.push(describe_connection(broken)) }
-  if forecast.late_last_leg is some(leg) {
+  if change.corrects is none and forecast.late_last_leg is some(leg) {
     lines.push("The last leg, {leg.name}, is {leg.delay.with_noun("minute", "minutes")} late")
   }
 
   lines.join("\n  ")
 }
 
+fn opening(changes: [Change]) -> Text {
+  goods = if changes.size == 1 { "this consignment" } else { "these consignments" }
+  if changes.any(change => change.corrects is not none) {
+    "The arrival of {goods} has changed."
+  } else {
+    "A delay has changed the arrival of {goods}."
+  }
+}
+
 pub fn body(notice: Notice) -> Text {
-  count = if notice.changes.size == 1 { "this consignment" } else { "these consignments" }
   """
     Dear {notice.consignee.mailbox.name},
 
-    A delay has changed the arrival of {count}.
+    {opening(notice.changes)}
 
     {notice.changes.map(describe_change).join("\n\n")}
 

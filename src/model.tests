@@ -113,15 +113,19 @@ fn World.travel(self, booking: Booking) -> (Int?, List<Text>) {
 // A consignment, its old and new arrivals, and the hubs where a connection broke.
 pub type Line = (Text, Int, Int?, List<Text>)
 
-pub fn World.expected_messages(self) -> List<(Text, List<Line>)> {
+pub fn is_late(line: Line) -> Bool { line.2 != line.1 }
+
+// Each owner's address, and a line for each of their consignments that `is_wanted` accepts.
+pub fn World.lines_by_owner(self, is_wanted: fn(Line) -> Bool) -> List<(Text, List<Line>)> {
   var messages = List<(Text, List<Line>)>()
   for owner in 0..owner_count {
     var lines = List<Line>()
     for at, booking in @bookings {
       scheduled = @trips[booking.trips[booking.trips.size - 1]].arrives
       (arrival, hubs) = @travel(booking)
-      is_late = arrival.map(minute => minute > scheduled) else true
-      if booking.owner == owner and is_late { lines.push(("C{at}", scheduled, arrival, hubs)) }
+      is_early = arrival is some(minute) and minute < scheduled
+      line: Line = ("C{at}", scheduled, if is_early { scheduled } else { arrival }, hubs)
+      if booking.owner == owner and is_wanted(line) { lines.push(line) }
     }
 
     if not lines.is_empty() { messages.push(("{owner}@example.com", lines)) }
@@ -144,7 +148,7 @@ test "the notices are those of a plain model" (seed: u64) {
   world = random_world(seed)
   found: List<(Text, List<Line>)> = first_notices(loading.load(world.files()))
     .map(notice => ("{notice.consignee.mailbox.address.as_str()}", notice.changes.map(line_of)))
-  expect found == world.expected_messages()
+  expect found == world.lines_by_owner(is_late)
 }
 
 test "with no delays, nobody gets a notice" (seed: u64) {

@@ -6,7 +6,7 @@ import server/scenarios {
   write_file,
 }
 import ./main
-import ./model { Line, World, random_world }
+import ./model { Line, World, is_late, random_world }
 
 const morning_count = 12
 
@@ -44,24 +44,22 @@ fn Desk.told(self) -> Map<Text, Int?> {
 
 fn Desk.due(self) -> List<Letter> {
   told = @told()
-  @world.expected_messages()
-    .map(((to, lines)) => Letter {
-      to,
-      lines: lines.filter(line => told.get(line.0) != some(line.2)),
+  @world
+    .lines_by_owner(line => if told.get(line.0) is some(last) {
+      last != line.2
+    } else {
+      is_late(line)
     })
-    .filter(letter => not letter.lines.is_empty())
+    .map(((to, lines)) => Letter { to, lines })
 }
 
 // Returns how each of a run's warnings begins, in order.
 fn Desk.warnings(self) -> List<Text> {
-  late = @world.expected_messages().flat_map(((_, lines)) => lines)
+  stranded = @world.lines_by_owner(line => line.2 is none).flat_map(((_, lines)) => lines)
   var warnings = List<Text>()
   for at in 0..@world.bookings.size {
-    name = "C{at}"
-    match late.first_where(line => line.0 == name) {
-      some((_, _, none, hubs)) => warnings.push("{name} is stranded at {hubs[hubs.size - 1]}:")
-      some(_) => {}
-      none => if @told().has(name) { warnings.push("{name} is back on schedule") }
+    if stranded.first_where(line => line.0 == "C{at}") is some((name, _, _, hubs)) {
+      warnings.push("{name} is stranded at {hubs[hubs.size - 1]}:")
     }
   }
 
@@ -74,15 +72,24 @@ fn Desk.warnings(self) -> List<Text> {
   warnings
 }
 
-fn clock(minute: Int) -> Text { "Thu 1970-01-01 00:{minute.zero_pad(2)} UTC" }
+fn clock(arrival: Int?) -> Text {
+  arrival.map(minute => "Thu 1970-01-01 00:{minute.zero_pad(2)} UTC") else "not known yet"
+}
 
 // Returns the facts that the spec asks a message to give.
-fn Letter.facts(self) -> List<Text> {
-  var facts: List<Text> = [@to]
-  for (name, scheduled, revised, hubs) in @lines {
+fn Letter.facts(self, told: Map<Text, Int?>) -> List<Text> {
+  var facts: List<Text> = [@to, if @lines.all(is_late) { "A delay" } else { "The arrival" }]
+  for line in @lines {
+    (name, scheduled, revised, hubs) = line
     facts.push(name)
-    facts.push("Scheduled arrival: {clock(scheduled)}")
-    facts.push("Revised arrival:   {revised.map(clock) else "not known yet"}")
+    facts.push(
+      if is_late(line) {
+        "Scheduled arrival: {clock(scheduled)}"
+      } else {
+        "Last advised:      {clock(told.get(name) else panic("only what was told is corrected"))}"
+      }
+    )
+    facts.push("Revised arrival:   {clock(revised)}")
     facts.extend(hubs)
   }
 
@@ -92,8 +99,9 @@ fn Letter.facts(self) -> List<Text> {
 fn facts_in(mail: OutgoingCall) -> List<Text> {
   var facts: List<Text> = [mail.text.words().get(1) else panic("it follows MAIL")]
   for line in mail.body.lines() {
+    if line.contains("has changed") { facts.push(line.words().list()[..2].join(" ")) }
     if line.strip_prefix("Consignment ") is some(rest) { facts.push(rest.cut(' ').0) }
-    if line.contains(" arrival: ") { facts.push(line.trim()) }
+    if line.contains(" arrival: ") or line.contains(" advised: ") { facts.push(line.trim()) }
     if line.strip_prefix("  Connection broken at ") is some(rest) { facts.push(rest.cut(':').0) }
   }
 
@@ -137,7 +145,7 @@ fn Desk.check_run(edit self, relay: Relay) {
   due = @due()
   tried = due.first_items(if relay.ends_run { 1 } else { due.size })
   taken = if relay.takes_mail { tried } else { [] }
-  expect start.outgoing_calls("MAIL").map(facts_in) == taken.map(letter => letter.facts())
+  expect start.outgoing_calls("MAIL").map(facts_in) == taken.map(letter => letter.facts(@told()))
 
   for letter in tried { @letters.push(Letter { ..letter, fate: relay.fate }) }
   is_everyone_told = @due().is_empty() and @letters.all(letter => letter.fate is not :in_doubt)

@@ -34,8 +34,9 @@ pub data Forecast {
 // The forecasts of all of one consignee's consignments, whether or not they're news.
 pub data Outlook { consignee: Consignee, forecasts: List<Forecast> }
 
-// A forecast that's news to its consignee.
-pub data Change { forecast: Forecast }
+// A forecast that's news to its consignee. If the goods are on schedule, it's a correction, and
+// `corrects` is what the consignee was last told.
+pub data Change { forecast: Forecast, corrects: Revision? }
 
 // The contents of one consignee's message.
 pub data Notice { consignee: Consignee, changes: List<Change> }
