@@ -1,24 +1,60 @@
-// Finds the consignments that need the coordinator, since no message can put them right.
+// Finds the missed connections, each of which needs the coordinator, whatever has been mailed.
 import idmap { Id }
+import ./journeys
 import ./network { Consignment, Network }
 import ./notices { BrokenConnection }
 
-// Goods that are stranded.
-pub data Alert { consignment: Text, broken: BrokenConnection }
+// A consignment that has to be rebooked, or is stranded.
+pub data Alert { consignment: Text, broken: List<BrokenConnection> }
 
-pub fn Alert.describe(self) -> Text {
-  "{@consignment} is stranded at {@broken.hub}: no departure follows {@broken.missed} in time"
+// A line for each missed leg that has a replacement.
+pub fn Alert.rebookings(self) -> Text {
+  var lines = ""
+  for broken in @broken {
+    leg = broken.rebooked else continue
+    lines.add("Rebook {@consignment} at {broken.hub}: missed {broken.missed}, take {leg}\n")
+  }
+
+  lines
+}
+
+// Returns none unless the goods are stranded.
+pub fn Alert.warning(self) -> Text? {
+  broken = try @broken.first_where(each => each.rebooked is none)
+  "{@consignment} is stranded at {broken.hub}: no departure follows {broken.missed} in time"
 }
 
 fn alert_for(network: Network, id: Id<Consignment>) -> Alert? {
   require network.consignments.has(id)
 
+  // An alert has just the connections that broke, in travel order.
+  claim if result is some(alert) {
+    alert.consignment == network.consignments.at(id).name
+      and alert.broken == notices.forecast_of(network, id).broken
+  }
+
+  // Every leg that the goods take in place of a booked one is in it, even if they arrive on time.
+  // So is the leg that they miss where they're stranded.
+  claim {
+    legs = network.timetable.legs
+    plan = network.consignments.at(id).legs
+    taken = journeys.rides(network.timetable, plan)
+    every step in 0..min(taken.size + 1, plan.size) {
+      if taken.get(step) != plan[step] {
+        result is some(alert) and any broken in alert.broken {
+          broken.missed == legs.at(plan[step]).name
+            and broken.rebooked == taken.get(step).map(ride => legs.at(ride).name)
+        }
+      }
+    }
+  }
+
   forecast = notices.forecast_of(network, id)
-  broken = try forecast.broken.last()
-  if broken.rebooked is not none { return none }
-  Alert { consignment: forecast.revision.consignment, broken }
+  if forecast.broken.is_empty() { return none }
+  Alert { consignment: forecast.revision.consignment, broken: take forecast.broken }
 }
 
+// The alerts are in the order that the consignments were booked.
 pub fn find_alerts(network: Network) -> List<Alert> {
   // No consignment is passed over.
   claim every id: Id<Consignment> {

@@ -4,7 +4,7 @@ import error
 import io
 import settings
 import ./alerts { find_alerts }
-import ./coordinator { warn }
+import ./coordinator { show, warn }
 import ./delivery { Relay, deliver_all, record, warn_unconfirmed }
 import ./history { History, Outcome, Settlement }
 import ./journal { Journal }
@@ -96,8 +96,12 @@ fn due_notices(network: Network, history: History) -> List<Notice> {
 
 fn count_messages(count: Int) -> Text { count.with_noun("message", "messages") }
 
-fn warn_coordinator(network: Network, history: History) {
-  for alert in find_alerts(network) { warn(alert.describe()) }
+fn brief_coordinator(network: Network, history: History) {
+  alerts = find_alerts(network)
+  rebookings = alerts.map(alert => alert.rebookings()).join("")
+  if not rebookings.is_empty() { show("{rebookings}\n") }
+
+  for warning in alerts.filter_map(alert => alert.warning()) { warn(warning) }
   for attempt in history.unconfirmed() { warn_unconfirmed(attempt) }
 }
 
@@ -107,7 +111,7 @@ fn dry_run(folder: Path) -> Exit {
 
   network = read_network(folder)
   history = journal.peek(folder)
-  warn_coordinator(network, history)
+  brief_coordinator(network, history)
 
   due = due_notices(network, history)
   for notice in due { Console.print(messages.preview(notice)) }
@@ -119,6 +123,12 @@ fn send(folder: Path, relay: SmtpRelay) -> Exit {
   // The journal's lock comes first. Otherwise a run that's held up could mail the delays that it
   // read after another run has mailed newer ones, and the next run would mail the newer ones again.
   claim before read_network(_) { journal.open returned _ }
+
+  // The coordinator has this folder's rebookings before anything is sent.
+  claim before deliver_all(_, _) {
+    last read_network(folder) returned network
+      and any brief_coordinator(briefed, _) returned _ { identical(briefed, network) }
+  }
 
   // A run delivers once, and delivers just what's due by this folder's files and journal.
   claim deliver_all.calls.size <= 1
@@ -141,7 +151,7 @@ fn send(folder: Path, relay: SmtpRelay) -> Exit {
 
   (file, history) = journal.open(folder)
   network = read_network(folder)
-  warn_coordinator(network, history)
+  brief_coordinator(network, history)
 
   due = due_notices(network, history)
   report = with Journal = take file, Relay = relay { deliver_all(due, history.next_number()) }

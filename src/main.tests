@@ -32,10 +32,20 @@ fn set_delays(rows: Str) { write_file("work/delays.csv", "leg,minutes_late\n{row
 
 const dry = "notify work --dry-run"
 
+// Every `notify` on the example's own files starts with these.
+const rebookings = """
+  Rebook C-101 at Rotterdam: missed R7a, take R7b
+  Rebook C-101 at Duisburg: missed T7, take T8
+  Rebook C-103 at Rotterdam: missed R7a, take R7b
+  Rebook C-104 at Rotterdam: missed R7a, take R7b
+
+
+  """
+
 test "a dry run prints each affected consignee's message" with scenarios {
   with_example(() => {
     expect run_command(dry) == CommandResult {
-      stdout: """
+      stdout: rebookings + """
         To: Alpen Werkzeug AG <goods@alpen.example>
         Subject: Revised arrivals for 2 consignments
 
@@ -131,7 +141,7 @@ test "the mail is what the dry run showed, and a rerun sends no more" with scena
     expect recipients() == "" and read_file("work/journal.jsonl") is none
 
     expect notify() == CommandResult {
-      stdout: """
+      stdout: rebookings + """
         Sent message 1 to goods@alpen.example
         Sent message 2 to lager@ruhr.example
         Sent 2 of 2 messages.
@@ -146,8 +156,9 @@ test "the mail is what the dry run showed, and a rerun sends no more" with scena
       )
     }
 
-    expect notify() == CommandResult { stdout: "Sent 0 of 0 messages.\n" }
-    expect run_command(dry) == CommandResult { stdout: "Dry run: 0 messages would be sent.\n" }
+    expect notify() == CommandResult { stdout: "{rebookings}Sent 0 of 0 messages.\n" }
+    expect run_command(dry)
+      == CommandResult { stdout: "{rebookings}Dry run: 0 messages would be sent.\n" }
     expect recipients() == both
   })
 }
@@ -203,7 +214,7 @@ test "consignees who share an address get a message each, and a new address repe
     expect mails().map(mail => mail.body.contains("C-103")) == [false, true]
 
     set_consignees("goods@alpen.example", "lager@ruhr.example")
-    expect notify() == CommandResult { stdout: "Sent 0 of 0 messages.\n" }
+    expect notify() == CommandResult { stdout: "{rebookings}Sent 0 of 0 messages.\n" }
   })
 }
 
@@ -267,7 +278,7 @@ test "what a relay that's down couldn't take is sent by the next run" with scena
     set_peer("smtp", :down)
     expect notify() == CommandResult {
       exit_code: 1,
-      stdout: "Sent 0 of 2 messages.\n",
+      stdout: "{rebookings}Sent 0 of 2 messages.\n",
       stderr: "delay-notifier: message 1 to goods@alpen.example failed: connection refused\n",
     }
 
@@ -281,8 +292,10 @@ test "a message's result is shown while the relay is still slow with the next" w
   with_example(() => {
     set_peer("smtp", :slow(1m))
     process = start_command(notify_command(), has_piped_output: true)
-    expect process.wait_for_exit(90s) is none
-    expect process.stdout().ends_with("Sent message 1 to goods@alpen.example\n")
+    expect process.wait_for_exit(30s) is none
+    expect process.stdout() == rebookings
+    expect process.wait_for_exit(1m) is none
+    expect process.stdout() == "{rebookings}Sent message 1 to goods@alpen.example\n"
     expect process.wait_for_exit(1m) == 0
   })
 }

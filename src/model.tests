@@ -83,31 +83,47 @@ pub fn World.files(self) -> loading.Files {
 }
 
 // Waits at the hub a minute at a time, until something on the same route leaves.
-fn World.wait_for(self, missed: Trip, ready_at: Int) -> Trip? {
+fn World.wait_for(self, missed: Trip, ready_at: Int) -> Int? {
   for now in ready_at..day_length {
     leaving =
       @trips.filter(trip => (trip.from, trip.line, trip.departs) == (missed.from, missed.line, now))
-    if leaving.min_by(trip => trip.arrives + trip.delay) is some(trip) { return trip }
+    if leaving.min_by(trip => trip.arrives + trip.delay) is some(trip) { return @trips.find(trip) }
   }
 
   none
 }
 
-// Returns the arrival, and the hubs where a connection broke.
-fn World.travel(self, booking: Booking) -> (Int?, List<Text>) {
-  var now = 0, hubs = List<Text>()
+data Miss { hub: Text, missed: Int, taken: Int? }
+
+// Returns the arrival, and the connections that broke.
+fn World.travel(self, booking: Booking) -> (Int?, List<Miss>) {
+  var now = 0, misses = List<Miss>()
   for step, at in booking.trips {
     var trip = copy @trips[at]
     ready_at = now + @transfer_times[trip.from]
     if step > 0 and ready_at > trip.departs {
-      hubs.push("H{trip.from}")
-      trip = @wait_for(trip, ready_at) else return (none, hubs)
+      taken = @wait_for(trip, ready_at)
+      misses.push(Miss { hub: "H{trip.from}", missed: at, taken })
+      trip = @trips[taken else return (none, misses)]
     }
 
     now = trip.arrives + trip.delay
   }
 
-  (now, hubs)
+  (now, misses)
+}
+
+pub fn World.rebookings(self) -> Text {
+  var lines = ""
+  for at, booking in @bookings {
+    for miss in @travel(booking).1 {
+      if miss.taken is some(taken) {
+        lines.add("Rebook C{at} at {miss.hub}: missed {miss.missed}, take {taken}\n")
+      }
+    }
+  }
+
+  if lines.is_empty() { "" } else { "{lines}\n" }
 }
 
 // A consignment, its old and new arrivals, and the hubs where a connection broke.
@@ -122,7 +138,8 @@ pub fn World.lines_by_owner(self, is_wanted: fn(Line) -> Bool) -> List<(Text, Li
     var lines = List<Line>()
     for at, booking in @bookings {
       scheduled = @trips[booking.trips[booking.trips.size - 1]].arrives
-      (arrival, hubs) = @travel(booking)
+      (arrival, misses) = @travel(booking)
+      hubs = misses.map(miss => miss.hub)
       is_early = arrival is some(minute) and minute < scheduled
       line: Line = ("C{at}", scheduled, if is_early { scheduled } else { arrival }, hubs)
       if booking.owner == owner and is_wanted(line) { lines.push(line) }

@@ -126,9 +126,16 @@ fn Desk.settle(edit self, edit rng: random.Rng) {
   @letters[at].fate = fate
 }
 
+fn Desk.check_rebookings(self, output: Str) {
+  rebookings = @world.rebookings()
+  expect output.starts_with(rebookings)
+  expect ["To: ", "Dry run: ", "Sent "].any(start => output[rebookings.size..].starts_with(start))
+}
+
 fn Desk.check_dry_run(self) {
   result = run_command("notify work --dry-run")
   expect result.exit_code == 0
+  @check_rebookings(result.stdout)
   expect result.stdout.lines().filter(line => line.starts_with("To: ")).join("\n")
     == @due().map(letter => "To: Owner <{letter.to}>").join("\n")
 
@@ -141,6 +148,7 @@ fn Desk.check_run(edit self, relay: Relay) {
   set_peer("smtp", response_of(relay), optional: true)
   start = scenarios.checkpoint()
   result = run_command("notify work --relay {mail_relay_address("smtp")} --from desk@a.example")
+  @check_rebookings(result.stdout)
 
   due = @due()
   tried = due.first_items(if relay.ends_run { 1 } else { due.size })

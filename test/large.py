@@ -41,4 +41,5 @@ output = subprocess.run([os.environ["PROGRAM"], "notify", ".", "--dry-run"],
                         check=True, stdout=subprocess.PIPE, text=True).stdout
 print(f"the dry run took {time.monotonic() - start:.1f} s")
 assert output.endswith(f"Dry run: {CONSIGNEES:,} messages would be sent.\n")
+assert output.count("Rebook ") == 3 * CONSIGNMENTS
 assert output.count("Connection broken") == 3 * CONSIGNMENTS
