@@ -1,0 +1,178 @@
+// Dry runs of changed copies of example/, on the journal that a run before the change has left.
+import server/scenarios { CommandResult, run_command }
+import ./loading { Files }
+import ./main
+import ./samples { example_files }
+
+// These entries are as the release before corrections wrote them. They hold what the example mails.
+const to_alpen = `{"entry":"sending","number":1,"at":"2027-01-07T06:00:00Z","consignee":"alpen","email":"goods@alpen.example","message_id":"a","revisions":[{"consignment":"C-101","scheduled":29989320,"revised":29990760},{"consignment":"C-102","scheduled":29988300,"revised":29988390}]}`
+const to_ruhr = `{"entry":"sending","number":2,"at":"2027-01-07T06:00:00Z","consignee":"ruhr","email":"lager@ruhr.example","message_id":"b","revisions":[{"consignment":"C-103","scheduled":29988780,"revised":29989140}]}`
+
+fn settled(number: Int, outcome: Str) -> Text {
+  "\{\"entry\":\"settled\",\"number\":{number},\"outcome\":\"{outcome}\"\}"
+}
+
+fn all_sent(first: Str, second: Str) -> List<Text> {
+  [first, settled(1, "sent"), second, settled(2, "sent")]
+}
+
+// `legs` and `delays` are added to the example's rows, and `consignments` replaces them.
+fn changed(legs: Str = "", consignments: Str? = none, delays: Str = "") -> Files {
+  example = example_files()
+  Files {
+    ..example,
+    legs: example.legs + legs,
+    consignments: consignments.map(rows => "consignment,consignee,legs\n{rows}")
+      else example.consignments,
+    delays: example.delays + delays,
+  }
+}
+
+fn check_dry_run(sheets: Files, entries: [Text], stdout: Str, stderr: Str = "") {
+  journal = entries.join("\n") + "\n"
+  files: [(Str, [u8])] = [
+    ("work/hubs.csv", sheets.hubs),
+    ("work/legs.csv", sheets.legs),
+    ("work/consignees.csv", sheets.consignees),
+    ("work/consignments.csv", sheets.consignments),
+    ("work/delays.csv", sheets.delays),
+    ("work/journal.jsonl", journal),
+  ]
+
+  scenarios.run(main.main, autostart: false, files: files, () => {
+    expect run_command("notify work --dry-run") == CommandResult { stdout, stderr }
+  })
+}
+
+const ruhr_correction = """
+  To: Ruhr Bürobedarf <lager@ruhr.example>
+  Subject: Revised arrival for consignment C-103
+
+  Dear Ruhr Bürobedarf,
+
+  The arrival of this consignment has changed.
+
+  Consignment C-103 to Duisburg
+    Last advised:      Thu 2027-01-07 20:00 UTC+01:00
+    Revised arrival:   Thu 2027-01-07 14:00 UTC+01:00
+  """
+
+test "a changed schedule alone isn't news" with scenarios {
+  consignments = "C-101,alpen,V7 R7a T7\nC-102,alpen,V7\nC-103,ruhr,V7 R7b\nC-104,jura,V7 R7a T8\n"
+  check_dry_run(
+    changed(consignments: consignments, delays: "R7b,30\n"),
+    all_sent(to_alpen, to_ruhr.replace("29989140", "29989170")),
+    """
+      Rebook C-101 at Rotterdam: missed R7a, take R7b
+      Rebook C-101 at Duisburg: missed T7, take T8
+      Rebook C-104 at Rotterdam: missed R7a, take R7b
+
+      Dry run: 0 messages would be sent.
+
+      """,
+  )
+}
+
+test "a correction and a late arrival share a message" with scenarios {
+  check_dry_run(changed(delays: "V7,60\n"), all_sent(to_alpen, to_ruhr), """
+    To: Alpen Werkzeug AG <goods@alpen.example>
+    Subject: Revised arrivals for 2 consignments
+
+    Dear Alpen Werkzeug AG,
+
+    The arrival of these consignments has changed.
+
+    Consignment C-101 to Basel
+      Last advised:      Fri 2027-01-08 23:00 UTC+01:00
+      Revised arrival:   Thu 2027-01-07 23:00 UTC+01:00
+
+    Consignment C-102 to Rotterdam
+      Scheduled arrival: Thu 2027-01-07 06:00 UTC+01:00
+      Revised arrival:   Thu 2027-01-07 07:00 UTC+01:00
+      The last leg, V7, is 60 minutes late
+
+    {ruhr_correction}
+
+    Dry run: 2 messages would be sent.
+
+    """)
+}
+
+test "a message in doubt is corrected, and one that's unsent isn't" with scenarios {
+  check_dry_run(
+    changed(delays: "V7,0\n"),
+    [to_alpen, settled(1, "unsent"), to_ruhr],
+    """
+      {ruhr_correction}
+
+      Dry run: 1 message would be sent.
+
+      """,
+    "delay-notifier: message 2 to lager@ruhr.example may not have been sent. Look for b in the "
+      + "relay's log, and record the answer with `settle`.\n",
+  )
+}
+
+test "stranded goods have their earlier rebookings, and aren't news twice" with scenarios {
+  stranded_alpen = `{"entry":"sending","number":1,"at":"2027-01-07T06:00:00Z","consignee":"alpen","email":"goods@alpen.example","message_id":"a","revisions":[{"consignment":"C-101","scheduled":29989320,"revised":null}]}`
+  stranded_jura = `{"entry":"sending","number":2,"at":"2027-01-07T06:00:00Z","consignee":"jura","email":"orders@jura.example","message_id":"b","revisions":[{"consignment":"C-104","scheduled":29990760,"revised":null}]}`
+  check_dry_run(
+    changed(
+      legs: "X9,Charter,Duisburg,Basel,2027-01-09 08:00+01:00,2027-01-09 15:00+01:00\n",
+      consignments: "C-101,alpen,V7 R7a T8\nC-104,jura,V7 R7a X9\n",
+      delays: "R7b,1200\n",
+    ),
+    all_sent(stranded_alpen, stranded_jura),
+    """
+      Rebook C-101 at Rotterdam: missed R7a, take R7b
+      Rebook C-104 at Rotterdam: missed R7a, take R7b
+
+      To: Jura Tea <orders@jura.example>
+      Subject: Revised arrival for consignment C-104
+
+      Dear Jura Tea,
+
+      The arrival of this consignment has changed.
+
+      Consignment C-104 to Basel
+        Last advised:      not known yet
+        Revised arrival:   Sat 2027-01-09 15:00 UTC+01:00
+        Connection broken at Rotterdam: missed R7a, rebooked on R7b
+
+      Dry run: 1 message would be sent.
+
+      """,
+    "delay-notifier: C-101 is stranded at Duisburg: no departure follows T8 in time\n",
+  )
+}
+
+test "a faster replacement is corrected to the scheduled arrival, without its own delay"
+    with scenarios {
+  check_dry_run(
+    changed(
+      legs: "R7x,Rhine shuttle,Rotterdam,Duisburg,2027-01-07 11:00+01:00,2027-01-07 13:30+01:00\n",
+      consignments: "C-104,jura,V7 R7a\nC-103,ruhr,V7 R7a\n",
+      delays: "R7x,10\n",
+    ),
+    [to_ruhr.replace(`"number":2`, `"number":1`), settled(1, "sent")],
+    """
+      Rebook C-104 at Rotterdam: missed R7a, take R7x
+      Rebook C-103 at Rotterdam: missed R7a, take R7x
+
+      {ruhr_correction}
+        Connection broken at Rotterdam: missed R7a, rebooked on R7x
+
+      Dry run: 1 message would be sent.
+
+      """,
+  )
+}
+
+test "rebookings that are all written back leave nothing to say" with scenarios {
+  consignments = "C-101,alpen,V7 R7b T8\nC-102,alpen,V7\nC-103,ruhr,V7 R7b\nC-104,jura,V7 R7b T8\n"
+  check_dry_run(
+    changed(consignments: consignments),
+    all_sent(to_alpen, to_ruhr),
+    "Dry run: 0 messages would be sent.\n",
+  )
+}
