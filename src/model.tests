@@ -24,7 +24,7 @@ fn random_trip(edit rng: random.Rng) -> Trip {
   }
 }
 
-fn World.random_booking(self, edit rng: random.Rng) -> Booking {
+pub fn World.random_booking(self, edit rng: random.Rng) -> Booking {
   var trips: List<Int> = [rng.below(@trips.size)]
   while rng.below(5) > 0 {
     inbound = @trips[trips[trips.size - 1]]
@@ -113,6 +113,17 @@ fn World.travel(self, booking: Booking) -> (Int?, List<Miss>) {
   (now, misses)
 }
 
+// The booking with each of its rebookings written in, or as it is if the goods are stranded.
+pub fn World.written_back(self, booking: Booking) -> Booking {
+  var trips = copy booking.trips
+  for miss in @travel(booking).1 {
+    step = booking.trips.find(miss.missed) else panic("only a booked trip is missed")
+    trips[step] = miss.taken else return booking
+  }
+
+  Booking { ..booking, trips }
+}
+
 pub fn World.rebookings(self) -> Text {
   var lines = ""
   for at, booking in @bookings {
@@ -132,9 +143,10 @@ pub type Line = (Text, Int, Int?, List<Text>)
 pub fn is_late(line: Line) -> Bool { line.2 != line.1 }
 
 // Each owner's address, and a line for each of their consignments that `is_wanted` accepts.
-pub fn World.lines_by_owner(self, is_wanted: fn(Line) -> Bool) -> List<(Text, List<Line>)> {
+pub fn World.lines_by_owner(self, is_wanted: fn(Text, Line) -> Bool) -> List<(Text, List<Line>)> {
   var messages = List<(Text, List<Line>)>()
   for owner in 0..owner_count {
+    to = "{owner}@example.com"
     var lines = List<Line>()
     for at, booking in @bookings {
       scheduled = @trips[booking.trips[booking.trips.size - 1]].arrives
@@ -142,10 +154,10 @@ pub fn World.lines_by_owner(self, is_wanted: fn(Line) -> Bool) -> List<(Text, Li
       hubs = misses.map(miss => miss.hub)
       is_early = arrival is some(minute) and minute < scheduled
       line: Line = ("C{at}", scheduled, if is_early { scheduled } else { arrival }, hubs)
-      if booking.owner == owner and is_wanted(line) { lines.push(line) }
+      if booking.owner == owner and is_wanted(to, line) { lines.push(line) }
     }
 
-    if not lines.is_empty() { messages.push(("{owner}@example.com", lines)) }
+    if not lines.is_empty() { messages.push((to, lines)) }
   }
 
   messages
@@ -165,7 +177,7 @@ test "the notices are those of a plain model" (seed: u64) {
   world = random_world(seed)
   found: List<(Text, List<Line>)> = first_notices(loading.load(world.files()))
     .map(notice => ("{notice.consignee.mailbox.address.as_str()}", notice.changes.map(line_of)))
-  expect found == world.lines_by_owner(is_late)
+  expect found == world.lines_by_owner((_, line) => is_late(line))
 }
 
 test "with no delays, nobody gets a notice" (seed: u64) {

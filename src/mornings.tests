@@ -1,12 +1,13 @@
-// Runs the real main through a series of mornings, with changing delays, a relay that fails, power
-// cuts and `settle`. After each, it compares the mail with a plain model of who has been told what.
+// Runs the real main through a series of mornings, with changing delays, bookings and timetables, a
+// relay that fails, power cuts and `settle`. After each, it compares the mail with a plain model of
+// who has been told what.
 import random
 import server/scenarios {
   Checkpoint, OutgoingCall, PeerResponse, mail_relay_address, power_loss, run_command, set_peer,
   write_file,
 }
 import ./main
-import ./model { Line, World, is_late, random_world }
+import ./model { Booking, Line, World, is_late, random_world }
 
 const morning_count = 12
 
@@ -32,30 +33,33 @@ data Letter { to: Text, lines: List<Line>, fate: Fate = :in_doubt }
 // The coordinator's desk. `letters` has every message that a run has tried to send.
 data Desk { world: World, delay_rows: Text, letters: List<Letter> = [] }
 
-// Returns the arrival that each consignment's owner was last given, as far as anyone knows.
-fn Desk.told(self) -> Map<Text, Int?> {
-  var told = Map<Text, Int?>()
+// The arrival that was last given, by address and consignment.
+type Told = Map<(Text, Text), Int?>
+
+// A message counts unless it's known to be unsent.
+fn Desk.told(self) -> Told {
+  var told: Told = Map()
   for letter in @letters.filter(each => each.fate is not :unsent) {
-    for (name, _, revised, _) in letter.lines { told[name] = revised }
+    for (name, _, revised, _) in letter.lines { told[(letter.to, name)] = revised }
   }
 
   told
 }
 
+fn is_news(told: Told, to: Text, line: Line) -> Bool {
+  if told.get((to, line.0)) is some(last) { last != line.2 } else { is_late(line) }
+}
+
 fn Desk.due(self) -> List<Letter> {
   told = @told()
   @world
-    .lines_by_owner(line => if told.get(line.0) is some(last) {
-      last != line.2
-    } else {
-      is_late(line)
-    })
+    .lines_by_owner((to, line) => is_news(told, to, line))
     .map(((to, lines)) => Letter { to, lines })
 }
 
 // Returns how each of a run's warnings begins, in order.
 fn Desk.warnings(self) -> List<Text> {
-  stranded = @world.lines_by_owner(line => line.2 is none).flat_map(((_, lines)) => lines)
+  stranded = @world.lines_by_owner((_, line) => line.2 is none).flat_map(((_, lines)) => lines)
   var warnings = List<Text>()
   for at in 0..@world.bookings.size {
     if stranded.first_where(line => line.0 == "C{at}") is some((name, _, _, hubs)) {
@@ -77,7 +81,7 @@ fn clock(arrival: Int?) -> Text {
 }
 
 // Returns the facts that the spec asks a message to give.
-fn Letter.facts(self, told: Map<Text, Int?>) -> List<Text> {
+fn Letter.facts(self, told: Told) -> List<Text> {
   var facts: List<Text> = [@to, if @lines.all(is_late) { "A delay" } else { "The arrival" }]
   for line in @lines {
     (name, scheduled, revised, hubs) = line
@@ -86,7 +90,7 @@ fn Letter.facts(self, told: Map<Text, Int?>) -> List<Text> {
       if is_late(line) {
         "Scheduled arrival: {clock(scheduled)}"
       } else {
-        "Last advised:      {clock(told.get(name) else panic("only what was told is corrected"))}"
+        "Last advised:      {clock(told.get((@to, name)) else panic("it was told"))}"
       }
     )
     facts.push("Revised arrival:   {clock(revised)}")
@@ -115,6 +119,25 @@ fn Desk.report_delay(edit self, edit rng: random.Rng) {
   @world.trips[trip].delay = minutes
   @delay_rows.add("{trip},{minutes}\n")
   write_file("work/delays.csv", @delay_rows)
+}
+
+// Writes the rebookings back, corrects the timetable, books the goods anew or hands them on.
+fn Desk.change_plans(edit self, edit rng: random.Rng) {
+  for at in 0..3 {
+    booking = copy @world.bookings[at]
+    last = booking.trips[booking.trips.size - 1]
+    match rng.below(6) {
+      0 | 1 => @world.bookings[at] = @world.written_back(booking)
+      2 => @world.trips[last].arrives = @world.trips[last].departs + 1
+      3 => @world.bookings[at] = Booking { ..@world.random_booking(edit rng), owner: booking.owner }
+      4 => @world.bookings[at].owner = @world.random_booking(edit rng).owner
+      else => {}
+    }
+  }
+
+  sheets = @world.files()
+  write_file("work/legs.csv", sheets.legs)
+  write_file("work/consignments.csv", sheets.consignments)
 }
 
 // Settles a message that's in doubt if there is one, and otherwise any, as after a bounce.
@@ -176,6 +199,7 @@ test "each morning's mail is that of a plain model" (world_seed: u64, seed: u64)
     var rng = random.new(seed), desk = Desk { world, delay_rows: sheets.delays }
     for _ in 0..morning_count {
       if rng.below(4) > 0 { desk.report_delay(edit rng) }
+      if rng.below(3) == 0 { desk.change_plans(edit rng) }
       if rng.below(3) == 0 { desk.settle(edit rng) }
       if rng.below(4) == 0 { power_loss() }
       desk.check_dry_run()
