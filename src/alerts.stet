@@ -49,9 +49,11 @@ fn alert_for(network: Network, id: Id<Consignment>) -> Alert? {
     }
   }
 
-  forecast = notices.forecast_of(network, id)
-  if forecast.broken.is_empty() { return none }
-  Alert { consignment: forecast.revision.consignment, broken: take forecast.broken }
+  booked = network.booked_legs(id)
+  rides = journeys.rides(network.timetable, booked)
+  broken = notices.broken_connections(network.timetable, booked, rides)
+  if broken.is_empty() { return none }
+  Alert { consignment: network.consignments.at(id).name, broken }
 }
 
 // The alerts are in the order that the consignments were booked.

@@ -1,6 +1,5 @@
 import system { FakeStdout }
 import ./history { History }
-import ./notices
 import ./samples { book, corridor, delay }
 
 type FakeJournal { history: History = History.new(), room: Int? = none }
@@ -28,10 +27,7 @@ fn run() -> Report {
   for owner in ["ann", "bo", "cy"] { _ = book(edit network, "goods of {owner}", owner, "ab1 bc1") }
   delay(edit network, "ab1", 60)
   history = copy Journal.history
-  deliver_all(
-    notices.all_outlooks(network).filter_map(outlook => history.news_in(outlook)),
-    history.next_number(),
-  )
+  deliver_all(history.due_notices(network), history.next_number())
 }
 
 fn tried() -> Text {

@@ -1,5 +1,7 @@
 // What the journal's entries say that each consignee has been told.
+import idmap { Id }
 import json { Json }
+import ./network { Consignee, Network }
 import ./notices { Change, Forecast, Notice, Outlook, Revision }
 import ./times { Minute }
 
@@ -191,6 +193,26 @@ pub fn History.news_in(self, outlook: Outlook) -> Notice? {
     .map(forecast => @change_for(outlook.consignee.code, forecast))
   if changes.is_empty() { return none }
   Notice { consignee: outlook.consignee, changes }
+}
+
+pub fn History.due_notices(self, network: Network) -> List<Notice> {
+  // What's due is the news in each consignee's outlook, no more and no less.
+  claim every due in result {
+    any owner in network.consignees.by_id.ids() {
+      @news_in(notices.outlook_for(network, owner)) == due
+    }
+  }
+
+  claim every owner: Id<Consignee> {
+    if network.consignees.has(owner)
+        and @news_in(notices.outlook_for(network, owner)) is some(due) {
+      result.has(due)
+    }
+  }
+
+  claim notices.is_one_each(result)
+
+  network.consignees.by_id.ids().filter_map(id => @news_in(notices.outlook_for(network, id)))
 }
 
 pub fn History.unconfirmed(self) -> List<Attempt> {

@@ -11,7 +11,6 @@ import ./journal { Journal }
 import ./loading
 import ./messages
 import ./network { Network }
-import ./notices { Notice }
 import ./smtp_relay { Login, Security, SmtpRelay }
 
 // This is the only way to send, so the claims of `send` and `deliver_all` cover every message.
@@ -79,21 +78,6 @@ fn read_relay(options: Notify) -> SmtpRelay {
   SmtpRelay { peer, security: options.tls, login: read_login(options.user), sender }
 }
 
-fn due_notices(network: Network, history: History) -> List<Notice> {
-  // What's due is the news in each outlook, no more and no less.
-  claim every due in result {
-    any outlook in notices.all_outlooks(network) { history.news_in(outlook) == due }
-  }
-
-  claim every outlook in notices.all_outlooks(network) {
-    if history.news_in(outlook) is some(due) { result.has(due) }
-  }
-
-  claim notices.is_one_each(result)
-
-  notices.all_outlooks(network).filter_map(outlook => history.news_in(outlook))
-}
-
 fn count_messages(count: Int) -> Text { count.with_noun("message", "messages") }
 
 fn brief_coordinator(network: Network, history: History) {
@@ -113,7 +97,7 @@ fn dry_run(folder: Path) -> Exit {
   history = journal.peek(folder)
   brief_coordinator(network, history)
 
-  due = due_notices(network, history)
+  due = history.due_notices(network)
   for notice in due { Console.print(messages.preview(notice)) }
   Console.print("Dry run: {count_messages(due.size)} would be sent.")
   :done
@@ -136,7 +120,7 @@ fn send(folder: Path, relay: SmtpRelay) -> Exit {
   claim before deliver_all(due, first_number) {
     last read_network(folder) returned network and any journal.open(opened) returned (_, history) {
       opened == folder
-        and due == due_notices(network, history)
+        and due == history.due_notices(network)
         and first_number == history.next_number()
     }
   }
@@ -153,7 +137,7 @@ fn send(folder: Path, relay: SmtpRelay) -> Exit {
   network = read_network(folder)
   brief_coordinator(network, history)
 
-  due = due_notices(network, history)
+  due = history.due_notices(network)
   report = with Journal = take file, Relay = relay { deliver_all(due, history.next_number()) }
 
   if report.journal_failure is some(reason) { warn(reason) }

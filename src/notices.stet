@@ -103,7 +103,7 @@ spec fn lists_broken(
     and every nth in 0..steps.size { describes(broken[nth], timetable, booked, rides, steps[nth]) }
 }
 
-fn broken_connections(
+pub fn broken_connections(
   timetable: Timetable,
   booked: [Id<Leg>],
   rides: [Id<Leg>],
@@ -201,19 +201,4 @@ pub fn outlook_for(network: Network, owner: Id<Consignee>) -> Outlook {
     consignee: network.consignees.at(owner),
     forecasts: network.owners.members_of(owner).map(id => forecast_of(network, id)),
   }
-}
-
-pub fn all_outlooks(network: Network) -> List<Outlook> {
-  claim every outlook in result {
-    any owner in network.consignees.by_id.ids() { outlook_for(network, owner) == outlook }
-  }
-
-  claim every owner: Id<Consignee> {
-    if network.consignees.has(owner) { result.has(outlook_for(network, owner)) }
-  }
-
-  claim result.all_distinct(outlook => outlook.consignee.code)
-    and every outlook in result { outlook.has_no_repeats() }
-
-  network.consignees.by_id.ids().map(id => outlook_for(network, id))
 }

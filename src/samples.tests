@@ -59,9 +59,7 @@ pub fn delay(edit network: Network, name: Str, minutes: Minutes) {
 }
 
 // The notices that are due if nobody has been told anything yet.
-pub fn first_notices(network: Network) -> List<Notice> {
-  notices.all_outlooks(network).filter_map(outlook => History.new().news_in(outlook))
-}
+pub fn first_notices(network: Network) -> List<Notice> { History.new().due_notices(network) }
 
 // The files in example/.
 pub fn example_files() -> Files {
