@@ -58,7 +58,11 @@ fn alert_for(network: Network, id: Id<Consignment>) -> Alert? {
 
 // The alerts are in the order that the consignments were booked.
 pub fn find_alerts(network: Network) -> List<Alert> {
-  // No consignment is passed over.
+  // No consignment is passed over, and no alert is made up.
+  claim every alert in result {
+    any id in network.consignments.by_id.ids() { alert_for(network, id) == alert }
+  }
+
   claim every id: Id<Consignment> {
     if network.consignments.has(id) and alert_for(network, id) is some(alert) { result.has(alert) }
   }

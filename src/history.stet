@@ -195,24 +195,35 @@ pub fn History.news_in(self, outlook: Outlook) -> Notice? {
   Notice { consignee: outlook.consignee, changes }
 }
 
+fn History.notice_for(self, network: Network, owner: Id<Consignee>) -> Notice? {
+  require network.consignees.has(owner)
+  claim result == @news_in(notices.outlook_for(network, owner))
+
+  @news_in(notices.outlook_for(network, owner))
+}
+
 pub fn History.due_notices(self, network: Network) -> List<Notice> {
   // What's due is the news in each consignee's outlook, no more and no less.
   claim every due in result {
-    any owner in network.consignees.by_id.ids() {
-      @news_in(notices.outlook_for(network, owner)) == due
-    }
+    any owner in network.consignees.by_id.ids() { @notice_for(network, owner) == due }
   }
 
   claim every owner: Id<Consignee> {
-    if network.consignees.has(owner)
-        and @news_in(notices.outlook_for(network, owner)) is some(due) {
+    if network.consignees.has(owner) and @notice_for(network, owner) is some(due) {
       result.has(due)
     }
   }
 
   claim notices.is_one_each(result)
 
-  network.consignees.by_id.ids().filter_map(id => @news_in(notices.outlook_for(network, id)))
+  ids = network.consignees.by_id.ids()
+  due = ids.filter_map(id => @notice_for(network, id))
+  proof distinct_values(
+    ids.map(id => @notice_for(network, id)),
+    due,
+    notice => notice.consignee.code,
+  )
+  due
 }
 
 pub fn History.unconfirmed(self) -> List<Attempt> {
@@ -242,6 +253,14 @@ pub proof fn recorded_news_is_not_repeated(
   }
 
   claim later.news_in(outlook) is none
+
+  // Nobody is left with a wrong arrival, even of goods that the message didn't list.
+  claim every forecast in outlook.forecasts {
+    if last_word(later.messages, outlook.consignee.code, forecast.revision.consignment)
+        is some(told) {
+      told.revised == forecast.revision.revised
+    }
+  }
 
   spec code = outlook.consignee.code
   others_leave_last_word(later.messages, earlier.messages.size, at, code)

@@ -197,8 +197,11 @@ pub fn outlook_for(network: Network, owner: Id<Consignee>) -> Outlook {
 
   claim result.has_no_repeats()
 
-  Outlook {
-    consignee: network.consignees.at(owner),
-    forecasts: network.owners.members_of(owner).map(id => forecast_of(network, id)),
+  ids = network.owners.members_of(owner)
+  forecasts = ids.map(id => forecast_of(network, id))
+  prove every at in 0..ids.size {
+    network.consignments.find(forecasts[at].revision.consignment) == ids[at]
   }
+
+  Outlook { consignee: network.consignees.at(owner), forecasts }
 }

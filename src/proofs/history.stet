@@ -1,4 +1,4 @@
-// Why the index of mentions gives the same answers as the messages themselves.
+// Lemmas, mostly on why the index of mentions gives the same answers as the messages themselves.
 part of history
 
 spec fn mentions_of(revisions: [Revision], message: Size, consignment: Text) -> [Mention] {
@@ -63,4 +63,21 @@ proof fn others_leave_last_word(messages: [Message], from: Int, to: Int, consign
   }
 
   if from < to { others_leave_last_word(messages, from, to - 1, consignee) }
+}
+
+// If no two of these optionals have the same key, then nor do the values that are in them.
+proof fn distinct_values<T: Exact>(optionals: [T?], values: [T], key: fn(T) -> Text) {
+  require identical(values, optionals.filter_map(optional => optional))
+  require every later in 0..optionals.size {
+    every earlier in 0..later {
+      if optionals[earlier] is some(a) and optionals[later] is some(b) { key(a) != key(b) }
+    }
+  }
+
+  claim values.all_distinct(key)
+
+  if optionals.size > 0 {
+    rest = optionals[..optionals.size - 1]
+    distinct_values(rest, rest.filter_map(optional => optional), key)
+  }
 }
