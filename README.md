@@ -12,6 +12,15 @@ The first prints the messages, and the second sends them through a relay on this
 other relay, leave out `--tls off` to require STARTTLS, or give `--tls implicit` for port 465. To
 sign in, add `--user NAME` and put the password in `SMTP_PASSWORD`.
 
+Both start with the rebookings that you have to make with the carriers, even for goods that still
+arrive on time. Each is listed on every run, until you write it into consignments.csv.
+
+    Rebook C-104 at Rotterdam: missed R7a, take R7b
+
+A consignee first hears of a consignment when it's late or stranded. After that they're mailed
+whenever its arrival differs from the one they were last told, so goods that are on schedule again,
+or on a new schedule, get a correction. Each message's result is printed before the next is started.
+
 ## The folder
 It holds five UTF-8 CSV files, as example/ does.
 
@@ -37,7 +46,14 @@ suits one that bounced.
 
 A run that sends exits with 0 if every message that was due has gone out, and 1 if one failed or is
 in doubt. 2 means that a mistake in the options or the files, or another run, kept it from starting.
-Read its warnings even after a 0: they name the consignees whom no message will put right.
+Read its warnings even after a 0: they name the goods that are stranded.
+
+## Limits
+- A name is one consignment for its consignee, so don't use it again. Their next goods would be
+  taken for the earlier ones, and get a correction.
+- Removing a delay's rows while its goods are still listed withdraws it, and mails corrections.
+- A journal that's deleted, cut or replaced by an older copy repeats mail. Nor can it correct an
+  arrival that it has lost.
 
 ## What's proved
 The proofs start from the hubs, legs, bookings and delays once they've been read from the files, and
@@ -53,19 +69,22 @@ Arrivals:
 - Goods leave a booked leg only if the late arrival plus the hub's minimum transfer time passes its
   departure. They then take the same route's first departure that they can make, and are stranded
   only if there's none. Of two that leave together, they take one that really arrives no later.
-- A revised arrival is when the last leg that's taken really arrives, and is always later than the
-  scheduled one. Goods whose booked legs all run on time are never reported late.
+- A revised arrival is when the last leg that's taken really arrives, or the scheduled arrival if
+  that's later. Goods whose booked legs all run on time are never reported late.
+- Every leg that's taken in place of a booked one is found for the coordinator, and so is the one
+  that stranded goods missed. Printing them is only tested.
 
 Messages:
-- A message is never empty, and lists only its consignee's changed consignments, once each. It lists
-  all of them, apart from exactly those that repeat what the consignee was last told.
+- A message is never empty, and lists only its consignee's consignments, once each. It lists exactly
+  those whose arrival differs from the one that the consignee was last told, or from the scheduled
+  one if they've been told nothing.
+- Goods that are on schedule, and no others, are listed as a correction, with what was last told.
 - For each, it has exactly the connections that broke, in travel order, with the hub, the leg that
   was missed and the one that was taken.
 - A run passes each consignee's message to the relay at most once, with that consignee as its only
   recipient. It leaves none out, unless the journal or the relay stops working, and it exits with 0
   only if each was reported as accepted.
-- Goods that are on schedule get no message. If their consignee was last told any other arrival, as
-  when a delay is withdrawn or the goods are booked anew, they're among the coordinator's warnings.
+- Each message's result is passed on for printing once, before the next message is started.
 - A dry run uses no network and writes no file.
 
 The journal:
@@ -74,9 +93,10 @@ The journal:
 - `notify` records a message as unsent only if it was reported as refused, or the relay as
   unavailable.
 - What a consignee was last told of a consignment comes from their latest message about it that
-  isn't recorded as unsent. So once a message is among the entries, confirmed or not, a rerun on the
-  same files has nothing for that consignee. If their latest messages are recorded as unsent, what
-  was due before those is due again.
+  isn't recorded as unsent. So once a message is among the entries, confirmed or not, whatever that
+  consignee was last told of each of their consignments is its present arrival, and a rerun on the
+  same files has nothing for them. If their latest messages are recorded as unsent, what was due
+  before those is due again.
 
 ## What's checked on every call
 A leg has to arrive after it departs, and within the calendar. An id that's passed to the network
@@ -88,10 +108,11 @@ panic.
   on generated networks.
 - That the journal's file gives back every entry that was synced, and that its lock keeps other runs
   out. "Nobody is mailed twice" rests on these too. They're tried with kills, power cuts, disk and
-  network faults, a file that's cut off or wiped at any byte, other line endings, and two runs at once.
-- A message's wording, what a dry run prints, the warning of stranded goods, the printing of any
-  warning, and `settle`. src/mornings.tests compares the mail and the warnings with a plain model,
-  over many mornings of changing delays, refusals, lost replies and settlements.
+  network faults, a file that's cut off or wiped at any byte, other line endings, and two runs at
+  once.
+- A message's wording, the order of the rebookings, all that's printed, and `settle`.
+  src/mornings.tests compares the mail, the rebookings and the warnings with a plain model, over
+  many mornings of changing delays, bookings and timetables, refusals, lost replies and settlements.
 - The conversation with the relay, including TLS and signing in, and whether its answer counts as
   accepted, refused or in doubt. That's tried against a simulated relay and a small local one.
 - Size: slow/largest.sh dry-runs a million consignments on 500,000 legs, in about 15 s.
