@@ -14,6 +14,8 @@ fn recipient(mail: OutgoingCall) -> Text { mail.text.words().get(1) else panic("
 
 fn recipients() -> Text { mails().map(recipient).join(" ") }
 
+fn body_of(mail: OutgoingCall) -> Text { mail.body.replace("\r\n", "\n") }
+
 fn with_example(scene: fn()) {
   example = example_files()
   files: [(Str, [u8])] = [
@@ -151,9 +153,7 @@ test "the mail is what the dry run showed, and a rerun sends no more" with scena
 
     for mail in mails() {
       subject = mail.header("subject")
-      expect preview.contains(
-        "<{recipient(mail)}>\nSubject: {subject}\n\n{mail.body.replace("\r\n", "\n")}"
-      )
+      expect preview.contains("<{recipient(mail)}>\nSubject: {subject}\n\n{body_of(mail)}")
     }
 
     expect notify() == CommandResult { stdout: "{rebookings}Sent 0 of 0 messages.\n" }
@@ -221,7 +221,7 @@ test "consignees who share an address get a message each, and a new address repe
 test "a consignment that changes hands is news to its new consignee alone" with scenarios {
   with_example(() => {
     _ = notify()
-    write_file("work/consignments.csv", "consignment,consignee,legs\nC-103,jura,V7 R7a\n")
+    set_consignments("C-103,jura,V7 R7a")
     expect notify().exit_code == 0
     expect recipients() == "{both} orders@jura.example"
   })
@@ -231,7 +231,7 @@ test "a consignment that changes hands is news to its new consignee alone" with 
 fn notify_with_name(name: Str) -> CommandResult {
   cell = "\"{name.replace("\"", "\"\"")}\""
   write_file("work/consignees.csv", "consignee,name,email\n{cell},{cell},a@b.example\n")
-  write_file("work/consignments.csv", "consignment,consignee,legs\n{cell},{cell},V7\n")
+  set_consignments("{cell},{cell},V7")
   notify()
 }
 
@@ -460,8 +460,6 @@ test "the coordinator is warned of stranded goods, and their consignee is told o
     expect recipients() == "{both} orders@jura.example"
   })
 }
-
-fn body_of(mail: OutgoingCall) -> Text { mail.body.replace("\r\n", "\n") }
 
 test "a withdrawn delay mails one correction, and only to those who were told" with scenarios {
   with_example(() => {

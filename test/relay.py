@@ -81,7 +81,8 @@ class Relay(socketserver.ThreadingTCPServer):
     def __init__(self, tls="off"):
         super().__init__(("127.0.0.1", 0), Session)
         self.tls, self.mails, self.recipient_replies, self.body_replies = tls, [], {}, {}
-        self.stalls_on, self.has_stalled, self.may_go_on = None, threading.Event(), threading.Event()
+        self.stalls_on = None
+        self.has_stalled, self.may_go_on = threading.Event(), threading.Event()
         shutil.rmtree("work", ignore_errors=True)
         shutil.copytree(EXAMPLE, "work", ignore=shutil.ignore_patterns("journal.jsonl"))
         threading.Thread(target=self.serve_forever, daemon=True).start()
