@@ -56,8 +56,8 @@
 - A file that's a link to somewhere outside the folder is refused. The folder itself may be a link.
 - A refused message doesn't hold up the others. A relay that can't be reached, refuses the login or
   leaves a message in doubt ends the run, and the next run sends the rest.
-- A relay that goes silent before a message's body has ended fails only that message, after 5
-  minutes.
+- A relay that has begun to take a message, and goes silent before the end of its body, fails only
+  that message, after 5 minutes. So one address can't hold up the rest.
 - The mail goes out even if standard output can't be written, as after `| head`.
 - Journals from before there were corrections still open, but the program from then refuses one that
   holds a correction.
