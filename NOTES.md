@@ -1,34 +1,38 @@
 # Notes
 
 ## Open questions
-- **Should a message in doubt hold back later ones about the same goods?** It doesn't: it counts as
-  told until it's settled as unsent. So if 20:00 is mailed, a correction to 14:00 is left in doubt
-  or bounces, and the arrival goes back to 20:00 before that's settled, 20:00 is mailed again. A
-  consignee who never got the correction then reads 20:00 twice running. Waiting for `settle` would
-  instead leave one who did get it with the wrong arrival.
-- **Should a run that can't start still list the rebookings?** It doesn't. If the journal is damaged
-  or another run has it, the run exits with 2 and prints nothing on standard output, as it does for
-  a mistake in any other file.
+None.
 
 ## Rules that must always hold
-1. My goods leave their booked leg only if the late arrival plus the hub's minimum transfer time
-   passes its departure. Then they take the next departure of the same route that they can make.
+1. My goods leave a booked leg only if it's cancelled, or their real arrival plus the hub's minimum
+   transfer time passes its real departure. Then they take the same route's first leg to really
+   leave, of those that they can make and that leave no earlier than the lost one was scheduled to.
 2. I'm never given an arrival earlier than the scheduled one.
 3. My message lists only my own consignments.
 4. If none of my arrivals changed, I get no message. If some did, I get one that has them all.
-5. I'm never told the same arrival for a consignment twice running, even after a crash.
+5. I'm never told the same arrival for a consignment twice running, even after a crash. A message in
+   doubt counts as told.
 6. A dry run sends nothing and records nothing.
 7. After a run that sends and exits with 0, whatever I was last told of each consignment that's
    listed as mine is its present arrival.
 8. Every leg that goods take in place of a booked one is shown to the coordinator.
+9. My goods are never put on a cancelled leg, nor on one that really leaves before they can be on
+   it.
+10. If the coordinator writes back all the rebookings of goods that aren't stranded, the booking is
+    accepted, and they travel on just those legs.
 
 ## Other rules
 - Legs are of the same route if they have the same route name and the same two hubs.
 - Every change of leg needs the hub's minimum transfer time, even on the same vehicle.
-- Of two departures at the same time, the one that really arrives first is taken, or else the one
-  that legs.csv lists first.
-- A delay moves only a leg's arrival. Its cutoff stays as scheduled, so goods never count on an
-  onward leg being held for them.
+- Of two legs that really leave at the same time, the one that really arrives first is taken, or
+  else the one that legs.csv lists first.
+- `minutes_late` moves only a leg's arrival. Its cutoff moves only by `leaves_late`.
+- A first leg is lost only by being cancelled. Its replacement needs no transfer time, and the hub
+  that's named is the origin, where the goods are stranded if there's none.
+- A lost leg that's cancelled is called cancelled, even if the goods would also have missed it.
+- A transfer that's too tight on the timetable is accepted only if some row of delays.csv, even a
+  replaced one, has the onward leg leaving late enough for the inbound leg's scheduled arrival plus
+  the transfer time. Cancelling a leg neither refuses a booking nor excuses one.
 - Goods take the next departure even if it's faster and beats their schedule. They then count as on
   schedule, and the scheduled arrival stands.
 - If the route has no later departure, the arrival is "not known yet", and the coordinator is
@@ -44,15 +48,28 @@
   time. Until they've been told of it, it's news only if it's late or stranded.
 - News of goods that are on schedule is a correction. It gives the arrival that was last advised,
   which may be earlier than the present schedule, then the scheduled arrival of the present booking,
-  and each connection that broke. A message with any correction doesn't blame a delay.
+  and each connection that broke. A message with any correction, or that names a cancelled leg,
+  doesn't blame a delay.
+- A message in doubt counts as told until it's settled as unsent, and doesn't hold back later ones.
+  So if a correction never really arrived, and the arrival moves back before that's settled, the
+  consignee reads the earlier time twice.
 - A consignee is known by the `consignee` column. Two that share an address get a message each, and
   a change of address doesn't repeat a message. A late consignment that changes hands is mailed to
   its new consignee.
 - A message shows both arrivals at the UTC offset that legs.csv gives the present scheduled one.
 - The first mistake in a file stops the run, with its line, before anything is sent. That includes
-  a booking that wouldn't connect even on time, a negative delay, a time with no offset or that
-  isn't a whole minute, a space in a leg's name, an email address that isn't ASCII, and two columns
-  with the same name. Extra columns are otherwise ignored.
+  a booking that wouldn't connect on time or by any hold, a negative delay, a time with no offset or
+  that isn't a whole minute, a space in a leg's name, an email address that isn't ASCII, and two
+  columns with the same name. Extra columns are otherwise ignored.
+- A report is refused if both its cells are blank, `leaves_late` is negative or not a whole number,
+  a cancelled leg has any number there, even 0, or the leg would arrive no later than it really
+  leaves.
+- If `leaves_late` is the last column, a row may stop short of it, as `V7,0` does. Any other row
+  needs a cell for each column.
+- If delays.csv has a `leaves_late` column, its mistakes are reported ahead of those in
+  consignments.csv, since holds decide which bookings are accepted.
+- A run that can't start, as when the journal is damaged or another run has it, exits with 2 and
+  lists no rebookings.
 - A file that's a link to somewhere outside the folder is refused. The folder itself may be a link.
 - A refused message doesn't hold up the others. A relay that can't be reached, refuses the login or
   leaves a message in doubt ends the run, and the next run sends the rest.
