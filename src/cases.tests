@@ -28,8 +28,13 @@ fn changed(legs: Str = "", consignments: Str? = none, delays: Str = "") -> Files
   }
 }
 
-fn check_dry_run(sheets: Files, entries: [Text], stdout: Str, stderr: Str = "") {
-  journal = entries.join("\n") + "\n"
+// The example, with a delays.csv that has holds and just these rows.
+fn with_holds(rows: Str, legs: Str = "", consignments: Str? = none) -> Files {
+  Files { ..changed(legs, consignments), delays: "leg,minutes_late,leaves_late\n{rows}" }
+}
+
+fn check_dry_run(sheets: Files, entries: [Text], stdout: Str, stderr: Str = "", exit_code: u8 = 0) {
+  journal = entries.map(entry => "{entry}\n").join("")
   files: [(Str, [u8])] = [
     ("work/hubs.csv", sheets.hubs),
     ("work/legs.csv", sheets.legs),
@@ -40,7 +45,7 @@ fn check_dry_run(sheets: Files, entries: [Text], stdout: Str, stderr: Str = "") 
   ]
 
   scenarios.run(main.main, autostart: false, files: files, () => {
-    expect run_command("notify work --dry-run") == CommandResult { stdout, stderr }
+    expect run_command("notify work --dry-run") == CommandResult { exit_code, stdout, stderr }
   })
 }
 
@@ -174,5 +179,91 @@ test "rebookings that are all written back leave nothing to say" with scenarios 
     changed(consignments: consignments),
     all_sent(to_alpen, to_ruhr),
     "Dry run: 0 messages would be sent.\n",
+  )
+}
+
+test "goods stay on a train that's held for them" with scenarios {
+  check_dry_run(with_holds("V7,61,\nR7a,,240\n"), [], """
+    Rebook C-101 at Duisburg: missed T7, take T8
+
+    To: Alpen Werkzeug AG <goods@alpen.example>
+    Subject: Revised arrivals for 2 consignments
+
+    Dear Alpen Werkzeug AG,
+
+    A delay has changed the arrival of these consignments.
+
+    Consignment C-101 to Basel
+      Scheduled arrival: Thu 2027-01-07 23:00 UTC+01:00
+      Revised arrival:   Fri 2027-01-08 23:00 UTC+01:00
+      Connection broken at Duisburg: missed T7, rebooked on T8
+
+    Consignment C-102 to Rotterdam
+      Scheduled arrival: Thu 2027-01-07 06:00 UTC+01:00
+      Revised arrival:   Thu 2027-01-07 07:01 UTC+01:00
+      The last leg, V7, is 61 minutes late
+
+    To: Ruhr Bürobedarf <lager@ruhr.example>
+    Subject: Revised arrival for consignment C-103
+
+    Dear Ruhr Bürobedarf,
+
+    A delay has changed the arrival of this consignment.
+
+    Consignment C-103 to Duisburg
+      Scheduled arrival: Thu 2027-01-07 14:00 UTC+01:00
+      Revised arrival:   Thu 2027-01-07 18:00 UTC+01:00
+      The last leg, R7a, is 240 minutes late
+
+    Dry run: 2 messages would be sent.
+
+    """)
+}
+
+test "a later row shortens one hold and withdraws another" with scenarios {
+  check_dry_run(with_holds("V7,90,\nR7a,,300\nR7a,31,30\nT7,0,60\nT7,0,\n"), [], """
+    Rebook C-101 at Duisburg: missed T7, take T8
+
+    To: Alpen Werkzeug AG <goods@alpen.example>
+    Subject: Revised arrivals for 2 consignments
+
+    Dear Alpen Werkzeug AG,
+
+    A delay has changed the arrival of these consignments.
+
+    Consignment C-101 to Basel
+      Scheduled arrival: Thu 2027-01-07 23:00 UTC+01:00
+      Revised arrival:   Fri 2027-01-08 23:00 UTC+01:00
+      Connection broken at Duisburg: missed T7, rebooked on T8
+
+    Consignment C-102 to Rotterdam
+      Scheduled arrival: Thu 2027-01-07 06:00 UTC+01:00
+      Revised arrival:   Thu 2027-01-07 07:30 UTC+01:00
+      The last leg, V7, is 90 minutes late
+
+    To: Ruhr Bürobedarf <lager@ruhr.example>
+    Subject: Revised arrival for consignment C-103
+
+    Dear Ruhr Bürobedarf,
+
+    A delay has changed the arrival of this consignment.
+
+    Consignment C-103 to Duisburg
+      Scheduled arrival: Thu 2027-01-07 14:00 UTC+01:00
+      Revised arrival:   Thu 2027-01-07 14:31 UTC+01:00
+      The last leg, R7a, is 31 minutes late
+
+    Dry run: 2 messages would be sent.
+
+    """)
+}
+
+test "a leg that would arrive as it leaves stops the run" with scenarios {
+  check_dry_run(
+    with_holds("V7,90,\nR7a,0,240\n"),
+    [],
+    "",
+    "delay-notifier: delays.csv, line 3: leg R7a has to arrive after it really leaves\n",
+    exit_code: 2,
   )
 }

@@ -4,7 +4,7 @@ import ./timetable { Leg, Timetable, is_as_soon }
 
 // The goods from `inbound` are at the hub in time for `onward`.
 pub spec fn connects(inbound: Leg, onward: Leg) -> Bool {
-  inbound.arrives + inbound.delay + inbound.route.to.min_transfer <= onward.departs
+  inbound.really_arrives() + inbound.route.to.min_transfer <= onward.really_leaves()
 }
 
 // The rule for one transfer. Goods that came in on `inbound` and were booked on `booked` leave on
@@ -50,7 +50,7 @@ fn onward_ride(timetable: Timetable, inbound: Leg, booked: Id<Leg>) -> Id<Leg>? 
   claim is_right_ride(timetable, inbound, booked, result)
 
   planned = timetable.legs.at(booked)
-  if inbound.ready_at() <= planned.departs { return booked }
+  if inbound.ready_at() <= planned.late_departure() { return booked }
   timetable.next_departure(planned.route, inbound.ready_at())
 }
 

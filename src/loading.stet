@@ -4,7 +4,7 @@ import idmap { Id }
 import smtp
 import ./network { BookingError, Consignee, Network }
 import ./times { LocalTime, Minutes }
-import ./timetable { Hub, Leg, Route, Timetable }
+import ./timetable { Hub, Leg, Report, ReportError, Route, Timetable }
 
 pub data Files { hubs: Text, legs: Text, consignees: Text, consignments: Text, delays: Text }
 
@@ -41,7 +41,12 @@ data LegRow is csv.Csv {
 
 data ConsigneeRow is csv.Csv { consignee: Name, name: Name, email: Name }
 data ConsignmentRow is csv.Csv { consignment: Name, consignee: Name, legs: Name }
-data DelayRow is csv.Csv { leg: Name, minutes_late: Int }
+data DelayRow is csv.Csv { leg: Name, minutes_late: Int?, leaves_late: Int? }
+
+// This is the only column that a file may lack.
+const hold_column = "leaves_late"
+
+const cell_options = csv.RecordOptions { trim_cells: true, allow_missing: [hold_column] }
 
 type BadRow { reason: Text }
 
@@ -55,13 +60,15 @@ fn each_row<Row: csv.Csv + Owned>(file: Str, text: Str, handle: fn(Row) fails Ba
 
     // Without this, a file of one row and no header would pass for an empty one.
     for column in csv.column_names<Row>() {
-      if not reader.names.has(column) { fail bad_row("there's no column called {column}") }
+      if column != hold_column and not reader.names.has(column) {
+        fail bad_row("there's no column called {column}")
+      }
     }
 
     while reader.next() {
       line = reader.line
       if reader.row.all(cell => cell.is_blank()) { continue }
-      handle(reader.decode<Row>(csv.RecordOptions { trim_cells: true }))
+      handle(reader.decode<Row>(cell_options))
     }
   } catch e {
     fail match e {
@@ -149,10 +156,22 @@ fn add_consignment(edit network: Network, row: ConsignmentRow) {
   }
 }
 
-fn add_delay(edit network: Network, row: DelayRow) {
-  if not network.report_delay(find_leg(network, row.leg), read_minutes(row.minutes_late)) {
-    fail bad_row("leg {row.leg} would arrive after the end of the calendar")
+fn add_report(edit network: Network, leg: Id<Leg>, report: Report) {
+  network.add_report(leg, report) catch ReportError(problem) {
+    name = network.timetable.legs.at(leg).name
+    fail bad_row(match problem {
+      :past_calendar => "leg {name} would arrive after the end of the calendar"
+      :arrives_too_soon => "leg {name} has to arrive after it really leaves"
+    })
   }
+}
+
+fn add_delay(edit network: Network, row: DelayRow) {
+  delay = (row.minutes_late else row.leaves_late)
+    else fail bad_row("minutes_late: is empty, but must be a whole number")
+  leg = find_leg(network, row.leg)
+  report = Report { hold: read_minutes(row.leaves_late else 0), delay: read_minutes(delay) }
+  add_report(edit network, leg, report)
 }
 
 pub fn load(files: Files) -> Network {

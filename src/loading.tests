@@ -1,4 +1,4 @@
-import ./samples { example_files }
+import ./samples { example_files, held, late }
 
 type Sheet = hubs | legs | consignees | consignments | delays
 
@@ -24,14 +24,35 @@ fn complaint_with(sheet: Sheet, row: Str) -> Text {
   complaint(files)
 }
 
-fn delay_of_ferry(delays: Str) -> Int {
+fn report_of_ferry(delays: Str) -> Report {
   network = load(Files { ..example_files(), delays })
-  network.timetable.legs.at(find_leg(network, "V7")).delay
+  network.timetable.legs.at(find_leg(network, "V7")).report
 }
+
+fn delay_of_ferry(delays: Str) -> Int { report_of_ferry(delays).delay }
+
+const with_holds = "leg,minutes_late,leaves_late\n"
 
 test "a later report for a leg replaces an earlier one" {
   expect delay_of_ferry("leg,minutes_late\n") == 0
   expect delay_of_ferry("leg,minutes_late\nV7,90\nV7,15\n") == 15
+}
+
+test "a blank hold is none, and a blank delay is as long as the hold" {
+  expect report_of_ferry(with_holds + "V7,90,\n") == late(90)
+  expect report_of_ferry(with_holds + "V7, ,240\n") == held(240)
+  expect report_of_ferry(with_holds + "V7,,0\n") == Report {}
+  expect report_of_ferry(with_holds + "V7,0,479\n") == Report { hold: 479 }
+  expect report_of_ferry(" leaves_late,leg,minutes_late\n30,V7,31\n")
+    == Report { hold: 30, delay: 31 }
+}
+
+test "a later report withdraws a hold" {
+  expect report_of_ferry(with_holds + "V7,,240\nV7,0,\n") == Report {}
+}
+
+test "minutes may be spelled as a spreadsheet writes them" {
+  expect delay_of_ferry("leg,minutes_late\nV7,{each("+100", "100.0", "1e+02")}\n") == 100
 }
 
 test "a route is its name and both of its hubs" {
@@ -105,9 +126,24 @@ test "a bad delay is reported with its line" {
     ("V7,5000000000", "leg V7 would arrive after the end of the calendar"),
     ("V7,9000000000", "9000000000 minutes is longer than the calendar"),
     ("V7,soon", "minutes_late: must be a whole number"),
+    ("V7,", "minutes_late: is empty, but must be a whole number"),
     ("V7,5,6", "a row has a different number of cells than the header"),
   ] {
     expect complaint_with(:delays, row) == "delays.csv, line 3: {reason}"
+  }
+}
+
+test "a bad hold is reported with its line, even if a later row replaces it" {
+  for (row, reason) in [
+    ("V7,,", "minutes_late: is empty, but must be a whole number"),
+    ("V7,5,-1", "minutes can't be negative"),
+    ("V7,,-1", "minutes can't be negative"),
+    ("V7,5,1.5", "leaves_late: must be a whole number"),
+    ("V7,5,485", "leg V7 has to arrive after it really leaves"),
+    ("V7,,5000000000", "leg V7 would arrive after the end of the calendar"),
+  ] {
+    expect complaint(Files { ..example_files(), delays: "{with_holds}{row}\nV7,0,\n" })
+      == "delays.csv, line 2: {reason}"
   }
 }
 

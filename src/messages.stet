@@ -38,7 +38,8 @@ fn describe_change(change: Change) -> Text {
 
   for broken in forecast.broken { lines.push(describe_connection(broken)) }
   if change.corrects is none and forecast.late_last_leg is some(leg) {
-    lines.push("The last leg, {leg.name}, is {leg.delay.with_noun("minute", "minutes")} late")
+    delay = leg.report.delay.with_noun("minute", "minutes")
+    lines.push("The last leg, {leg.name}, is {delay} late")
   }
 
   lines.join("\n  ")

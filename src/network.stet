@@ -1,8 +1,7 @@
 // The timetable, and the consignments that are booked on it.
 import idmap { Groups, Id, NamedIdMap }
 import smtp
-import ./times { Minute, Minutes }
-import ./timetable { Leg, Timetable }
+import ./timetable { Leg, Report, Timetable }
 
 pub data Consignee { code: Text, mailbox: smtp.Mailbox }
 
@@ -129,17 +128,17 @@ pub fn Network.last_booked_leg(self, consignment: Id<Consignment>) -> read Leg {
   @timetable.legs.at(@booked_legs(consignment).last() else panic("a booking has a leg"))
 }
 
-// Replaces any earlier report for this leg. Returns false if it would arrive after the year 9999.
-pub fn Network.report_delay(edit self, leg: Id<Leg>, delay: Minutes) -> Bool {
+// Replaces the whole of any earlier report for this leg.
+pub fn Network.add_report(edit self, leg: Id<Leg>, report: Report) {
   require @timetable.legs.has(leg)
-  claim result == (Minute.of((old @timetable).legs.at(leg).arrives + delay) is not none)
-  claim if result {
-    @timetable.is_delayed_from(old @timetable, leg, delay)
+  claim succeeds == (old @timetable).legs.at(leg).allows(report)
+  claim if succeeds {
+    @timetable.is_reported_from(old @timetable, leg, report)
   } else {
     identical(@timetable, old @timetable)
   }
 
   claim identical(self, Network { ..old self, timetable: @timetable })
 
-  @timetable.report_delay(leg, delay)
+  @timetable.add_report(leg, report)
 }

@@ -139,7 +139,7 @@ pub fn forecast_of(network: Network, id: Id<Consignment>) -> Forecast {
     is_stranded = taken.size < plan.size
     result.revision.scheduled == scheduled and match result.revision.revised {
       none => is_stranded
-      some(revised) => not is_stranded and revised == max(last.arrives + last.delay, scheduled)
+      some(revised) => not is_stranded and revised == max(last.really_arrives(), scheduled)
     }
   }
 
@@ -154,12 +154,12 @@ pub fn forecast_of(network: Network, id: Id<Consignment>) -> Forecast {
       and result.destination == planned.route.to.name
       and result.offset == planned.arrival_offset
       and result.late_last_leg
-        == if taken.size == plan.size and last.delay > 0 { last } else { none }
+        == if taken.size == plan.size and last.report.delay > 0 { last } else { none }
   }
 
   // Goods whose own legs all run on time are never reported late.
   claim if every leg in network.consignments.at(id).legs {
-    network.timetable.legs.at(leg).delay == 0
+    network.timetable.legs.at(leg).report.delay == 0
   } {
     result.revision.revised == result.revision.scheduled
   }
@@ -176,7 +176,7 @@ pub fn forecast_of(network: Network, id: Id<Consignment>) -> Forecast {
     destination: planned.route.to.name,
     offset: planned.arrival_offset,
     broken: broken_connections(timetable, booked, rides),
-    late_last_leg: if last_leg is some(leg) and leg.delay > 0 { leg } else { none },
+    late_last_leg: if last_leg is some(leg) and leg.report.delay > 0 { leg } else { none },
   }
 }
 

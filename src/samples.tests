@@ -6,7 +6,7 @@ import ./loading { Files }
 import ./network { Consignee, Consignment, Network }
 import ./notices { Notice }
 import ./times { Minute, Minutes }
-import ./timetable { Hub, Leg, Route, Timetable }
+import ./timetable { Hub, Leg, Report, Route, Timetable }
 
 // A route's name gives its hubs, so "AB" and "AB express" both run from A to B.
 pub fn route(name: Str) -> Route {
@@ -54,9 +54,18 @@ pub fn book(edit network: Network, name: Str, owner: Str, legs: Str) -> Id<Consi
   network.book(name, owner_id, legs.words().map(word => leg_id(network, word)))
 }
 
-pub fn delay(edit network: Network, name: Str, minutes: Minutes) {
-  expect network.report_delay(leg_id(network, name), minutes)
+pub fn report(edit network: Network, name: Str, said: Report) {
+  network.add_report(leg_id(network, name), said)
 }
+
+pub fn delay(edit network: Network, name: Str, minutes: Minutes) {
+  report(edit network, name, late(minutes))
+}
+
+pub fn late(minutes: Minutes) -> Report { Report { delay: minutes } }
+
+// The leg leaves late, and arrives as late.
+pub fn held(minutes: Minutes) -> Report { Report { hold: minutes, delay: minutes } }
 
 // The notices that are due if nobody has been told anything yet.
 pub fn first_notices(network: Network) -> List<Notice> { History.new().due_notices(network) }

@@ -1,4 +1,4 @@
-// The legs of every route, and the delays that were reported for them.
+// The legs of every route, and what the carriers have reported of them.
 import idmap { Id, NamedIdMap }
 import time
 import ./times { Minute, Minutes }
@@ -8,24 +8,53 @@ pub data Hub { name: Text, min_transfer: Minutes }
 // A service from one hub to the next. Its legs are its departures.
 pub data Route { name: Text, from: Hub, to: Hub }
 
+// What the carrier last said of a leg. It leaves `hold` minutes late, and arrives `delay` late.
+pub data Report { hold: Minutes = 0, delay: Minutes = 0 }
+
 pub data Leg {
   name: Text,
   route: Route,
   departs: Minute,
   arrives: Minute,
   arrival_offset: time.Offset,
-  delay: Minutes = 0,
-} where departs < arrives, Minute.of(arrives + delay) is not none
+  report: Report = Report {},
+}
+  where departs < arrives,
+    departs + report.hold < arrives + report.delay,
+    Minute.of(arrives + report.delay) is not none
 
-pub fn Leg.late_arrival(self) -> Minute { @arrives + @delay }
+pub fn Leg.late_departure(self) -> Int { @departs + @report.hold }
+
+pub fn Leg.late_arrival(self) -> Minute { @arrives + @report.delay }
 
 // Returns the earliest time at which this leg's goods can leave the hub where it ends.
 pub fn Leg.ready_at(self) -> Int { @late_arrival() + @route.to.min_transfer }
 
-// `leg` leaves before `other`, or else leaves with it and really arrives no later.
+pub spec fn Leg.really_leaves(self) -> Int { @departs + @report.hold }
+
+pub spec fn Leg.really_arrives(self) -> Int { @arrives + @report.delay }
+
+// `leg` really leaves before `other`, or else leaves with it and really arrives no later.
 pub spec fn is_as_soon(leg: Leg, other: Leg) -> Bool {
-  leg.departs < other.departs
-    or (leg.departs == other.departs and leg.arrives + leg.delay <= other.arrives + other.delay)
+  leg.really_leaves() < other.really_leaves()
+    or (leg.really_leaves() == other.really_leaves()
+      and leg.really_arrives() <= other.really_arrives())
+}
+
+type Legs = NamedIdMap<Text, Leg>
+
+// Legs are listed as they really leave, and those that leave together as they were added.
+fn is_listed_before(legs: Legs, id: Id<Leg>, other: Id<Leg>) -> Bool {
+  require legs.has(id), legs.has(other)
+
+  (leaves, other_leaves) = (legs.at(id).late_departure(), legs.at(other).late_departure())
+  leaves < other_leaves
+    or (leaves == other_leaves and legs.by_id.position_of(id) < legs.by_id.position_of(other))
+}
+
+// Returns where this leg is in its route's list, or where it belongs.
+fn place_in(ids: [Id<Leg>], legs: Legs, id: Id<Leg>) -> Int {
+  ids.partition_point(other => is_listed_before(legs, other, id))
 }
 
 pub type Timetable {
@@ -41,12 +70,10 @@ pub type Timetable {
       @departures.get(@legs.at(id).route) is some(ids) and ids.has(id)
     }
   }
-  // Each route's list is in order of departure.
+  // Each route's list is in order of real departure.
   claim every _, ids in @departures {
     every later in 0..ids.size {
-      every earlier in 0..later {
-        @legs.at(ids[earlier]).departs <= @legs.at(ids[later]).departs
-      }
+      every earlier in 0..later { is_listed_before(@legs, ids[earlier], ids[later]) }
     }
   }
 
@@ -62,51 +89,72 @@ pub fn Timetable.add_leg(edit self, leg: Leg) -> Id<Leg>? {
 
   id = try @legs.add(leg.name, leg)
   edit ids = @departures.get_or_insert(leg.route, [])
-  ids.insert(ids.partition_point(other => @legs.at(other).departs <= leg.departs), id)
+  ids.insert(place_in(ids, @legs, id), id)
   id
 }
 
-// The legs are those of `earlier`, apart from this one's delay.
-pub spec fn Timetable.is_delayed_from(
+pub type ReportError = past_calendar | arrives_too_soon
+
+// With this report, the leg still arrives after it leaves, and by the end of the year 9999.
+pub spec fn Leg.allows(self, report: Report) -> Bool {
+  @departs + report.hold < @arrives + report.delay
+    and Minute.of(@arrives + report.delay) is not none
+}
+
+// The legs are those of `earlier`, apart from this one's report.
+pub spec fn Timetable.is_reported_from(
   self,
   earlier: Timetable,
   id: Id<Leg>,
-  delay: Minutes,
+  report: Report,
 ) -> Bool {
   was = earlier.legs.get(id) else return false
-  Minute.of(was.arrives + delay) is not none
-    and @legs.get(id) == Leg { ..was, delay }
+  was.allows(report)
+    and @legs.get(id) == Leg { ..was, report }
     and every other: Id<Leg> { other == id or @legs.get(other) == earlier.legs.get(other) }
 }
 
-// Replaces any earlier report for this leg. Returns false if it would arrive after the year 9999.
-pub fn Timetable.report_delay(edit self, id: Id<Leg>, delay: Minutes) -> Bool {
+// Replaces the whole of any earlier report for this leg.
+pub fn Timetable.add_report(edit self, id: Id<Leg>, report: Report) {
   require @legs.has(id)
-  claim result == (Minute.of((old @legs).at(id).arrives + delay) is not none)
-  claim if result { @is_delayed_from(old self, id, delay) } else { identical(self, old self) }
+  claim succeeds == (old @legs).at(id).allows(report)
+  claim if succeeds { @is_reported_from(old self, id, report) } else { identical(self, old self) }
 
-  edit leg = @legs.at(id)
-  if Minute.of(leg.arrives + delay) is none { return false }
-  leg.delay = delay
-  true
-}
+  leg = @legs.at(id)
+  arrival = Minute.of(leg.arrives + report.delay) else fail ReportError.past_calendar
+  if arrival <= leg.departs + report.hold { fail ReportError.arrives_too_soon }
 
-// Returns the route's first departure at or after `ready_at`. Of two that leave together, it
-// chooses the one that gets there first.
-pub fn Timetable.next_departure(self, route: Route, ready_at: Int) -> Id<Leg>? {
-  claim if result is some(id) {
-    @legs.has(id) and @legs.at(id).route == route and @legs.at(id).departs >= ready_at
+  // Most reports move only the arrival, which leaves the leg where it is in its route's list.
+  if report.hold == leg.report.hold {
+    @legs.at(id).report = report
+    return
   }
 
+  edit ids = @departures.get(leg.route) else panic("every route has a list")
+  ids.remove(place_in(ids, @legs, id))
+  @legs.at(id).report = report
+  ids.insert(place_in(ids, @legs, id), id)
+}
+
+// The leg is on this route, and really leaves at or after `earliest`.
+pub spec fn Leg.is_available(self, route: Route, earliest: Int) -> Bool {
+  @route == route and @really_leaves() >= earliest
+}
+
+// Returns the route's first leg to really leave at or after `earliest`. Of two that leave together,
+// it chooses the one that gets there first.
+pub fn Timetable.next_departure(self, route: Route, earliest: Int) -> Id<Leg>? {
+  claim if result is some(id) { @legs.has(id) and @legs.at(id).is_available(route, earliest) }
+
   claim every other: Id<Leg> {
-    if @legs.has(other) and @legs.at(other).route == route and @legs.at(other).departs >= ready_at {
+    if @legs.has(other) and @legs.at(other).is_available(route, earliest) {
       result is some(id) and is_as_soon(@legs.at(id), @legs.at(other))
     }
   }
 
   ids = try @departures.get(route)
-  first = ids.partition_point(id => @legs.at(id).departs < ready_at)
-  departs = @legs.at(try ids.get(first)).departs
-  end = ids.partition_point(id => @legs.at(id).departs <= departs)
+  first = ids.partition_point(id => @legs.at(id).late_departure() < earliest)
+  leaves = @legs.at(try ids.get(first)).late_departure()
+  end = ids.partition_point(id => @legs.at(id).late_departure() <= leaves)
   ids[first..end].min_by(id => @legs.at(id).late_arrival())
 }

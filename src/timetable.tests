@@ -1,4 +1,4 @@
-import ./samples { leg, route }
+import ./samples { held, late, leg, route }
 
 fn unsorted_timetable() -> Timetable {
   var timetable = Timetable.new()
@@ -30,14 +30,14 @@ test "the next departure is the same route's first that hasn't left" {
 test "of two departures at once, the one that really arrives first is chosen" {
   var timetable = unsorted_timetable()
   fast = timetable.legs.find("fast") else panic("it was added")
-  expect timetable.report_delay(fast, 101)
+  timetable.add_report(fast, late(101))
   expect timetable.next_name(300) == "slow"
 
   // If they arrive together too, it's the one that was added first.
-  expect timetable.report_delay(fast, 100)
+  timetable.add_report(fast, late(100))
   expect timetable.next_name(300) == "slow"
 
-  expect timetable.report_delay(fast, 5)
+  timetable.add_report(fast, late(5))
   expect timetable.next_name(300) == "fast"
 }
 
@@ -45,6 +45,42 @@ test "a repeated name and a delay past the end of the calendar are refused" {
   var timetable = Timetable.new()
   id = timetable.add_leg(leg("a", "AB", 0, 1)) else panic("the name is free")
   expect timetable.add_leg(leg("a", "BC", 2, 3)) is none
-  expect not timetable.report_delay(id, 5_000_000_000)
-  expect timetable.legs.at(id).delay == 0
+  expect timetable.add_report(id, late(5_000_000_000)) fails :past_calendar
+  expect timetable.legs.at(id).report == Report {}
+}
+
+fn Timetable.report_on(edit self, name: Str, report: Report) {
+  @add_report(@legs.find(name) else panic("it was added"), report)
+}
+
+test "a held leg departs when it really leaves, until the hold is withdrawn" {
+  var timetable = unsorted_timetable()
+  timetable.report_on("early", held(300))
+  expect timetable.next_name(100) == "fast"
+  expect timetable.next_name(each(301, 400)) == "early"
+  expect timetable.next_name(401) == "night"
+
+  timetable.report_on("early", late(300))
+  expect timetable.next_name(100) == "early"
+  expect timetable.next_name(301) == "night"
+}
+
+test "of legs that really leave and arrive together, the one that was added first is chosen" {
+  var timetable = unsorted_timetable()
+  timetable.report_on("early", held(800))
+  expect timetable.next_name(900) == "night"
+
+  timetable.report_on("night", held(100))
+  timetable.report_on("fast", held(700))
+  timetable.report_on("early", held(900))
+  expect timetable.next_name(900) == "night"
+
+  timetable.report_on("night", held(101))
+  expect timetable.next_name(900) == "fast"
+}
+
+test "a leg has to arrive after it really leaves" {
+  var timetable = unsorted_timetable()
+  expect timetable.report_on("early", Report { hold: 105, delay: 5 }) fails :arrives_too_soon
+  timetable.report_on("early", Report { hold: 104, delay: 5 })
 }
