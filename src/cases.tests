@@ -267,3 +267,29 @@ test "a leg that would arrive as it leaves stops the run" with scenarios {
     exit_code: 2,
   )
 }
+
+test "a booking that needed a hold is missed once that shrinks" with scenarios {
+  told_of_hold = `{"entry":"sending","number":1,"at":"2027-01-07T06:00:00Z","consignee":"alpen","email":"goods@alpen.example","message_id":"00000000-0000-4000-8000-000000000001","revisions":[{"consignment":"C-101","scheduled":29989320,"revised":29989650}]}`
+  check_dry_run(
+    with_holds("V7,90,\nT7,,330\nT7,,329\n", consignments: "C-101,alpen,V7 R7b T7\n"),
+    [told_of_hold, settled(1, "sent")],
+    """
+      Rebook C-101 at Duisburg: missed T7, take T8
+
+      To: Alpen Werkzeug AG <goods@alpen.example>
+      Subject: Revised arrival for consignment C-101
+
+      Dear Alpen Werkzeug AG,
+
+      A delay has changed the arrival of this consignment.
+
+      Consignment C-101 to Basel
+        Scheduled arrival: Thu 2027-01-07 23:00 UTC+01:00
+        Revised arrival:   Fri 2027-01-08 23:00 UTC+01:00
+        Connection broken at Duisburg: missed T7, rebooked on T8
+
+      Dry run: 1 message would be sent.
+
+      """,
+  )
+}

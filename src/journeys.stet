@@ -1,5 +1,6 @@
 // Works out which legs a consignment really takes, once the delays are known.
 import idmap { Id }
+import ./network { is_itinerary }
 import ./timetable { Leg, Timetable, is_as_soon }
 
 // The goods from `inbound` are at the hub in time for `onward`.
@@ -80,4 +81,15 @@ pub fn rides(timetable: Timetable, booked: [Id<Leg>]) -> List<Id<Leg>> {
   }
 
   taken
+}
+
+// If the goods aren't stranded, the legs that they take can be booked, and they then take just
+// those.
+pub proof fn rebookings_can_be_written_back(timetable: Timetable, booked: [Id<Leg>]) {
+  require is_itinerary(timetable, booked)
+
+  spec taken = rides(timetable, booked)
+  claim if taken.size == booked.size {
+    is_itinerary(timetable, taken) and rides(timetable, taken) == taken
+  }
 }

@@ -174,6 +174,16 @@ fn add_delay(edit network: Network, row: DelayRow) {
   add_report(edit network, leg, report)
 }
 
+fn add_delays(edit network: Network, text: Str) {
+  each_row<DelayRow>("delays.csv", text, row => add_delay(edit network, row))
+}
+
+// A header that can't be read has no columns here, and `each_row` reports it.
+fn columns_of(text: Str) -> List<Text> {
+  reader = csv.named_reader(text, ',') catch _ { return [] }
+  reader.names.map(name => name.trim())
+}
+
 pub fn load(files: Files) -> Network {
   var network = Network.new(read_timetable(files.legs, read_hubs(files.hubs)))
   each_row<ConsigneeRow>(
@@ -181,11 +191,15 @@ pub fn load(files: Files) -> Network {
     files.consignees,
     row => add_consignee(edit network, row),
   )
+
+  // Holds decide which bookings are accepted. Without them, a booking's mistake is reported first.
+  has_holds = columns_of(files.delays).has(hold_column)
+  if has_holds { add_delays(edit network, files.delays) }
   each_row<ConsignmentRow>(
     "consignments.csv",
     files.consignments,
     row => add_consignment(edit network, row),
   )
-  each_row<DelayRow>("delays.csv", files.delays, row => add_delay(edit network, row))
+  if not has_holds { add_delays(edit network, files.delays) }
   network
 }

@@ -147,6 +147,33 @@ test "a bad hold is reported with its line, even if a later row replaces it" {
   }
 }
 
+// R7b arrives at 20:00, the transfer takes an hour, and T7 is due to leave at 15:30.
+fn complaint_of_tight_booking(delays: Str) -> Text {
+  consignments = "consignment,consignee,legs\nC-101,alpen,V7 R7b T7\n"
+  complaint(Files { ..example_files(), consignments, delays })
+}
+
+const too_tight = "consignments.csv, line 2: even on time, R7b arrives too late for T7"
+
+test "a tight transfer is accepted if any row held its onward leg for long enough" {
+  rows = each("T7,,330\n", "T7,,330\nT7,0,\n", "T7,,5\nT7,,330\nT7,,329\n", "R7b,90,\nT7,0,330\n")
+  expect complaint_of_tight_booking(with_holds + rows) == "none"
+}
+
+test "any other tight transfer is refused" {
+  rows = each("", "T7,,329\n", "T7,,200\nT7,,200\n", "T7,330,\n", "T8,,330\n", "R7b,,330\n")
+  expect complaint_of_tight_booking(with_holds + rows) == too_tight
+}
+
+test "a booking isn't blamed for a hold that couldn't be read" {
+  expect complaint_of_tight_booking(with_holds + "V9,5,\nT7,,330\n")
+    == "delays.csv, line 2: leg V9 isn't in legs.csv"
+}
+
+test "without holds, a booking's mistake is reported before a delay's" {
+  expect complaint_of_tight_booking(each("leg,minutes_late\nV9,5\n", "leg,leg\n")) == too_tight
+}
+
 test "a damaged file is loaded or refused, without a panic" (
   sheet: Sheet,
   position: u16,

@@ -157,9 +157,10 @@ pub fn forecast_of(network: Network, id: Id<Consignment>) -> Forecast {
         == if taken.size == plan.size and last.report.delay > 0 { last } else { none }
   }
 
-  // Goods whose own legs all run on time are never reported late.
-  claim if every leg in network.consignments.at(id).legs {
-    network.timetable.legs.at(leg).report.delay == 0
+  // Goods whose own legs all arrive on time are never reported late, unless a hold was cut short.
+  claim if every leg_id in network.consignments.at(id).legs {
+    leg = network.timetable.legs.at(leg_id)
+    leg.report.delay == 0 and leg.report.hold == leg.longest_hold
   } {
     result.revision.revised == result.revision.scheduled
   }

@@ -18,9 +18,11 @@ pub data Leg {
   arrives: Minute,
   arrival_offset: time.Offset,
   report: Report = Report {},
+  longest_hold: Minutes = 0,  // in any report, even one that has been replaced
 }
   where departs < arrives,
     departs + report.hold < arrives + report.delay,
+    report.hold <= longest_hold,
     Minute.of(arrives + report.delay) is not none
 
 pub fn Leg.late_departure(self) -> Int { @departs + @report.hold }
@@ -101,7 +103,7 @@ pub spec fn Leg.allows(self, report: Report) -> Bool {
     and Minute.of(@arrives + report.delay) is not none
 }
 
-// The legs are those of `earlier`, apart from this one's report.
+// The legs are those of `earlier`, apart from this one's report and its longest hold.
 pub spec fn Timetable.is_reported_from(
   self,
   earlier: Timetable,
@@ -110,7 +112,7 @@ pub spec fn Timetable.is_reported_from(
 ) -> Bool {
   was = earlier.legs.get(id) else return false
   was.allows(report)
-    and @legs.get(id) == Leg { ..was, report }
+    and @legs.get(id) == Leg { ..was, report, longest_hold: max(was.longest_hold, report.hold) }
     and every other: Id<Leg> { other == id or @legs.get(other) == earlier.legs.get(other) }
 }
 
@@ -120,19 +122,21 @@ pub fn Timetable.add_report(edit self, id: Id<Leg>, report: Report) {
   claim succeeds == (old @legs).at(id).allows(report)
   claim if succeeds { @is_reported_from(old self, id, report) } else { identical(self, old self) }
 
-  leg = @legs.at(id)
+  edit leg = @legs.at(id)
   arrival = Minute.of(leg.arrives + report.delay) else fail ReportError.past_calendar
   if arrival <= leg.departs + report.hold { fail ReportError.arrives_too_soon }
 
   // Most reports move only the arrival, which leaves the leg where it is in its route's list.
   if report.hold == leg.report.hold {
-    @legs.at(id).report = report
+    leg.report = report
     return
   }
 
   edit ids = @departures.get(leg.route) else panic("every route has a list")
   ids.remove(place_in(ids, @legs, id))
-  @legs.at(id).report = report
+  edit moved = @legs.at(id)
+  moved.longest_hold = max(moved.longest_hold, report.hold)
+  moved.report = report
   ids.insert(place_in(ids, @legs, id), id)
 }
 
