@@ -1,5 +1,6 @@
 // Compares the program, from the CSV text to the notices, with a plain model of the spec.
 import random
+import ./alerts { find_alerts }
 import ./loading
 import ./notices
 import ./samples { first_notices }
@@ -7,21 +8,50 @@ import ./samples { first_notices }
 const hub_count = 5
 const owner_count = 3
 const day_length = 30  // Times are few, so that ties and exact cutoffs are common.
+const max_hold = 11
 
 // A trip runs from the hub `from` to the next one, on one of two rival lines.
-pub data Trip { from: Int, line: Int, departs: Int, arrives: Int, delay: Int }
+pub data Trip {
+  from: Int,
+  line: Int,
+  departs: Int,
+  arrives: Int,
+  delay: Int,
+  hold: Int = 0,
+  longest_hold: Int = 0,
+}
+
 pub data Booking { owner: Int, trips: List<Int> }
 pub data World { transfer_times: List<Int>, trips: List<Trip>, bookings: List<Booking> }
 
+// A held trip may make up time, but takes at least a minute.
+pub fn Trip.hold_for(edit self, minutes: Int) {
+  @hold = minutes
+  @longest_hold = max(@longest_hold, minutes)
+  @delay = max(@delay, @departs + minutes + 1 - @arrives)
+}
+
+// Brings the scheduled arrival forward, though not so far that a row with a hold would be refused.
+pub fn Trip.shorten(edit self) { @arrives = min(@arrives, @departs + @longest_hold + 1) }
+
+// The trip's row in delays.csv.
+pub fn Trip.report(self, name: Int) -> Text {
+  if @hold == 0 { return "{name},{@delay},\n" }
+  if @hold == @delay { "{name},,{@hold}\n" } else { "{name},{@delay},{@hold}\n" }
+}
+
 fn random_trip(edit rng: random.Rng) -> Trip {
   departs = rng.below(day_length)
-  Trip {
+  var trip = Trip {
     from: rng.below(hub_count - 1),
     line: rng.below(2),
     departs,
     arrives: departs + 1 + rng.below(8),
     delay: if rng.below(3) == 0 { rng.below(12) } else { 0 },
   }
+
+  if rng.below(4) == 0 { trip.hold_for(1 + rng.below(max_hold)) }
+  trip
 }
 
 pub fn World.random_booking(self, edit rng: random.Rng) -> Booking {
@@ -62,7 +92,7 @@ pub fn World.files(self) -> loading.Files {
     legs: "leg,route,from,to,departs,arrives\n",
     consignees: "consignee,name,email\n",
     consignments: "consignment,consignee,legs\n",
-    delays: "leg,minutes_late\n",
+    delays: "leg,minutes_late,leaves_late\n",
   }
 
   for hub, minutes in @transfer_times { files.hubs.add("H{hub},{minutes}\n") }
@@ -70,7 +100,7 @@ pub fn World.files(self) -> loading.Files {
   for at, trip in @trips {
     files.legs.add("{at},{trip.line},H{trip.from},H{trip.from + 1},")
     files.legs.add("{clock(trip.departs)},{clock(trip.arrives)}\n")
-    if trip.delay > 0 { files.delays.add("{at},{trip.delay}\n") }
+    if trip.delay > 0 or trip.hold > 0 { files.delays.add(trip.report(at)) }
   }
 
   for at, booking in @bookings {
@@ -84,9 +114,11 @@ pub fn World.files(self) -> loading.Files {
 
 // Waits at the hub a minute at a time, until something on the same route leaves.
 fn World.wait_for(self, missed: Trip, ready_at: Int) -> Int? {
-  for now in ready_at..day_length {
-    leaving =
-      @trips.filter(trip => (trip.from, trip.line, trip.departs) == (missed.from, missed.line, now))
+  for now in ready_at..day_length + max_hold {
+    leaving = @trips.filter(trip => {
+      (trip.from, trip.line, trip.departs + trip.hold) == (missed.from, missed.line, now)
+    })
+
     if leaving.min_by(trip => trip.arrives + trip.delay) is some(trip) { return @trips.find(trip) }
   }
 
@@ -101,7 +133,7 @@ fn World.travel(self, booking: Booking) -> (Int?, List<Miss>) {
   for step, at in booking.trips {
     var trip = copy @trips[at]
     ready_at = now + @transfer_times[trip.from]
-    if step > 0 and ready_at > trip.departs {
+    if step > 0 and ready_at > trip.departs + trip.hold {
       taken = @wait_for(trip, ready_at)
       misses.push(Miss { hub: "H{trip.from}", missed: at, taken })
       trip = @trips[taken else return (none, misses)]
@@ -183,4 +215,10 @@ test "the notices are those of a plain model" (seed: u64) {
 test "with no delays, nobody gets a notice" (seed: u64) {
   files = loading.Files { ..random_world(seed).files(), delays: "leg,minutes_late\n" }
   expect first_notices(loading.load(files)).is_empty()
+}
+
+test "once the rebookings are written back, only stranded goods have any" (seed: u64) {
+  world = random_world(seed)
+  rebooked = World { ..world, bookings: world.bookings.map(booking => world.written_back(booking)) }
+  for alert in find_alerts(loading.load(rebooked.files())) { expect alert.warning() is not none }
 }

@@ -115,9 +115,20 @@ fn facts_in(mail: OutgoingCall) -> List<Text> {
 // There are few legs and few delays to choose from, so that estimates often move back.
 fn Desk.report_delay(edit self, edit rng: random.Rng) {
   trip = @world.bookings[rng.below(3)].trips[0]
-  minutes = [0, 3, 11][rng.below(3)]
-  @world.trips[trip].delay = minutes
-  @delay_rows.add("{trip},{minutes}\n")
+  @world.trips[trip].delay = [0, 3, 11][rng.below(3)]
+  @world.trips[trip].hold = 0
+  @add_row(trip)
+}
+
+// Holds any leg of a booking, or cuts its hold short.
+fn Desk.report_hold(edit self, edit rng: random.Rng) {
+  trip = rng.choice(@world.bookings[rng.below(3)].trips) else panic("a booking has a trip")
+  @world.trips[trip].hold_for([0, 3, 11][rng.below(3)])
+  @add_row(trip)
+}
+
+fn Desk.add_row(edit self, trip: Int) {
+  @delay_rows.add(@world.trips[trip].report(trip))
   write_file("work/delays.csv", @delay_rows)
 }
 
@@ -128,7 +139,7 @@ fn Desk.change_plans(edit self, edit rng: random.Rng) {
     last = booking.trips[booking.trips.size - 1]
     match rng.below(6) {
       0 | 1 => @world.bookings[at] = @world.written_back(booking)
-      2 => @world.trips[last].arrives = @world.trips[last].departs + 1
+      2 => @world.trips[last].shorten()
       3 => @world.bookings[at] = Booking { ..@world.random_booking(edit rng), owner: booking.owner }
       4 => @world.bookings[at].owner = @world.random_booking(edit rng).owner
       else => {}
@@ -199,6 +210,7 @@ test "each morning's mail is that of a plain model" (world_seed: u64, seed: u64)
     var rng = random.new(seed), desk = Desk { world, delay_rows: sheets.delays }
     for _ in 0..morning_count {
       if rng.below(4) > 0 { desk.report_delay(edit rng) }
+      if rng.below(2) == 0 { desk.report_hold(edit rng) }
       if rng.below(3) == 0 { desk.change_plans(edit rng) }
       if rng.below(3) == 0 { desk.settle(edit rng) }
       if rng.below(4) == 0 { power_loss() }
