@@ -1,4 +1,4 @@
-// Finds the missed connections, each of which needs the coordinator, whatever has been mailed.
+// Finds the broken connections, each of which needs the coordinator, whatever has been mailed.
 import idmap { Id }
 import ./journeys
 import ./network { Consignment, Network }
@@ -7,12 +7,12 @@ import ./notices { BrokenConnection }
 // A consignment that has to be rebooked, or is stranded.
 pub data Alert { consignment: Text, broken: List<BrokenConnection> }
 
-// A line for each missed leg that has a replacement.
+// A line for each lost leg that has a replacement.
 pub fn Alert.rebookings(self) -> Text {
   var lines = ""
   for broken in @broken {
     leg = broken.rebooked else continue
-    lines.add("Rebook {@consignment} at {broken.hub}: missed {broken.missed}, take {leg}\n")
+    lines.add("Rebook {@consignment} at {broken.hub}: {broken.cause()}, take {leg}\n")
   }
 
   lines
@@ -21,7 +21,13 @@ pub fn Alert.rebookings(self) -> Text {
 // Returns none unless the goods are stranded.
 pub fn Alert.warning(self) -> Text? {
   broken = try @broken.first_where(each => each.rebooked is none)
-  "{@consignment} is stranded at {broken.hub}: no departure follows {broken.missed} in time"
+  reason = if broken.is_cancelled {
+    "{broken.cause()}, and no departure follows in time"
+  } else {
+    "no departure follows {broken.lost} in time"
+  }
+
+  "{@consignment} is stranded at {broken.hub}: {reason}"
 }
 
 fn alert_for(network: Network, id: Id<Consignment>) -> Alert? {
@@ -34,7 +40,7 @@ fn alert_for(network: Network, id: Id<Consignment>) -> Alert? {
   }
 
   // Every leg that the goods take in place of a booked one is in it, even if they arrive on time.
-  // So is the leg that they miss where they're stranded.
+  // So is the leg that they lose where they're stranded.
   claim {
     legs = network.timetable.legs
     plan = network.consignments.at(id).legs
@@ -42,7 +48,7 @@ fn alert_for(network: Network, id: Id<Consignment>) -> Alert? {
     every step in 0..min(taken.size + 1, plan.size) {
       if taken.get(step) != plan[step] {
         result is some(alert) and any broken in alert.broken {
-          broken.missed == legs.at(plan[step]).name
+          broken.lost == legs.at(plan[step]).name
             and broken.rebooked == taken.get(step).map(ride => legs.at(ride).name)
         }
       }

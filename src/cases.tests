@@ -293,3 +293,66 @@ test "a booking that needed a hold is missed once that shrinks" with scenarios {
       """,
   )
 }
+
+test "a cancelled leg is named, and a message that names one blames no delay" with scenarios {
+  check_dry_run(
+    changed(delays: "R7a,cancelled\nT8,Cancelled\n"),
+    [],
+    """
+      Rebook C-101 at Rotterdam: R7a is cancelled, take R7b
+      Rebook C-103 at Rotterdam: R7a is cancelled, take R7b
+      Rebook C-104 at Rotterdam: R7a is cancelled, take R7b
+
+      To: Alpen Werkzeug AG <goods@alpen.example>
+      Subject: Revised arrivals for 2 consignments
+
+      Dear Alpen Werkzeug AG,
+
+      The arrival of these consignments has changed.
+
+      Consignment C-101 to Basel
+        Scheduled arrival: Thu 2027-01-07 23:00 UTC+01:00
+        Revised arrival:   not known yet
+        Connection broken at Rotterdam: R7a is cancelled, rebooked on R7b
+        Connection broken at Duisburg: missed T7, and the route has no later departure
+
+      Consignment C-102 to Rotterdam
+        Scheduled arrival: Thu 2027-01-07 06:00 UTC+01:00
+        Revised arrival:   Thu 2027-01-07 07:30 UTC+01:00
+        The last leg, V7, is 90 minutes late
+
+      To: Ruhr Bürobedarf <lager@ruhr.example>
+      Subject: Revised arrival for consignment C-103
+
+      Dear Ruhr Bürobedarf,
+
+      The arrival of this consignment has changed.
+
+      Consignment C-103 to Duisburg
+        Scheduled arrival: Thu 2027-01-07 14:00 UTC+01:00
+        Revised arrival:   Thu 2027-01-07 20:00 UTC+01:00
+        Connection broken at Rotterdam: R7a is cancelled, rebooked on R7b
+
+      To: Jura Tea <orders@jura.example>
+      Subject: Revised arrival for consignment C-104
+
+      Dear Jura Tea,
+
+      The arrival of this consignment has changed.
+
+      Consignment C-104 to Basel
+        Scheduled arrival: Fri 2027-01-08 23:00 UTC+01:00
+        Revised arrival:   not known yet
+        Connection broken at Rotterdam: R7a is cancelled, rebooked on R7b
+        Connection broken at Duisburg: T8 is cancelled, and the route has no later departure
+
+      Dry run: 3 messages would be sent.
+
+      """,
+    """
+      delay-notifier: C-101 is stranded at Duisburg: no departure follows T7 in time
+      delay-notifier: C-104 is stranded at Duisburg: T8 is cancelled, and no departure follows in time
+
+      """,
+  )
+}

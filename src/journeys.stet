@@ -1,4 +1,4 @@
-// Works out which legs a consignment really takes, once the delays are known.
+// Works out which legs a consignment really takes, once the carriers' reports are known.
 import idmap { Id }
 import ./network { is_itinerary }
 import ./timetable { Leg, Timetable, is_as_soon }
@@ -8,76 +8,95 @@ pub spec fn connects(inbound: Leg, onward: Leg) -> Bool {
   inbound.really_arrives() + inbound.route.to.min_transfer <= onward.really_leaves()
 }
 
-// The rule for one transfer. Goods that came in on `inbound` and were booked on `booked` leave on
+pub spec fn leg_at(timetable: Timetable, ids: [Id<Leg>], step: Int) -> Leg? {
+  id = ids.get(step) else return none
+  timetable.legs.get(id)
+}
+
+// Goods that came in on `inbound`, or are at their origin if that's none, can be on `leg`.
+pub spec fn can_board(inbound: Leg?, leg: Leg) -> Bool {
+  not leg.report.is_cancelled
+    and if inbound is some(arrived) { connects(arrived, leg) } else { true }
+}
+
+spec fn can_replace(inbound: Leg?, lost: Leg, leg: Leg) -> Bool {
+  leg.route == lost.route and can_board(inbound, leg) and leg.really_leaves() >= lost.departs
+}
+
+// The rule for one hub. Goods that came in on `inbound` and were booked on `booked` leave on
 // `ride`, or stay at the hub if that's none.
 pub spec fn is_right_ride(
   timetable: Timetable,
-  inbound: Leg,
+  inbound: Leg?,
   booked: Id<Leg>,
   ride: Id<Leg>?,
 ) -> Bool {
   planned = timetable.legs.get(booked) else return false
-  if connects(inbound, planned) { return ride == booked }
+  if can_board(inbound, planned) { return ride == booked }
 
   is_allowed = if ride is some(id) {
-    timetable.legs.get(id) is some(taken)
-      and taken.route == planned.route
-      and connects(inbound, taken)
+    timetable.legs.get(id) is some(taken) and can_replace(inbound, planned, taken)
   } else {
     true
   }
 
   is_allowed and every other_id: Id<Leg> {
-    if timetable.legs.get(other_id) is some(other)
-        and other.route == planned.route
-        and connects(inbound, other) {
+    if timetable.legs.get(other_id) is some(other) and can_replace(inbound, planned, other) {
       ride is some(id) and timetable.legs.get(id) is some(taken) and is_as_soon(taken, other)
     }
   }
 }
 
-// The goods start on their first booked leg, and follow that rule at each hub that they reach.
+// The goods follow that rule at their origin, and at each hub that they reach.
 pub spec fn is_journey(timetable: Timetable, booked: [Id<Leg>], taken: [Id<Leg>]) -> Bool {
-  1 <= taken.size <= booked.size
-    and taken[0] == booked[0]
+  taken.size <= booked.size
     and (every id in taken { timetable.legs.has(id) })
-    and every at in 1..min(taken.size + 1, booked.size) {
-      is_right_ride(timetable, timetable.legs.at(taken[at - 1]), booked[at], taken.get(at))
+    and every at in 0..min(taken.size + 1, booked.size) {
+      is_right_ride(timetable, leg_at(timetable, taken, at - 1), booked[at], taken.get(at))
     }
 }
 
-fn onward_ride(timetable: Timetable, inbound: Leg, booked: Id<Leg>) -> Id<Leg>? {
-  require timetable.legs.has(booked)
-  claim is_right_ride(timetable, inbound, booked, result)
+fn next_ride(timetable: Timetable, inbound: Id<Leg>?, booked: Id<Leg>) -> Id<Leg>? {
+  require timetable.legs.has(booked), inbound.map(id => timetable.legs.has(id)) else true
+  claim is_right_ride(timetable, inbound.map(id => timetable.legs.at(id)), booked, result)
 
   planned = timetable.legs.at(booked)
-  if inbound.ready_at() <= planned.late_departure() { return booked }
-  timetable.next_departure(planned.route, inbound.ready_at())
+  ready_at = inbound.map(id => timetable.legs.at(id).ready_at()) else planned.departs
+  if not planned.report.is_cancelled and ready_at <= planned.late_departure() { return booked }
+  timetable.next_departure(planned.route, max(ready_at, planned.departs))
 }
 
-// Returns the leg that's taken in place of each booked one. The list stops short if the goods reach
-// a hub that has no later departure for them.
+// Returns the leg that's taken in place of each booked one. The list stops short at a hub that has
+// no later departure for the goods, so it's empty if they're stranded at their origin.
 pub fn rides(timetable: Timetable, booked: [Id<Leg>]) -> List<Id<Leg>> {
   require not booked.is_empty(), booked.all(id => timetable.legs.has(id))
   claim is_journey(timetable, booked, result)
 
-  // Goods are never put on a leg that leaves before they can be on it, or that goes elsewhere.
-  claim every at in 1..result.size {
-    connects(timetable.legs.at(result[at - 1]), timetable.legs.at(result[at]))
-      and timetable.legs.at(result[at]).route == timetable.legs.at(booked[at]).route
+  // Goods are never put on a leg that's cancelled, goes elsewhere or leaves before they can be on
+  // it.
+  claim every at in 0..result.size {
+    ride = timetable.legs.at(result[at])
+    planned = timetable.legs.at(booked[at])
+    not ride.report.is_cancelled
+      and ride.route == planned.route
+      and if at == 0 {
+        ride.really_leaves() >= planned.departs
+      } else {
+        connects(timetable.legs.at(result[at - 1]), ride)
+      }
   }
 
-  // Nothing is rebooked while every connection holds.
-  claim if every at in 1..booked.size {
-    connects(timetable.legs.at(booked[at - 1]), timetable.legs.at(booked[at]))
-  } {
+  // Nothing is rebooked while every leg runs and every connection holds.
+  claim if (every id in booked { not timetable.legs.at(id).report.is_cancelled })
+      and every at in 1..booked.size {
+        connects(timetable.legs.at(booked[at - 1]), timetable.legs.at(booked[at]))
+      } {
     result == booked
   }
 
-  var taken: List<Id<Leg>> = [booked[0]]
-  for at in 1..booked.size {
-    inbound = timetable.legs.at(taken[at - 1])
-    taken.push(onward_ride(timetable, inbound, booked[at]) else break)
+  var taken = List<Id<Leg>>()
+  for id in booked {
+    taken.push(next_ride(timetable, taken.last(), id) else break)
   }
 
   taken

@@ -1,4 +1,4 @@
-import ./samples { book, corridor, held, late, report }
+import ./samples { book, cancelled, corridor, held, late, report }
 import ./timetable { Report }
 
 // Returns the names of the legs that are taken through the corridor.
@@ -47,4 +47,21 @@ test "the replacement is the first leg to really leave, even an earlier service"
   expect taken("ab1 bc1", [("ab1", late(21)), ("bc2", held(201))]) == "ab1 bc3"
   expect taken("ab2 bc2", [("ab2", late(21)), ("bc1", held(201))]) == "ab2 bc1"
   expect taken("ab2 bc2", [("ab2", late(21)), ("bc1", held(200))]) == "ab2 bc3"
+}
+
+test "a cancelled leg's replacement is one that runs, and that the goods can make" {
+  expect taken("ab1 bc1 cd1", [("bc1", cancelled)]) == "ab1 bc2 cd2"
+  expect taken("ab1 bc1 cd1", [("bc1", cancelled), ("ab1", late(221))]) == "ab1 bc3 cd3"
+  expect taken("ab1 bc1 cd1", [("bc2", cancelled), ("ab1", late(21))]) == "ab1 bc3 cd3"
+}
+
+test "a replacement leaves no earlier than the cancelled leg was scheduled to" {
+  expect taken("ab1 bc2", [("bc2", cancelled), ("bc1", held(199))]) == "ab1 bc3"
+  expect taken("ab1 bc2", [("bc2", held(100)), ("bc2", cancelled), ("bc1", held(200))]) == "ab1 bc1"
+}
+
+test "a first leg's replacement needs no transfer time, and without one the goods stay" {
+  expect taken("ab2 bc3", [("ab2", cancelled), ("ab1", held(200))]) == "ab1 bc3"
+  expect taken("ab2 bc3", [("ab2", cancelled), ("ab1", held(199))]) == "ab3 bc3"
+  expect taken("ab3 bc3", [("ab3", cancelled)]) == ""
 }

@@ -43,6 +43,9 @@ data ConsigneeRow is csv.Csv { consignee: Name, name: Name, email: Name }
 data ConsignmentRow is csv.Csv { consignment: Name, consignee: Name, legs: Name }
 data DelayRow is csv.Csv { leg: Name, minutes_late: Int?, leaves_late: Int? }
 
+// A row of delays.csv whose `minutes_late` is "cancelled".
+data CancellationRow is csv.Csv { leg: Name, leaves_late: Int? }
+
 // This is the only column that a file may lack.
 const hold_column = "leaves_late"
 
@@ -52,14 +55,20 @@ type BadRow { reason: Text }
 
 fn bad_row(reason: Str) -> BadRow { BadRow { reason } }
 
-fn each_row<Row: csv.Csv + Owned>(file: Str, text: Str, handle: fn(Row) fails BadRow) {
+// Passes `handle` the reader at each row that isn't blank.
+fn each_raw_row(
+  file: Str,
+  text: Str,
+  columns: [Text],
+  handle: fn(csv.Reader) fails BadRow | csv.RecordError,
+) {
   var line = 1
   {
     var reader = csv.named_reader(text, ',')
     reader.rename_columns(name => name.trim())
 
     // Without this, a file of one row and no header would pass for an empty one.
-    for column in csv.column_names<Row>() {
+    for column in columns {
       if column != hold_column and not reader.names.has(column) {
         fail bad_row("there's no column called {column}")
       }
@@ -68,7 +77,7 @@ fn each_row<Row: csv.Csv + Owned>(file: Str, text: Str, handle: fn(Row) fails Ba
     while reader.next() {
       line = reader.line
       if reader.row.all(cell => cell.is_blank()) { continue }
-      handle(reader.decode<Row>(cell_options))
+      handle(reader)
     }
   } catch e {
     fail match e {
@@ -81,6 +90,10 @@ fn each_row<Row: csv.Csv + Owned>(file: Str, text: Str, handle: fn(Row) fails Ba
       }
     }
   }
+}
+
+fn each_row<Row: csv.Csv + Owned>(file: Str, text: Str, handle: fn(Row) fails BadRow) {
+  each_raw_row(file, text, csv.column_names<Row>(), row => handle(row.decode<Row>(cell_options)))
 }
 
 fn read_minutes(count: Int) -> Minutes {
@@ -174,11 +187,22 @@ fn add_delay(edit network: Network, row: DelayRow) {
   add_report(edit network, leg, report)
 }
 
-fn add_delays(edit network: Network, text: Str) {
-  each_row<DelayRow>("delays.csv", text, row => add_delay(edit network, row))
+fn add_cancellation(edit network: Network, row: CancellationRow) {
+  if row.leaves_late is not none { fail bad_row("a cancelled leg can't have a leaves_late") }
+  add_report(edit network, find_leg(network, row.leg), Report { is_cancelled: true })
 }
 
-// A header that can't be read has no columns here, and `each_row` reports it.
+fn add_delays(edit network: Network, text: Str) {
+  each_raw_row("delays.csv", text, csv.column_names<DelayRow>(), row => {
+    if row.get("minutes_late") is some(cell) and cell.trim().equals_no_case_ascii("cancelled") {
+      add_cancellation(edit network, row.decode<CancellationRow>(cell_options))
+    } else {
+      add_delay(edit network, row.decode<DelayRow>(cell_options))
+    }
+  })
+}
+
+// A header that can't be read has no columns here, and `add_delays` reports it.
 fn columns_of(text: Str) -> List<Text> {
   reader = csv.named_reader(text, ',') catch _ { return [] }
   reader.names.map(name => name.trim())

@@ -1,4 +1,4 @@
-import ./samples { example_files, held, late }
+import ./samples { cancelled, example_files, held, late }
 
 type Sheet = hubs | legs | consignees | consignments | delays
 
@@ -49,6 +49,13 @@ test "a blank hold is none, and a blank delay is as long as the hold" {
 
 test "a later report withdraws a hold" {
   expect report_of_ferry(with_holds + "V7,,240\nV7,0,\n") == Report {}
+}
+
+test "a leg is cancelled in capitals or not, until a later report" {
+  row = "V7,{each("cancelled", " CANCELLED ", "Cancelled")}"
+  expect report_of_ferry("leg,minutes_late\nV7,90\n{row}\n") == cancelled
+  expect report_of_ferry("{with_holds}V7,,90\n{row}, \n") == cancelled
+  expect report_of_ferry("leg,minutes_late\n{row}\nV7,0\n") == Report {}
 }
 
 test "minutes may be spelled as a spreadsheet writes them" {
@@ -139,6 +146,9 @@ test "a bad hold is reported with its line, even if a later row replaces it" {
     ("V7,5,-1", "minutes can't be negative"),
     ("V7,,-1", "minutes can't be negative"),
     ("V7,5,1.5", "leaves_late: must be a whole number"),
+    ("V7,cancelled,0", "a cancelled leg can't have a leaves_late"),
+    ("V7,cancelled,30", "a cancelled leg can't have a leaves_late"),
+    ("V7,,cancelled", "leaves_late: must be a whole number"),
     ("V7,5,485", "leg V7 has to arrive after it really leaves"),
     ("V7,,5000000000", "leg V7 would arrive after the end of the calendar"),
   ] {
@@ -163,6 +173,12 @@ test "a tight transfer is accepted if any row held its onward leg for long enoug
 test "any other tight transfer is refused" {
   rows = each("", "T7,,329\n", "T7,,200\nT7,,200\n", "T7,330,\n", "T8,,330\n", "R7b,,330\n")
   expect complaint_of_tight_booking(with_holds + rows) == too_tight
+}
+
+test "a cancellation neither refuses a booking nor excuses it" {
+  expect complaint_of_tight_booking(with_holds + "T7,,330\nT7,cancelled,\n") == "none"
+  expect complaint_of_tight_booking(with_holds + each("T7,cancelled,\n", "R7b,cancelled,\n"))
+    == too_tight
 }
 
 test "a booking isn't blamed for a hold that couldn't be read" {

@@ -17,7 +17,7 @@ fn describe_connection(broken: BrokenConnection) -> Text {
     none => "and the route has no later departure"
   }
 
-  "Connection broken at {broken.hub}: missed {broken.missed}, {outcome}"
+  "Connection broken at {broken.hub}: {broken.cause()}, {outcome}"
 }
 
 fn describe_arrival(revision: Revision, offset: time.Offset) -> Text {
@@ -45,12 +45,16 @@ fn describe_change(change: Change) -> Text {
   lines.join("\n  ")
 }
 
+fn can_blame_delay(change: Change) -> Bool {
+  change.corrects is none and not change.forecast.broken.any(broken => broken.is_cancelled)
+}
+
 fn opening(changes: [Change]) -> Text {
   goods = if changes.size == 1 { "this consignment" } else { "these consignments" }
-  if changes.any(change => change.corrects is not none) {
-    "The arrival of {goods} has changed."
-  } else {
+  if changes.all(can_blame_delay) {
     "A delay has changed the arrival of {goods}."
+  } else {
+    "The arrival of {goods} has changed."
   }
 }
 

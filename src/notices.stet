@@ -2,7 +2,7 @@
 import idmap { Id }
 import json { Json }
 import time
-import ./journeys
+import ./journeys { leg_at }
 import ./network { Consignee, Consignment, Network, is_itinerary }
 import ./times { Minute }
 import ./timetable { Leg, Timetable }
@@ -20,7 +20,12 @@ pub Revision is Json
 
 pub fn Revision.is_on_schedule(self) -> Bool { @revised == @scheduled }
 
-pub data BrokenConnection { hub: Text, missed: Text, rebooked: Text? }
+// A booked leg that the goods lose, because it's cancelled or else because they miss it.
+pub data BrokenConnection { hub: Text, lost: Text, is_cancelled: Bool, rebooked: Text? }
+
+pub fn BrokenConnection.cause(self) -> Text {
+  if @is_cancelled { "{@lost} is cancelled" } else { "missed {@lost}" }
+}
 
 // A revision, and the reasons for it.
 pub data Forecast {
@@ -65,19 +70,13 @@ pub fn revise(consignment: Str, scheduled: Minute, arrival: Minute?) -> Revision
   Revision { consignment, scheduled, revised: arrival.map(minute => max(minute, scheduled)) }
 }
 
-spec fn leg_at(timetable: Timetable, ids: [Id<Leg>], step: Int) -> Leg? {
-  id = ids.get(step) else return none
-  timetable.legs.get(id)
+// At this step of their journey, the goods' booked leg is cancelled, or they're too late for it.
+spec fn is_lost(timetable: Timetable, booked: [Id<Leg>], rides: [Id<Leg>], step: Int) -> Bool {
+  leg_at(timetable, booked, step) is some(onward)
+    and not journeys.can_board(leg_at(timetable, rides, step - 1), onward)
 }
 
-// At this step of their journey, the goods reach a hub too late for the leg that they're booked on.
-spec fn is_missed(timetable: Timetable, booked: [Id<Leg>], rides: [Id<Leg>], step: Int) -> Bool {
-  leg_at(timetable, rides, step - 1) is some(inbound)
-    and leg_at(timetable, booked, step) is some(onward)
-    and not journeys.connects(inbound, onward)
-}
-
-// `broken` names the hub that the goods have come to, the leg that they miss and the one they take.
+// `broken` names the hub that the goods are at, the leg that they lose and the one they take.
 spec fn describes(
   broken: BrokenConnection,
   timetable: Timetable,
@@ -85,8 +84,10 @@ spec fn describes(
   rides: [Id<Leg>],
   step: Int,
 ) -> Bool {
-  broken.hub == leg_at(timetable, rides, step - 1)?.route.to.name
-    and broken.missed == leg_at(timetable, booked, step)?.name
+  lost = leg_at(timetable, booked, step) else return false
+  broken.hub == (leg_at(timetable, rides, step - 1)?.route.to.name else lost.route.from.name)
+    and broken.lost == lost.name
+    and broken.is_cancelled == lost.report.is_cancelled
     and broken.rebooked == leg_at(timetable, rides, step)?.name
 }
 
@@ -98,7 +99,7 @@ spec fn lists_broken(
   rides: [Id<Leg>],
   end: Int,
 ) -> Bool {
-  steps = range_list(0, end).filter(step => is_missed(timetable, booked, rides, step))
+  steps = range_list(0, end).filter(step => is_lost(timetable, booked, rides, step))
   broken.size == steps.size
     and every nth in 0..steps.size { describes(broken[nth], timetable, booked, rides, steps[nth]) }
 }
@@ -116,9 +117,13 @@ pub fn broken_connections(
     invariant lists_broken(broken, timetable, booked, rides, at)
 
     if rides.get(at) == id { continue }
-    missed = timetable.legs.at(id)
-    rebooked = rides.get(at).map(ride => timetable.legs.at(ride).name)
-    broken.push(BrokenConnection { hub: missed.route.from.name, missed: missed.name, rebooked })
+    lost = timetable.legs.at(id)
+    broken.push(BrokenConnection {
+      hub: lost.route.from.name,
+      lost: lost.name,
+      is_cancelled: lost.report.is_cancelled,
+      rebooked: rides.get(at).map(ride => timetable.legs.at(ride).name),
+    })
   }
 
   broken
@@ -135,11 +140,11 @@ pub fn forecast_of(network: Network, id: Id<Consignment>) -> Forecast {
     plan = network.consignments.at(id).legs
     taken = journeys.rides(network.timetable, plan)
     scheduled = legs.at(plan[plan.size - 1]).arrives
-    last = legs.at(taken[taken.size - 1])
     is_stranded = taken.size < plan.size
     result.revision.scheduled == scheduled and match result.revision.revised {
       none => is_stranded
-      some(revised) => not is_stranded and revised == max(last.really_arrives(), scheduled)
+      some(revised) => not is_stranded
+        and revised == max(legs.at(taken[taken.size - 1]).really_arrives(), scheduled)
     }
   }
 
@@ -149,18 +154,19 @@ pub fn forecast_of(network: Network, id: Id<Consignment>) -> Forecast {
     plan = network.consignments.at(id).legs
     taken = journeys.rides(network.timetable, plan)
     planned = legs.at(plan[plan.size - 1])
-    last = legs.at(taken[taken.size - 1])
+    last = leg_at(network.timetable, taken, plan.size - 1)
     lists_broken(result.broken, network.timetable, plan, taken, min(taken.size + 1, plan.size))
       and result.destination == planned.route.to.name
       and result.offset == planned.arrival_offset
       and result.late_last_leg
-        == if taken.size == plan.size and last.report.delay > 0 { last } else { none }
+        == if last is some(leg) and leg.report.delay > 0 { leg } else { none }
   }
 
-  // Goods whose own legs all arrive on time are never reported late, unless a hold was cut short.
+  // Goods whose own legs all run and arrive on time are never reported late, unless a hold was cut
+  // short.
   claim if every leg_id in network.consignments.at(id).legs {
     leg = network.timetable.legs.at(leg_id)
-    leg.report.delay == 0 and leg.report.hold == leg.longest_hold
+    not leg.report.is_cancelled and leg.report.delay == 0 and leg.report.hold == leg.longest_hold
   } {
     result.revision.revised == result.revision.scheduled
   }

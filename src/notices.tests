@@ -32,8 +32,8 @@ test "a forecast names every hub where a connection broke" {
   bolts = book(edit network, "bolts", "ann", "ab1 bc1 cd1")
   delay(edit network, "ab1", 21)
   expect forecast_of(network, bolts).broken == [
-    BrokenConnection { hub: "B", missed: "bc1", rebooked: "bc2" },
-    BrokenConnection { hub: "C", missed: "cd1", rebooked: "cd2" },
+    BrokenConnection { hub: "B", lost: "bc1", is_cancelled: false, rebooked: "bc2" },
+    BrokenConnection { hub: "C", lost: "cd1", is_cancelled: false, rebooked: "cd2" },
   ]
 }
 
@@ -43,7 +43,7 @@ test "stranded goods have no arrival, and no broken connections beyond their hub
   delay(edit network, "ab1", 500)
   expect summary(network) == "ann: bolts 380>stranded"
   expect forecast_of(network, bolts).broken
-    == [BrokenConnection { hub: "B", missed: "bc1", rebooked: none }]
+    == [BrokenConnection { hub: "B", lost: "bc1", is_cancelled: false, rebooked: none }]
 }
 
 test "a replacement that overtakes the booked leg leaves the arrival as scheduled" {

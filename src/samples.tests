@@ -67,6 +67,8 @@ pub fn late(minutes: Minutes) -> Report { Report { delay: minutes } }
 // The leg leaves late, and arrives as late.
 pub fn held(minutes: Minutes) -> Report { Report { hold: minutes, delay: minutes } }
 
+pub const cancelled = Report { is_cancelled: true }
+
 // The notices that are due if nobody has been told anything yet.
 pub fn first_notices(network: Network) -> List<Notice> { History.new().due_notices(network) }
 

@@ -8,8 +8,9 @@ pub data Hub { name: Text, min_transfer: Minutes }
 // A service from one hub to the next. Its legs are its departures.
 pub data Route { name: Text, from: Hub, to: Hub }
 
-// What the carrier last said of a leg. It leaves `hold` minutes late, and arrives `delay` late.
-pub data Report { hold: Minutes = 0, delay: Minutes = 0 }
+// What the carrier last said of a leg. If it runs, it leaves `hold` minutes late, and arrives
+// `delay` minutes late.
+pub data Report { hold: Minutes = 0, delay: Minutes = 0, is_cancelled: Bool = false }
 
 pub data Leg {
   name: Text,
@@ -35,6 +36,8 @@ pub fn Leg.ready_at(self) -> Int { @late_arrival() + @route.to.min_transfer }
 pub spec fn Leg.really_leaves(self) -> Int { @departs + @report.hold }
 
 pub spec fn Leg.really_arrives(self) -> Int { @arrives + @report.delay }
+
+pub spec fn Leg.runs_on(self, route: Route) -> Bool { @route == route and not @report.is_cancelled }
 
 // `leg` really leaves before `other`, or else leaves with it and really arrives no later.
 pub spec fn is_as_soon(leg: Leg, other: Leg) -> Bool {
@@ -63,12 +66,12 @@ pub type Timetable {
   pub readonly legs: NamedIdMap<Text, Leg> = NamedIdMap.new(),
   departures: Map<Route, List<Id<Leg>>> = Map(),
 }
-  // `departures` lists exactly the legs of each route.
+  // `departures` lists exactly the legs that run on each route.
   claim every route, ids in @departures {
-    every id in ids { @legs.has(id) and @legs.at(id).route == route }
+    every id in ids { @legs.has(id) and @legs.at(id).runs_on(route) }
   }
   claim every id: Id<Leg> {
-    if @legs.has(id) {
+    if @legs.has(id) and not @legs.at(id).report.is_cancelled {
       @departures.get(@legs.at(id).route) is some(ids) and ids.has(id)
     }
   }
@@ -91,7 +94,7 @@ pub fn Timetable.add_leg(edit self, leg: Leg) -> Id<Leg>? {
 
   id = try @legs.add(leg.name, leg)
   edit ids = @departures.get_or_insert(leg.route, [])
-  ids.insert(place_in(ids, @legs, id), id)
+  if not leg.report.is_cancelled { ids.insert(place_in(ids, @legs, id), id) }
   id
 }
 
@@ -127,26 +130,26 @@ pub fn Timetable.add_report(edit self, id: Id<Leg>, report: Report) {
   if arrival <= leg.departs + report.hold { fail ReportError.arrives_too_soon }
 
   // Most reports move only the arrival, which leaves the leg where it is in its route's list.
-  if report.hold == leg.report.hold {
+  if report.hold == leg.report.hold and report.is_cancelled == leg.report.is_cancelled {
     leg.report = report
     return
   }
 
-  edit ids = @departures.get(leg.route) else panic("every route has a list")
-  ids.remove(place_in(ids, @legs, id))
+  edit ids = @departures.get_or_insert(leg.route, [])
+  if not leg.report.is_cancelled { ids.remove(place_in(ids, @legs, id)) }
   edit moved = @legs.at(id)
   moved.longest_hold = max(moved.longest_hold, report.hold)
   moved.report = report
-  ids.insert(place_in(ids, @legs, id), id)
+  if not report.is_cancelled { ids.insert(place_in(ids, @legs, id), id) }
 }
 
-// The leg is on this route, and really leaves at or after `earliest`.
+// The leg runs on this route, and really leaves at or after `earliest`.
 pub spec fn Leg.is_available(self, route: Route, earliest: Int) -> Bool {
-  @route == route and @really_leaves() >= earliest
+  @runs_on(route) and @really_leaves() >= earliest
 }
 
-// Returns the route's first leg to really leave at or after `earliest`. Of two that leave together,
-// it chooses the one that gets there first.
+// Returns the route's first leg to really leave at or after `earliest`, of those that aren't
+// cancelled. Of two that leave together, it chooses the one that gets there first.
 pub fn Timetable.next_departure(self, route: Route, earliest: Int) -> Id<Leg>? {
   claim if result is some(id) { @legs.has(id) and @legs.at(id).is_available(route, earliest) }
 

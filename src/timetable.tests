@@ -1,4 +1,4 @@
-import ./samples { held, late, leg, route }
+import ./samples { cancelled, held, late, leg, route }
 
 fn unsorted_timetable() -> Timetable {
   var timetable = Timetable.new()
@@ -83,4 +83,14 @@ test "a leg has to arrive after it really leaves" {
   var timetable = unsorted_timetable()
   expect timetable.report_on("early", Report { hold: 105, delay: 5 }) fails :arrives_too_soon
   timetable.report_on("early", Report { hold: 104, delay: 5 })
+}
+
+test "a cancelled leg doesn't depart, and has its old place once it's reinstated" {
+  var timetable = unsorted_timetable()
+  for _ in 0..each(1, 2) { timetable.report_on("slow", cancelled) }
+  timetable.report_on("fast", late(100))
+  expect timetable.next_name(101) == "fast"
+
+  timetable.report_on("slow", late(0))
+  expect timetable.next_name(101) == "slow"
 }
