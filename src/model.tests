@@ -19,6 +19,7 @@ pub data Trip {
   delay: Int,
   hold: Int = 0,
   longest_hold: Int = 0,
+  is_cancelled: Bool = false,
 }
 
 pub data Booking { owner: Int, trips: List<Int> }
@@ -36,6 +37,7 @@ pub fn Trip.shorten(edit self) { @arrives = min(@arrives, @departs + @longest_ho
 
 // The trip's row in delays.csv.
 pub fn Trip.report(self, name: Int) -> Text {
+  if @is_cancelled { return "{name},cancelled,\n" }
   if @hold == 0 { return "{name},{@delay},\n" }
   if @hold == @delay { "{name},,{@hold}\n" } else { "{name},{@delay},{@hold}\n" }
 }
@@ -51,6 +53,7 @@ fn random_trip(edit rng: random.Rng) -> Trip {
   }
 
   if rng.below(4) == 0 { trip.hold_for(1 + rng.below(max_hold)) }
+  trip.is_cancelled = rng.below(8) == 0
   trip
 }
 
@@ -100,7 +103,7 @@ pub fn World.files(self) -> loading.Files {
   for at, trip in @trips {
     files.legs.add("{at},{trip.line},H{trip.from},H{trip.from + 1},")
     files.legs.add("{clock(trip.departs)},{clock(trip.arrives)}\n")
-    if trip.delay > 0 or trip.hold > 0 { files.delays.add(trip.report(at)) }
+    if trip.delay > 0 or trip.hold > 0 or trip.is_cancelled { files.delays.add(trip.report(at)) }
   }
 
   for at, booking in @bookings {
@@ -112,11 +115,14 @@ pub fn World.files(self) -> loading.Files {
   files
 }
 
-// Waits at the hub a minute at a time, until something on the same route leaves.
-fn World.wait_for(self, missed: Trip, ready_at: Int) -> Int? {
+// Waits at the hub a minute at a time, until something on the same route leaves. It lets pass
+// whatever leaves before the lost trip was scheduled to.
+fn World.wait_for(self, lost: Trip, ready_at: Int) -> Int? {
   for now in ready_at..day_length + max_hold {
+    if now < lost.departs { continue }
     leaving = @trips.filter(trip => {
-      (trip.from, trip.line, trip.departs + trip.hold) == (missed.from, missed.line, now)
+      not trip.is_cancelled
+        and (trip.from, trip.line, trip.departs + trip.hold) == (lost.from, lost.line, now)
     })
 
     if leaving.min_by(trip => trip.arrives + trip.delay) is some(trip) { return @trips.find(trip) }
@@ -127,13 +133,21 @@ fn World.wait_for(self, missed: Trip, ready_at: Int) -> Int? {
 
 data Miss { hub: Text, missed: Int, taken: Int? }
 
+fn World.cause_of(self, miss: Miss) -> Text {
+  if @trips[miss.missed].is_cancelled {
+    "{miss.missed} is cancelled"
+  } else {
+    "missed {miss.missed}"
+  }
+}
+
 // Returns the arrival, and the connections that broke.
 fn World.travel(self, booking: Booking) -> (Int?, List<Miss>) {
   var now = 0, misses = List<Miss>()
   for step, at in booking.trips {
     var trip = copy @trips[at]
-    ready_at = now + @transfer_times[trip.from]
-    if step > 0 and ready_at > trip.departs + trip.hold {
+    ready_at = if step == 0 { 0 } else { now + @transfer_times[trip.from] }
+    if trip.is_cancelled or ready_at > trip.departs + trip.hold {
       taken = @wait_for(trip, ready_at)
       misses.push(Miss { hub: "H{trip.from}", missed: at, taken })
       trip = @trips[taken else return (none, misses)]
@@ -161,7 +175,7 @@ pub fn World.rebookings(self) -> Text {
   for at, booking in @bookings {
     for miss in @travel(booking).1 {
       if miss.taken is some(taken) {
-        lines.add("Rebook C{at} at {miss.hub}: missed {miss.missed}, take {taken}\n")
+        lines.add("Rebook C{at} at {miss.hub}: {@cause_of(miss)}, take {taken}\n")
       }
     }
   }
@@ -169,7 +183,7 @@ pub fn World.rebookings(self) -> Text {
   if lines.is_empty() { "" } else { "{lines}\n" }
 }
 
-// A consignment, its old and new arrivals, and the hubs where a connection broke.
+// A consignment, its old and new arrivals, and where and why each connection broke.
 pub type Line = (Text, Int, Int?, List<Text>)
 
 pub fn is_late(line: Line) -> Bool { line.2 != line.1 }
@@ -183,9 +197,9 @@ pub fn World.lines_by_owner(self, is_wanted: fn(Text, Line) -> Bool) -> List<(Te
     for at, booking in @bookings {
       scheduled = @trips[booking.trips[booking.trips.size - 1]].arrives
       (arrival, misses) = @travel(booking)
-      hubs = misses.map(miss => miss.hub)
+      breaks = misses.map(miss => "{miss.hub}: {@cause_of(miss)}")
       is_early = arrival is some(minute) and minute < scheduled
-      line: Line = ("C{at}", scheduled, if is_early { scheduled } else { arrival }, hubs)
+      line: Line = ("C{at}", scheduled, if is_early { scheduled } else { arrival }, breaks)
       if booking.owner == owner and is_wanted(to, line) { lines.push(line) }
     }
 
@@ -201,7 +215,7 @@ fn line_of(change: notices.Change) -> Line {
     revision.consignment,
     revision.scheduled,
     revision.revised,
-    change.forecast.broken.map(broken => broken.hub),
+    change.forecast.broken.map(broken => "{broken.hub}: {broken.cause()}"),
   )
 }
 

@@ -1,6 +1,6 @@
-// Runs the real main through a series of mornings, with changing delays, bookings and timetables, a
-// relay that fails, power cuts and `settle`. After each, it compares the mail with a plain model of
-// who has been told what.
+// Runs the real main through a series of mornings, with changing reports, bookings and timetables,
+// a relay that fails, power cuts and `settle`. After each, it compares the mail with a plain model
+// of who has been told what.
 import random
 import server/scenarios {
   Checkpoint, OutgoingCall, PeerResponse, mail_relay_address, power_loss, run_command, set_peer,
@@ -62,8 +62,9 @@ fn Desk.warnings(self) -> List<Text> {
   stranded = @world.lines_by_owner((_, line) => line.2 is none).flat_map(((_, lines)) => lines)
   var warnings = List<Text>()
   for at in 0..@world.bookings.size {
-    if stranded.first_where(line => line.0 == "C{at}") is some((name, _, _, hubs)) {
-      warnings.push("{name} is stranded at {hubs[hubs.size - 1]}:")
+    if stranded.first_where(line => line.0 == "C{at}") is some((name, _, _, breaks)) {
+      last = breaks[breaks.size - 1]
+      warnings.push("{name} is stranded at {last.replace("missed", "no departure follows")}")
     }
   }
 
@@ -82,9 +83,10 @@ fn clock(arrival: Int?) -> Text {
 
 // Returns the facts that the spec asks a message to give.
 fn Letter.facts(self, told: Told) -> List<Text> {
-  var facts: List<Text> = [@to, if @lines.all(is_late) { "A delay" } else { "The arrival" }]
+  is_delay = @lines.all(line => is_late(line) and not line.3.any(why => why.ends_with("cancelled")))
+  var facts: List<Text> = [@to, if is_delay { "A delay" } else { "The arrival" }]
   for line in @lines {
-    (name, scheduled, revised, hubs) = line
+    (name, scheduled, revised, breaks) = line
     facts.push(name)
     facts.push(
       if is_late(line) {
@@ -94,7 +96,7 @@ fn Letter.facts(self, told: Told) -> List<Text> {
       }
     )
     facts.push("Revised arrival:   {clock(revised)}")
-    facts.extend(hubs)
+    facts.extend(breaks)
   }
 
   facts
@@ -106,7 +108,7 @@ fn facts_in(mail: OutgoingCall) -> List<Text> {
     if line.contains("has changed") { facts.push(line.words().list()[..2].join(" ")) }
     if line.strip_prefix("Consignment ") is some(rest) { facts.push(rest.cut(' ').0) }
     if line.contains(" arrival: ") or line.contains(" advised: ") { facts.push(line.trim()) }
-    if line.strip_prefix("  Connection broken at ") is some(rest) { facts.push(rest.cut(':').0) }
+    if line.strip_prefix("  Connection broken at ") is some(rest) { facts.push(rest.cut(',').0) }
   }
 
   facts
@@ -117,13 +119,15 @@ fn Desk.report_delay(edit self, edit rng: random.Rng) {
   trip = @world.bookings[rng.below(3)].trips[0]
   @world.trips[trip].delay = [0, 3, 11][rng.below(3)]
   @world.trips[trip].hold = 0
+  @world.trips[trip].is_cancelled = false
   @add_row(trip)
 }
 
-// Holds any leg of a booking, or cuts its hold short.
-fn Desk.report_hold(edit self, edit rng: random.Rng) {
+// Holds any leg of a booking, cuts its hold short, cancels it or reinstates it.
+fn Desk.report_departure(edit self, edit rng: random.Rng) {
   trip = rng.choice(@world.bookings[rng.below(3)].trips) else panic("a booking has a trip")
   @world.trips[trip].hold_for([0, 3, 11][rng.below(3)])
+  @world.trips[trip].is_cancelled = rng.below(4) == 0
   @add_row(trip)
 }
 
@@ -210,7 +214,7 @@ test "each morning's mail is that of a plain model" (world_seed: u64, seed: u64)
     var rng = random.new(seed), desk = Desk { world, delay_rows: sheets.delays }
     for _ in 0..morning_count {
       if rng.below(4) > 0 { desk.report_delay(edit rng) }
-      if rng.below(2) == 0 { desk.report_hold(edit rng) }
+      if rng.below(2) == 0 { desk.report_departure(edit rng) }
       if rng.below(3) == 0 { desk.change_plans(edit rng) }
       if rng.below(3) == 0 { desk.settle(edit rng) }
       if rng.below(4) == 0 { power_loss() }
