@@ -192,20 +192,38 @@ fn add_cancellation(edit network: Network, row: CancellationRow) {
   add_report(edit network, find_leg(network, row.leg), Report { is_cancelled: true })
 }
 
+// A header that can't be read has no columns here, and `add_delays` reports it.
+fn columns_of(text: Str) -> List<Text> {
+  reader = csv.named_reader(text, ',') catch _ { return [] }
+  reader.names.map(name => name.trim())
+}
+
+// If the holds are the last column, this adds a blank one to each row that stops short of it.
+fn with_blank_holds(text: Str) -> Text {
+  columns = columns_of(text)
+  if columns.last() != hold_column { return text }
+
+  var reader = csv.reader(text, ','), lines: List<Text> = text.lines().map(line => "{line}")
+
+  // It stops at a row that can't be read, which `add_delays` reports in its turn.
+  while reader.next() catch _ { false } {
+    if reader.row.size == columns.size - 1 {
+      last_line = reader.line + reader.row.sum(cell => cell.count("\n"))
+      lines[last_line - 1].add(",")
+    }
+  }
+
+  lines.join("\n")
+}
+
 fn add_delays(edit network: Network, text: Str) {
-  each_raw_row("delays.csv", text, csv.column_names<DelayRow>(), row => {
+  each_raw_row("delays.csv", with_blank_holds(text), csv.column_names<DelayRow>(), row => {
     if row.get("minutes_late") is some(cell) and cell.trim().equals_no_case_ascii("cancelled") {
       add_cancellation(edit network, row.decode<CancellationRow>(cell_options))
     } else {
       add_delay(edit network, row.decode<DelayRow>(cell_options))
     }
   })
-}
-
-// A header that can't be read has no columns here, and `add_delays` reports it.
-fn columns_of(text: Str) -> List<Text> {
-  reader = csv.named_reader(text, ',') catch _ { return [] }
-  reader.names.map(name => name.trim())
 }
 
 pub fn load(files: Files) -> Network {

@@ -51,6 +51,26 @@ test "a later report withdraws a hold" {
   expect report_of_ferry(with_holds + "V7,,240\nV7,0,\n") == Report {}
 }
 
+test "a row may stop short of the holds, if they're the last column" {
+  earlier = each("V7,,240\n", "V7,cancelled\r\n\r\n", "V7,5\n\n")
+  expect report_of_ferry(with_holds + earlier + each("V7,0", "V7,0\n", "V7,0\r\n")) == Report {}
+  expect report_of_ferry(
+    "\u{feff}leg,minutes_late,note,leaves_late\nV7,5,\"fog\n\nand ice\"\nV7,90,\"\r\n\"\n"
+  ) == late(90)
+}
+
+test "no other row may be short, and a short one hides no mistake" {
+  short = "a row has a different number of cells than the header"
+  for (delays, reason) in [
+    ("leg,minutes_late,leaves_late\nV7,5\nV7\n", short),
+    ("leg,leaves_late,minutes_late\nV7,5,5\nV7,5\n", short),
+    ("leg,minutes_late,note\nV7,5,fog\nV7,5\n", short),
+    ("leg,minutes_late,leaves_late\n\nV9,5\nV7,\"\n", "leg V9 isn't in legs.csv"),
+  ] {
+    expect complaint(Files { ..example_files(), delays }) == "delays.csv, line 3: {reason}"
+  }
+}
+
 test "a leg is cancelled in capitals or not, until a later report" {
   row = "V7,{each("cancelled", " CANCELLED ", "Cancelled")}"
   expect report_of_ferry("leg,minutes_late\nV7,90\n{row}\n") == cancelled
@@ -194,8 +214,13 @@ test "a damaged file is loaded or refused, without a panic" (
   sheet: Sheet,
   position: u16,
   insert: Text,
+  has_holds: Bool,
 ) {
   var files = example_files()
+  if has_holds {
+    files.delays = with_holds + "V7,90\nR7a,,240\r\nT7,cancelled,\nT8,\"5\"\n"
+  }
+
   bytes = copy files.sheet(sheet).bytes
   at = Int(position) % bytes.size
   files.sheet(sheet) = concat([bytes[..at], insert, bytes[at + 1..]]).utf8_lossy()
