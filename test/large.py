@@ -34,12 +34,49 @@ write("consignees", "consignee,name,email",
       (f"K{n},Firm {n},k{n}@example.com" for n in range(CONSIGNEES)))
 write("consignments", "consignment,consignee,legs",
       (f"C{n},K{n % CONSIGNEES},{itinerary(n)}" for n in range(CONSIGNMENTS)))
-write("delays", "leg,minutes_late", (f"L{r}-{n},1" for r, n in legs))
 
-start = time.monotonic()
-output = subprocess.run([os.environ["PROGRAM"], "notify", ".", "--dry-run"],
-                        check=True, stdout=subprocess.PIPE, text=True).stdout
-print(f"the dry run took {time.monotonic() - start:.1f} s")
-assert output.endswith(f"Dry run: {CONSIGNEES:,} messages would be sent.\n")
-assert output.count("Rebook ") == 3 * CONSIGNMENTS
-assert output.count("Connection broken") == 3 * CONSIGNMENTS
+
+def check_dry_run(title, missed, cancelled):
+    start = time.monotonic()
+    output = subprocess.run([os.environ["PROGRAM"], "notify", ".", "--dry-run"],
+                            check=True, stdout=subprocess.PIPE, text=True).stdout
+    print(f"{title}, the dry run took {time.monotonic() - start:.1f} s")
+    assert output.endswith(f"Dry run: {CONSIGNEES:,} messages would be sent.\n")
+    assert output.count("Rebook ") == missed + cancelled
+    assert output.count("Connection broken") == missed + cancelled
+    assert output.count("is cancelled, take") == cancelled
+
+
+write("delays", "leg,minutes_late", (f"L{r}-{n},1" for r, n in legs))
+check_dry_run("with every leg late", missed=3 * CONSIGNMENTS, cancelled=0)
+
+# Now one leg in 20 is cancelled instead, and another is held until the one after it has left.
+CANCELLED, HELD, HOLD = range(0, DEPARTURES, 20), range(10, DEPARTURES, 20), 150
+
+
+def report(n):
+    return "cancelled," if n in CANCELLED else f",{HOLD}" if n in HELD else "1,"
+
+
+def leaves(n):
+    return 120 * n + (HOLD if n in HELD else 0)
+
+
+def lost_legs(first):
+    """Yields the departures that goods lose. It's the same on every route."""
+    ready_at = 0
+    for booked in range(first, first + 4):
+        taken = booked
+        if booked in CANCELLED or ready_at > leaves(booked):
+            yield booked
+            earliest = max(ready_at, 120 * booked)
+            taken = min((n for n in range(DEPARTURES)
+                         if n not in CANCELLED and leaves(n) >= earliest), key=leaves)
+        ready_at = leaves(taken) + (120 if taken in HELD else 121)
+
+
+lost_by_first = [list(lost_legs(first)) for first in range(DEPARTURES - 10)]
+lost = [leg for n in range(CONSIGNMENTS) for leg in lost_by_first[n % (DEPARTURES - 10)]]
+cancelled = sum(leg in CANCELLED for leg in lost)
+write("delays", "leg,minutes_late,leaves_late", (f"L{r}-{n},{report(n)}" for r, n in legs))
+check_dry_run("with a tenth cancelled or held", len(lost) - cancelled, cancelled)
