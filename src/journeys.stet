@@ -86,6 +86,14 @@ pub fn rides(timetable: Timetable, booked: [Id<Leg>]) -> List<Id<Leg>> {
       }
   }
 
+  // They leave a booked leg only if it's cancelled, or they really miss it.
+  claim every at in 0..min(result.size + 1, booked.size) {
+    planned = timetable.legs.at(booked[at])
+    result.get(at) == booked[at]
+      or planned.report.is_cancelled
+      or (at > 0 and not connects(timetable.legs.at(result[at - 1]), planned))
+  }
+
   // Nothing is rebooked while every leg runs and every connection holds.
   claim if (every id in booked { not timetable.legs.at(id).report.is_cancelled })
       and every at in 1..booked.size {
@@ -104,11 +112,14 @@ pub fn rides(timetable: Timetable, booked: [Id<Leg>]) -> List<Id<Leg>> {
 
 // If the goods aren't stranded, the legs that they take can be booked, and they then take just
 // those.
-pub proof fn rebookings_can_be_written_back(timetable: Timetable, booked: [Id<Leg>]) {
-  require is_itinerary(timetable, booked)
+pub proof fn rebookings_can_be_written_back(
+  timetable: Timetable,
+  booked: [Id<Leg>],
+  taken: [Id<Leg>],
+) {
+  require is_itinerary(timetable, booked), taken == rides(timetable, booked)
+  require taken.size == booked.size
 
-  spec taken = rides(timetable, booked)
-  claim if taken.size == booked.size {
-    is_itinerary(timetable, taken) and rides(timetable, taken) == taken
-  }
+  claim is_itinerary(timetable, taken)
+  claim if rides(timetable, taken) returns again { again == taken }
 }

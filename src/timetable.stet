@@ -57,6 +57,12 @@ fn is_listed_before(legs: Legs, id: Id<Leg>, other: Id<Leg>) -> Bool {
     or (leaves == other_leaves and legs.by_id.position_of(id) < legs.by_id.position_of(other))
 }
 
+spec fn is_in_order(legs: Legs, ids: [Id<Leg>]) -> Bool {
+  (every id in ids { legs.has(id) }) and every later in 0..ids.size {
+    every earlier in 0..later { is_listed_before(legs, ids[earlier], ids[later]) }
+  }
+}
+
 // Returns where this leg is in its route's list, or where it belongs.
 fn place_in(ids: [Id<Leg>], legs: Legs, id: Id<Leg>) -> Int {
   ids.partition_point(other => is_listed_before(legs, other, id))
@@ -76,11 +82,7 @@ pub type Timetable {
     }
   }
   // Each route's list is in order of real departure.
-  claim every _, ids in @departures {
-    every later in 0..ids.size {
-      every earlier in 0..later { is_listed_before(@legs, ids[earlier], ids[later]) }
-    }
-  }
+  claim every _, ids in @departures { is_in_order(@legs, ids) }
 
 pub fn Timetable.new() -> Timetable { Timetable {} }
 
@@ -137,10 +139,13 @@ pub fn Timetable.add_report(edit self, id: Id<Leg>, report: Report) {
 
   edit ids = @departures.get_or_insert(leg.route, [])
   if not leg.report.is_cancelled { ids.remove(place_in(ids, @legs, id)) }
+  prove not ids.has(id) and is_in_order(@legs, ids)
   edit moved = @legs.at(id)
   moved.longest_hold = max(moved.longest_hold, report.hold)
   moved.report = report
+  prove is_in_order(@legs, ids)
   if not report.is_cancelled { ids.insert(place_in(ids, @legs, id), id) }
+  prove is_in_order(@legs, ids)
 }
 
 // The leg runs on this route, and really leaves at or after `earliest`.
