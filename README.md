@@ -1,7 +1,7 @@
 # Connection Delay Notifier
 
-Works out which freight consignments miss a transfer when legs run late, rebooks each onto the next
-departure of the same route, and emails each affected consignee their revised arrivals.
+Works out which freight consignments lose a leg when legs run late or are cancelled, rebooks each onto
+the next departure of the same route, and emails each affected consignee their revised arrivals.
 
 Build it with `stet release -o out/delay-notifier`, and keep the files in out/ together.
 
@@ -16,10 +16,12 @@ Both start with the rebookings that you have to make with the carriers, even for
 arrive on time. Each is listed on every run, until you write it into consignments.csv.
 
     Rebook C-104 at Rotterdam: missed R7a, take R7b
+    Rebook C-104 at Duisburg: T8 is cancelled, take T9
 
 A consignee first hears of a consignment when it's late or stranded. After that they're mailed
 whenever its arrival differs from the one they were last told, so goods that are on schedule again,
-or on a new schedule, get a correction. Each message's result is printed before the next is started.
+or on a new schedule, get a correction. Nobody is told the same arrival twice running, where a
+message in doubt counts as told. Each message's result is printed before the next is started.
 
 ## The folder
 It holds five UTF-8 CSV files, as example/ does.
@@ -30,10 +32,35 @@ It holds five UTF-8 CSV files, as example/ does.
 | legs.csv | `leg`, `route`, `from`, `to`, `departs`, `arrives` | A row for each departure. A time looks like `2027-01-07 08:30+01:00`. |
 | consignees.csv | `consignee`, `name`, `email` | |
 | consignments.csv | `consignment`, `consignee`, `legs` | The legs in travel order, with spaces between them. |
-| delays.csv | `leg`, `minutes_late` | How late the leg arrives. |
+| delays.csv | `leg`, `minutes_late`, and `leaves_late` if you need it | How late the leg arrives, and how late it leaves. |
 
+## Reports
 Add each morning's reports to the end of delays.csv, and keep the earlier ones while their goods are
-under way. A later row for a leg replaces an earlier one, so 0 withdraws a delay.
+under way. A later row for a leg replaces its whole report. Under the header
+`leg,minutes_late,leaves_late`:
+
+| Row | The leg |
+|-|-|
+| `V7,90,` | leaves on time, and arrives 90 minutes late |
+| `R7a,,240` | is held: it leaves 240 minutes late, and arrives as late |
+| `R7a,200,240` | leaves 240 minutes late, and arrives 200 late |
+| `T7,cancelled,` | isn't running. Capitals don't matter. |
+| `T7,0,` | runs on time after all, whether it was late, held or cancelled |
+
+A row may leave off a blank `leaves_late` at its end, as in `T7,0`. It's refused if both cells are
+blank, a number is negative or not whole, a cancelled leg has a `leaves_late`, or the leg would
+arrive no later than it really leaves.
+
+Goods keep a booked leg, however late it leaves, unless it's cancelled or their real arrival plus
+the hub's transfer time passes its real departure. They then take the route's first leg to really
+leave, of those that run, that they can make, and that leave no earlier than the lost one was
+scheduled to. That may be an earlier service that's running late. A first leg's replacement needs no
+transfer time. With no replacement the goods are stranded, even at their origin.
+
+You can write back all the rebookings of goods that aren't stranded. A transfer that's too tight on
+the timetable is accepted if any row, even a replaced one, holds the onward leg for long enough. If
+that hold has since shrunk or gone, the goods miss the leg as usual. A booking on a cancelled leg is
+accepted too, and rebooked.
 
 ## The journal
 Each message is recorded in the folder's journal.jsonl before it's sent, so a rerun sends only
@@ -52,35 +79,43 @@ Read its warnings even after a 0: they name the goods that are stranded.
 - A name is one consignment for its consignee, so don't use it again. Their next goods would be
   taken for the earlier ones, and get a correction.
 - Removing a delay's rows while its goods are still listed withdraws it, and mails corrections.
+  Removing a hold's rows while a booking needs it stops the run.
 - A journal that's deleted, cut or replaced by an older copy repeats mail. Nor can it correct an
   arrival that it has lost.
 
 ## What's proved
-The proofs start from the hubs, legs, bookings and delays once they've been read from the files, and
+The proofs start from the hubs, legs, bookings and reports once they've been read from the files, and
 from the journal's entries once they've been read back. They stop at a message's contents, before
 it's worded. They don't rule out a panic.
 
 The network:
 - A booking keeps the consignee and the legs that it was given, in their order. It's refused only if
-  its name is taken, or it has no legs, or they wouldn't connect on time. Every stored id resolves.
-- A delay replaces that of its own leg, and changes nothing else.
+  its name is taken, or it has no legs, or they wouldn't connect with each inbound leg on time and
+  each onward leg held for the longest that was ever reported. Every stored id resolves.
+- A report replaces the whole of its own leg's, and changes nothing else but that longest hold. It's
+  refused exactly if the leg would arrive no later than it really leaves, or after the calendar.
 
 Arrivals:
-- Goods leave a booked leg only if the late arrival plus the hub's minimum transfer time passes its
-  departure. They then take the same route's first departure that they can make, and are stranded
-  only if there's none. Of two that leave together, they take one that really arrives no later.
+- Goods are never put on a cancelled leg, nor on one that really leaves before they can be on it.
+- They leave a booked leg only if it's cancelled, or their real arrival plus the hub's minimum
+  transfer time passes its real departure. They then take the replacement that "Reports" describes,
+  and are stranded only if there's none. Of two that really leave together, they take one that
+  really arrives no later.
+- If goods aren't stranded, the legs that they take connect as a booking has to, and goods that are
+  booked on those legs travel on just those, while the reports stay the same.
 - A revised arrival is when the last leg that's taken really arrives, or the scheduled arrival if
-  that's later. Goods whose booked legs all run on time are never reported late.
+  that's later. Goods whose booked legs all run and arrive on time are never reported late, unless
+  one's hold has shrunk or gone.
 - Every leg that's taken in place of a booked one is found for the coordinator, and so is the one
-  that stranded goods missed. Printing them is only tested.
+  that stranded goods lost. Printing them is only tested.
 
 Messages:
 - A message is never empty, and lists only its consignee's consignments, once each. It lists exactly
   those whose arrival differs from the one that the consignee was last told, or from the scheduled
-  one if they've been told nothing.
+  one if they've been told nothing. A message in doubt counts as told.
 - Goods that are on schedule, and no others, are listed as a correction, with what was last told.
 - For each, it has exactly the connections that broke, in travel order, with the hub, the leg that
-  was missed and the one that was taken.
+  was lost, whether that's cancelled, and the one that was taken.
 - A run passes each consignee's message to the relay at most once, with that consignee as its only
   recipient. It leaves none out, unless the journal or the relay stops working, and it exits with 0
   only if each was reported as accepted.
@@ -104,15 +139,18 @@ has to be one of its own. Loading refuses input that would break these, and anyt
 panic.
 
 ## What's only tested
-- Reading the CSV files, and passing each row on to the network. That's compared with a plain model
-  on generated networks.
+- Reading the CSV files, and passing each row on to the network, with the holds before the bookings.
+  That's compared with a plain model on generated networks. So is the choice between two legs that
+  really leave and arrive together.
 - That the journal's file gives back every entry that was synced, and that its lock keeps other runs
   out. "Nobody is mailed twice" rests on these too. They're tried with kills, power cuts, disk and
   network faults, a file that's cut off or wiped at any byte, other line endings, and two runs at
   once.
 - A message's wording, the order of the rebookings, all that's printed, and `settle`.
   src/mornings.tests compares the mail, the rebookings and the warnings with a plain model, over
-  many mornings of changing delays, bookings and timetables, refusals, lost replies and settlements.
+  many mornings of changing delays, holds, cancellations, bookings and timetables, refusals, lost
+  replies and settlements.
 - The conversation with the relay, including TLS and signing in, and whether its answer counts as
   accepted, refused or in doubt. That's tried against a simulated relay and a small local one.
-- Size: slow/largest.sh dry-runs a million consignments on 500,000 legs, in about 15 s.
+- Size: slow/largest.sh dry-runs a million consignments on 500,000 legs, in about 15 s, and again
+  with a tenth of the legs cancelled or held.

@@ -156,7 +156,8 @@ fn History.change_for(self, consignee: Text, forecast: Forecast) -> Change {
 
 // Returns the part of an outlook that its consignee hasn't been told, or none if nothing is new.
 pub fn History.news_in(self, outlook: Outlook) -> Notice? {
-  // Nobody is told the same arrival twice running, and any other arrival is news.
+  // Nobody is told the same arrival twice running, and any other arrival is news. A message in
+  // doubt counts as told.
   claim if result is some(news) {
     news.consignee == outlook.consignee
       and not news.changes.is_empty()
