@@ -1,7 +1,8 @@
 # Connection Delay Notifier
 
-Works out which freight consignments lose a leg when legs run late or are cancelled, rebooks each onto
-the next departure of the same route, and emails each affected consignee their revised arrivals.
+Works out which freight consignments lose a leg when legs run late or are cancelled, rebooks each
+onto the next departure of the same route, and emails each affected consignee their revised
+arrivals.
 
 Build it with `stet release -o out/delay-notifier`, and keep the files in out/ together.
 
@@ -84,9 +85,9 @@ Read its warnings even after a 0: they name the goods that are stranded.
   arrival that it has lost.
 
 ## What's proved
-The proofs start from the hubs, legs, bookings and reports once they've been read from the files, and
-from the journal's entries once they've been read back. They stop at a message's contents, before
-it's worded. They don't rule out a panic.
+The proofs start from the hubs, legs, bookings and reports once they've been read from the files,
+and from the journal's entries once they've been read back. They stop at a message's contents,
+before it's worded. They don't rule out a panic.
 
 The network:
 - A booking keeps the consignee and the legs that it was given, in their order. It's refused only if
