@@ -111,6 +111,11 @@ pub fn broken_connections(
 ) -> List<BrokenConnection> {
   proved require is_itinerary(timetable, booked), journeys.is_journey(timetable, booked, rides)
   claim lists_broken(result, timetable, booked, rides, min(rides.size + 1, booked.size))
+  claim every step in 0..min(rides.size + 1, booked.size) {
+    if rides.get(step) != booked[step] {
+      any each in result { describes(each, timetable, booked, rides, step) }
+    }
+  }
 
   var broken = List<BrokenConnection>()
   for at, id in booked.first_items(rides.size + 1) {
