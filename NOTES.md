@@ -1,7 +1,11 @@
 # Notes
 
 ## Open questions
-None.
+Should a consignee be given an arrival that's earlier than the scheduled one? The ticket for early
+legs says that the revised arrival is when the last leg really arrives, but SPEC.md and rule 2 say
+never before the schedule, so the schedule stands. Goods that are booked on R7b are then due at
+20:00 even with `R7b,-45`. So Ruhr, told 19:15 in the example, is corrected to 20:00 once that
+rebooking is written back.
 
 ## Rules that must always hold
 1. My goods leave a booked leg only if it's cancelled, or their real arrival plus the hub's minimum
@@ -20,21 +24,25 @@ None.
    it.
 10. If the coordinator writes back all the rebookings of goods that aren't stranded, the booking is
     accepted, and they travel on just those legs.
+11. Whether my goods make a transfer goes by when their leg really arrives, early or late.
+12. No leg is taken to arrive before it really leaves.
 
 ## Other rules
 - Legs are of the same route if they have the same route name and the same two hubs.
 - Every change of leg needs the hub's minimum transfer time, even on the same vehicle.
 - Of two legs that really leave at the same time, the one that really arrives first is taken, or
   else the one that legs.csv lists first.
-- `minutes_late` moves only a leg's arrival. Its cutoff moves only by `leaves_late`.
+- `minutes_late` moves only a leg's arrival, to an earlier time if it's negative. Its cutoff moves
+  only by `leaves_late`.
 - A first leg is lost only by being cancelled. Its replacement needs no transfer time, and the hub
   that's named is the origin, where the goods are stranded if there's none.
 - A lost leg that's cancelled is called cancelled, even if the goods would also have missed it.
-- A transfer that's too tight on the timetable is accepted only if some row of delays.csv, even a
-  replaced one, has the onward leg leaving late enough for the inbound leg's scheduled arrival plus
-  the transfer time. Cancelling a leg neither refuses a booking nor excuses one.
+- A transfer that's too tight on the timetable is accepted only if the inbound leg's earliest
+  arrival plus the transfer time doesn't pass the onward leg's latest departure. Each comes from the
+  timetable or any row of delays.csv, even a replaced one. Cancelling a leg neither refuses a
+  booking nor excuses one.
 - Goods take the next departure even if it's faster and beats their schedule. They then count as on
-  schedule, and the scheduled arrival stands.
+  schedule, and the scheduled arrival stands. The same goes for an early last leg that beats it.
 - If the route has no later departure, the arrival is "not known yet", and the coordinator is
   warned.
 - Rebookings are listed in the order of consignments.csv and then of travel, whatever has been
@@ -42,6 +50,7 @@ None.
   they stuck.
 - Capacity isn't considered, and a rebooking isn't written back to consignments.csv.
 - A late last leg changes the arrival, and is mailed, though no connection broke.
+- A message says how late or early the last leg is, except in a correction.
 - A message lists only news. Once a consignee has been told of a consignment, it's news exactly when
   its arrival differs from the one they were last told. So a changed schedule alone isn't news, nor
   is "not known yet" twice running, but an estimate that moves and then moves back is mailed each
@@ -58,7 +67,7 @@ None.
   its new consignee.
 - A message shows both arrivals at the UTC offset that legs.csv gives the present scheduled one.
 - The first mistake in a file stops the run, with its line, before anything is sent. That includes
-  a booking that wouldn't connect on time or by any hold, a negative delay, a time with no offset or
+  a booking that wouldn't connect on time or by any hold or early arrival, a time with no offset or
   that isn't a whole minute, a space in a leg's name, an email address that isn't ASCII, and two
   columns with the same name. Extra columns are otherwise ignored.
 - A report is refused if both its cells are blank, `leaves_late` is negative or not a whole number,
@@ -66,8 +75,9 @@ None.
   leaves.
 - If `leaves_late` is the last column, a row may stop short of it, as `V7,0` does. Any other row
   needs a cell for each column.
-- If delays.csv has a `leaves_late` column, its mistakes are reported ahead of those in
-  consignments.csv, since holds decide which bookings are accepted.
+- If delays.csv has a `leaves_late` column or a negative `minutes_late`, its mistakes are reported
+  ahead of those in consignments.csv, since holds and early arrivals decide which bookings are
+  accepted.
 - A run that can't start, as when the journal is damaged or another run has it, exits with 2 and
   lists no rebookings.
 - A file that's a link to somewhere outside the folder is refused. The folder itself may be a link.
