@@ -16,6 +16,10 @@ fn all_sent(first: Str, second: Str) -> List<Text> {
   [first, settled(1, "sent"), second, settled(2, "sent")]
 }
 
+fn only_ruhr_told() -> List<Text> {
+  [to_ruhr.replace(`"number":2`, `"number":1`), settled(1, "sent")]
+}
+
 // `legs` and `delays` are added to the example's rows, and `consignments` replaces them.
 fn changed(legs: Str = "", consignments: Str? = none, delays: Str = "") -> Files {
   example = example_files()
@@ -159,7 +163,7 @@ test "a faster replacement is corrected to the scheduled arrival, without its ow
       consignments: "C-104,jura,V7 R7a\nC-103,ruhr,V7 R7a\n",
       delays: "R7x,10\n",
     ),
-    [to_ruhr.replace(`"number":2`, `"number":1`), settled(1, "sent")],
+    only_ruhr_told(),
     """
       Rebook C-104 at Rotterdam: missed R7a, take R7x
       Rebook C-103 at Rotterdam: missed R7a, take R7x
@@ -478,5 +482,170 @@ test "goods are stranded at their origin if their first leg has no replacement" 
       """,
     "delay-notifier: C-103 is stranded at Felixstowe: V7 is cancelled, and no departure follows "
       + "in time\n",
+  )
+}
+
+test "an early replacement brings the revised arrival forward" with scenarios {
+  check_dry_run(changed(delays: "R7b,-45\n"), [], """
+    Rebook C-101 at Rotterdam: missed R7a, take R7b
+    Rebook C-101 at Duisburg: missed T7, take T8
+    Rebook C-103 at Rotterdam: missed R7a, take R7b
+    Rebook C-104 at Rotterdam: missed R7a, take R7b
+
+    To: Alpen Werkzeug AG <goods@alpen.example>
+    Subject: Revised arrivals for 2 consignments
+
+    Dear Alpen Werkzeug AG,
+
+    A delay has changed the arrival of these consignments.
+
+    Consignment C-101 to Basel
+      Scheduled arrival: Thu 2027-01-07 23:00 UTC+01:00
+      Revised arrival:   Fri 2027-01-08 23:00 UTC+01:00
+      Connection broken at Rotterdam: missed R7a, rebooked on R7b
+      Connection broken at Duisburg: missed T7, rebooked on T8
+
+    Consignment C-102 to Rotterdam
+      Scheduled arrival: Thu 2027-01-07 06:00 UTC+01:00
+      Revised arrival:   Thu 2027-01-07 07:30 UTC+01:00
+      The last leg, V7, is 90 minutes late
+
+    To: Ruhr Bürobedarf <lager@ruhr.example>
+    Subject: Revised arrival for consignment C-103
+
+    Dear Ruhr Bürobedarf,
+
+    A delay has changed the arrival of this consignment.
+
+    Consignment C-103 to Duisburg
+      Scheduled arrival: Thu 2027-01-07 14:00 UTC+01:00
+      Revised arrival:   Thu 2027-01-07 19:15 UTC+01:00
+      Connection broken at Rotterdam: missed R7a, rebooked on R7b
+      The last leg, R7b, is 45 minutes early
+
+    Dry run: 2 messages would be sent.
+
+    """)
+}
+
+test "a later row replaces an early arrival, and the change is mailed" with scenarios {
+  check_dry_run(
+    with_holds("V7,90,\nR7b,-45,\nR7b,-1,30\n", consignments: "C-103,ruhr,V7 R7a\n"),
+    only_ruhr_told(),
+    """
+      Rebook C-103 at Rotterdam: missed R7a, take R7b
+
+      To: Ruhr Bürobedarf <lager@ruhr.example>
+      Subject: Revised arrival for consignment C-103
+
+      Dear Ruhr Bürobedarf,
+
+      A delay has changed the arrival of this consignment.
+
+      Consignment C-103 to Duisburg
+        Scheduled arrival: Thu 2027-01-07 14:00 UTC+01:00
+        Revised arrival:   Thu 2027-01-07 19:59 UTC+01:00
+        Connection broken at Rotterdam: missed R7a, rebooked on R7b
+        The last leg, R7b, is 1 minute early
+
+      Dry run: 1 message would be sent.
+
+      """,
+  )
+}
+
+test "early goods keep their booked legs" with scenarios {
+  legs = "R7z,Rhine shuttle,Rotterdam,Duisburg,2027-01-07 07:30+01:00,2027-01-07 11:30+01:00\n"
+  consignments = "C-101,alpen,V7 R7a T7\nC-104,jura,V7 R7a T8\n"
+  check_dry_run(
+    Files { ..changed(legs, consignments), delays: "leg,minutes_late\nV7,-120\nR7a,-30\n" },
+    [],
+    "Dry run: 0 messages would be sent.\n",
+  )
+}
+
+test "an early leg saves a connection" with scenarios {
+  sheets = with_holds("T7,,330\nT7,,300\nR7b,-30,\n", consignments: "C-101,alpen,V7 R7b T7\n")
+  check_dry_run(sheets, [], """
+    To: Alpen Werkzeug AG <goods@alpen.example>
+    Subject: Revised arrival for consignment C-101
+
+    Dear Alpen Werkzeug AG,
+
+    A delay has changed the arrival of this consignment.
+
+    Consignment C-101 to Basel
+      Scheduled arrival: Thu 2027-01-07 23:00 UTC+01:00
+      Revised arrival:   Fri 2027-01-08 04:00 UTC+01:00
+      The last leg, T7, is 300 minutes late
+
+    Dry run: 1 message would be sent.
+
+    """)
+}
+
+test "a leg that's a minute less early doesn't save it" with scenarios {
+  sheets = with_holds("T7,,330\nT7,,300\nR7b,-29,\n", consignments: "C-101,alpen,V7 R7b T7\n")
+  check_dry_run(sheets, [], """
+    Rebook C-101 at Duisburg: missed T7, take T8
+
+    To: Alpen Werkzeug AG <goods@alpen.example>
+    Subject: Revised arrival for consignment C-101
+
+    Dear Alpen Werkzeug AG,
+
+    A delay has changed the arrival of this consignment.
+
+    Consignment C-101 to Basel
+      Scheduled arrival: Thu 2027-01-07 23:00 UTC+01:00
+      Revised arrival:   Fri 2027-01-08 23:00 UTC+01:00
+      Connection broken at Duisburg: missed T7, rebooked on T8
+
+    Dry run: 1 message would be sent.
+
+    """)
+}
+
+test "of two replacements that leave together, an early one may arrive first" with scenarios {
+  legs = "R7c,Rhine shuttle,Rotterdam,Duisburg,2027-01-07 16:00+01:00,2027-01-07 21:00+01:00\n"
+  check_dry_run(changed(legs, "C-103,ruhr,V7 R7a\n", "R7c,-61\n"), [], """
+    Rebook C-103 at Rotterdam: missed R7a, take R7c
+
+    To: Ruhr Bürobedarf <lager@ruhr.example>
+    Subject: Revised arrival for consignment C-103
+
+    Dear Ruhr Bürobedarf,
+
+    A delay has changed the arrival of this consignment.
+
+    Consignment C-103 to Duisburg
+      Scheduled arrival: Thu 2027-01-07 14:00 UTC+01:00
+      Revised arrival:   Thu 2027-01-07 19:59 UTC+01:00
+      Connection broken at Rotterdam: missed R7a, rebooked on R7c
+      The last leg, R7c, is 61 minutes early
+
+    Dry run: 1 message would be sent.
+
+    """)
+}
+
+test "a leg that's too early, or that would leave early, stops the run" with scenarios {
+  (rows, reason) = each(
+    ("R7b,-209,30\nR7b,-210,30\n", "leg R7b has to arrive after it really leaves"),
+    ("V7,-10,\nR7b,-10,-10\n", "minutes can't be negative in leaves_late"),
+  )
+  stderr = "delay-notifier: delays.csv, line 3: {reason}\n"
+  check_dry_run(with_holds(rows), [], "", stderr, exit_code: 2)
+}
+
+test "goods that beat their schedule on an early leg aren't news" with scenarios {
+  check_dry_run(changed(delays: "V7,-45\nR7a,-45\n"), [], "Dry run: 0 messages would be sent.\n")
+}
+
+test "a correction gives the scheduled arrival, though the last leg is early" with scenarios {
+  check_dry_run(
+    changed(consignments: "C-103,ruhr,V7 R7a\n", delays: "V7,0\nR7a,-45\n"),
+    only_ruhr_told(),
+    "{ruhr_correction}\n\nDry run: 1 message would be sent.\n",
   )
 }

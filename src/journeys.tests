@@ -1,4 +1,4 @@
-import ./samples { book, cancelled, corridor, held, late, report }
+import ./samples { book, cancelled, corridor, early, held, late, report }
 import ./timetable { Report }
 
 // Returns the names of the legs that are taken through the corridor.
@@ -64,4 +64,17 @@ test "a first leg's replacement needs no transfer time, and without one the good
   expect taken("ab2 bc3", [("ab2", cancelled), ("ab1", held(200))]) == "ab1 bc3"
   expect taken("ab2 bc3", [("ab2", cancelled), ("ab1", held(199))]) == "ab3 bc3"
   expect taken("ab3 bc3", [("ab3", cancelled)]) == ""
+}
+
+test "an early replacement may save the next connection" {
+  on_bc2 = ("ab1", late(21))
+  expect taken("ab1 bc1 cd1", [on_bc2, ("cd1", held(150)), ("bc2", early(50))]) == "ab1 bc2 cd1"
+  expect taken("ab1 bc1 cd1", [on_bc2, ("cd1", held(150)), ("bc2", early(49))]) == "ab1 bc2 cd2"
+}
+
+test "early goods make a sooner replacement, but keep a booked leg that they can make" {
+  on_ab3 = ("ab2", cancelled)
+  expect taken("ab2 bc2", [on_ab3, ("bc1", held(300)), ("ab3", early(80))]) == "ab3 bc1"
+  expect taken("ab2 bc2", [on_ab3, ("bc1", held(300)), ("ab3", early(79))]) == "ab3 bc3"
+  expect taken("ab2 bc2", [("bc1", held(100)), ("ab2", early(99))]) == "ab2 bc2"
 }

@@ -3,7 +3,7 @@ import csv
 import idmap { Id }
 import smtp
 import ./network { BookingError, Consignee, Network }
-import ./times { LocalTime, Minutes }
+import ./times { Delay, LocalTime, Minutes }
 import ./timetable { Hub, Leg, Report, ReportError, Route, Timetable }
 
 pub data Files { hubs: Text, legs: Text, consignees: Text, consignments: Text, delays: Text }
@@ -96,9 +96,13 @@ fn each_row<Row: csv.Csv + Owned>(file: Str, text: Str, handle: fn(Row) fails Ba
   each_raw_row(file, text, csv.column_names<Row>(), row => handle(row.decode<Row>(cell_options)))
 }
 
+fn read_delay(count: Int) -> Delay {
+  Delay.of(count) else fail bad_row("{count} minutes is longer than the calendar")
+}
+
 fn read_minutes(count: Int) -> Minutes {
   if count < 0 { fail bad_row("minutes can't be negative") }
-  Minutes.of(count) else fail bad_row("{count} minutes is longer than the calendar")
+  read_delay(count)
 }
 
 fn read_time(column: Str, text: Str) -> LocalTime {
@@ -183,8 +187,9 @@ fn add_delay(edit network: Network, row: DelayRow) {
   delay = (row.minutes_late else row.leaves_late)
     else fail bad_row("minutes_late: is empty, but must be a whole number")
   leg = find_leg(network, row.leg)
-  report = Report { hold: read_minutes(row.leaves_late else 0), delay: read_minutes(delay) }
-  add_report(edit network, leg, report)
+  hold = row.leaves_late else 0
+  if hold < 0 { fail bad_row("minutes can't be negative in leaves_late") }
+  add_report(edit network, leg, Report { hold: read_minutes(hold), delay: read_delay(delay) })
 }
 
 fn add_cancellation(edit network: Network, row: CancellationRow) {

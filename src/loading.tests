@@ -1,4 +1,4 @@
-import ./samples { cancelled, example_files, held, late }
+import ./samples { cancelled, early, example_files, held, late }
 
 type Sheet = hubs | legs | consignees | consignments | delays
 
@@ -45,6 +45,12 @@ test "a blank hold is none, and a blank delay is as long as the hold" {
   expect report_of_ferry(with_holds + "V7,0,479\n") == Report { hold: 479 }
   expect report_of_ferry(" leaves_late,leg,minutes_late\n30,V7,31\n")
     == Report { hold: 30, delay: 31 }
+}
+
+test "a leg may arrive early, with a hold or without, until a later report" {
+  expect report_of_ferry("leg,minutes_late\nV7,90\nV7,-479\n") == early(479)
+  expect report_of_ferry(with_holds + "V7,-449,30\n") == Report { hold: 30, delay: -449 }
+  expect report_of_ferry(with_holds + "V7,-45\nV7,,30\n") == held(30)
 }
 
 test "a later report withdraws a hold" {
@@ -149,7 +155,10 @@ test "a bad consignee or consignment is reported with its line" {
 test "a bad delay is reported with its line" {
   for (row, reason) in [
     ("V9,5", "leg V9 isn't in legs.csv"),
-    ("V7,-1", "minutes can't be negative"),
+    ("V7,-480", "leg V7 has to arrive after it really leaves"),
+    ("V7,-5000000000", "leg V7 has to arrive after it really leaves"),
+    ("V7,-9223372036854775808", "-9223372036854775808 minutes is longer than the calendar"),
+    ("V7,-1.5", "minutes_late: must be a whole number"),
     ("V7,5000000000", "leg V7 would arrive after the end of the calendar"),
     ("V7,9000000000", "9000000000 minutes is longer than the calendar"),
     ("V7,soon", "minutes_late: must be a whole number"),
@@ -163,14 +172,17 @@ test "a bad delay is reported with its line" {
 test "a bad hold is reported with its line, even if a later row replaces it" {
   for (row, reason) in [
     ("V7,,", "minutes_late: is empty, but must be a whole number"),
-    ("V7,5,-1", "minutes can't be negative"),
-    ("V7,,-1", "minutes can't be negative"),
+    ("V7,5,-1", "minutes can't be negative in leaves_late"),
+    ("V7,,-1", "minutes can't be negative in leaves_late"),
+    ("V7,-10,-10", "minutes can't be negative in leaves_late"),
     ("V7,5,1.5", "leaves_late: must be a whole number"),
     ("V7,cancelled,0", "a cancelled leg can't have a leaves_late"),
     ("V7,cancelled,30", "a cancelled leg can't have a leaves_late"),
     ("V7,,cancelled", "leaves_late: must be a whole number"),
     ("V7,5,485", "leg V7 has to arrive after it really leaves"),
+    ("V7,-450,30", "leg V7 has to arrive after it really leaves"),
     ("V7,,5000000000", "leg V7 would arrive after the end of the calendar"),
+    ("V7,5000000000,5000000480", "leg V7 would arrive after the end of the calendar"),
   ] {
     expect complaint(Files { ..example_files(), delays: "{with_holds}{row}\nV7,0,\n" })
       == "delays.csv, line 2: {reason}"

@@ -33,7 +33,7 @@ pub data Forecast {
   destination: Text,
   offset: time.Offset,  // of the destination's clocks
   broken: List<BrokenConnection>,
-  late_last_leg: Leg?,
+  unpunctual_last_leg: Leg?,
 }
 
 // The forecasts of all of one consignee's consignments, whether or not they're news.
@@ -61,7 +61,7 @@ pub spec fn is_one_each(notices: [Notice]) -> Bool {
     and every notice in notices { notice.has_no_repeats() }
 }
 
-// The scheduled arrival stands for goods that a faster replacement brings early.
+// The scheduled arrival stands for goods that a faster replacement or an early leg brings sooner.
 pub fn revise(consignment: Str, scheduled: Minute, arrival: Minute?) -> Revision {
   claim result.consignment == consignment and result.scheduled == scheduled
   claim result.is_on_schedule() == (arrival is some(minute) and minute <= scheduled)
@@ -153,7 +153,8 @@ pub fn forecast_of(network: Network, id: Id<Consignment>) -> Forecast {
     }
   }
 
-  // The forecast names the destination, each connection that broke, and a last leg that's late.
+  // The forecast names the destination, each connection that broke, and a last leg that's late or
+  // early.
   claim {
     legs = network.timetable.legs
     plan = network.consignments.at(id).legs
@@ -163,8 +164,8 @@ pub fn forecast_of(network: Network, id: Id<Consignment>) -> Forecast {
     lists_broken(result.broken, network.timetable, plan, taken, min(taken.size + 1, plan.size))
       and result.destination == planned.route.to.name
       and result.offset == planned.arrival_offset
-      and result.late_last_leg
-        == if last is some(leg) and leg.report.delay > 0 { leg } else { none }
+      and result.unpunctual_last_leg
+        == if last is some(leg) and leg.report.delay != 0 { leg } else { none }
   }
 
   // Goods whose own legs all run and arrive on time are never reported late, unless a hold was cut
@@ -181,14 +182,14 @@ pub fn forecast_of(network: Network, id: Id<Consignment>) -> Forecast {
   rides = journeys.rides(timetable, booked)
   planned = network.last_booked_leg(id)
   last_leg = rides.get(booked.size - 1).map(ride => timetable.legs.at(ride))
-  arrival = last_leg.map(leg => leg.late_arrival())
+  arrival = last_leg.map(leg => leg.real_arrival())
 
   Forecast {
     revision: revise(network.consignments.at(id).name, planned.arrives, arrival),
     destination: planned.route.to.name,
     offset: planned.arrival_offset,
     broken: broken_connections(timetable, booked, rides),
-    late_last_leg: if last_leg is some(leg) and leg.report.delay > 0 { leg } else { none },
+    unpunctual_last_leg: if last_leg is some(leg) and leg.report.delay != 0 { leg } else { none },
   }
 }
 

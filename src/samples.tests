@@ -64,6 +64,8 @@ pub fn delay(edit network: Network, name: Str, minutes: Minutes) {
 
 pub fn late(minutes: Minutes) -> Report { Report { delay: minutes } }
 
+pub fn early(minutes: Minutes) -> Report { Report { delay: -minutes } }
+
 // The leg leaves late, and arrives as late.
 pub fn held(minutes: Minutes) -> Report { Report { hold: minutes, delay: minutes } }
 

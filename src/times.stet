@@ -11,6 +11,9 @@ pub type Minute = Int where first_minute <= it <= last_minute
 // A length of time, no longer than the calendar.
 pub type Minutes = Int where 0 <= it <= last_minute - first_minute
 
+// How late something is, which is negative if it's early.
+pub type Delay = Int where first_minute - last_minute <= it <= last_minute - first_minute
+
 pub data LocalTime { minute: Minute, offset: time.Offset }
 
 // Reads a time such as "2027-01-07 08:30+01:00". A time without an offset is refused, since a

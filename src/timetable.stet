@@ -1,7 +1,7 @@
 // The legs of every route, and what the carriers have reported of them.
 import idmap { Id, NamedIdMap }
 import time
-import ./times { Minute, Minutes }
+import ./times { Delay, Minute, Minutes }
 
 pub data Hub { name: Text, min_transfer: Minutes }
 
@@ -9,8 +9,8 @@ pub data Hub { name: Text, min_transfer: Minutes }
 pub data Route { name: Text, from: Hub, to: Hub }
 
 // What the carrier last said of a leg. If it runs, it leaves `hold` minutes late, and arrives
-// `delay` minutes late.
-pub data Report { hold: Minutes = 0, delay: Minutes = 0, is_cancelled: Bool = false }
+// `delay` minutes late, or early if that's negative.
+pub data Report { hold: Minutes = 0, delay: Delay = 0, is_cancelled: Bool = false }
 
 pub data Leg {
   name: Text,
@@ -28,10 +28,10 @@ pub data Leg {
 
 pub fn Leg.late_departure(self) -> Int { @departs + @report.hold }
 
-pub fn Leg.late_arrival(self) -> Minute { @arrives + @report.delay }
+pub fn Leg.real_arrival(self) -> Minute { @arrives + @report.delay }
 
 // Returns the earliest time at which this leg's goods can leave the hub where it ends.
-pub fn Leg.ready_at(self) -> Int { @late_arrival() + @route.to.min_transfer }
+pub fn Leg.ready_at(self) -> Int { @real_arrival() + @route.to.min_transfer }
 
 pub spec fn Leg.really_leaves(self) -> Int { @departs + @report.hold }
 
@@ -128,7 +128,8 @@ pub fn Timetable.add_report(edit self, id: Id<Leg>, report: Report) {
   claim if succeeds { @is_reported_from(old self, id, report) } else { identical(self, old self) }
 
   edit leg = @legs.at(id)
-  arrival = Minute.of(leg.arrives + report.delay) else fail ReportError.past_calendar
+  arrival = leg.arrives + report.delay
+  if report.delay > 0 and Minute.of(arrival) is none { fail ReportError.past_calendar }
   if arrival <= leg.departs + report.hold { fail ReportError.arrives_too_soon }
 
   // Most reports move only the arrival, which leaves the leg where it is in its route's list.
@@ -168,5 +169,5 @@ pub fn Timetable.next_departure(self, route: Route, earliest: Int) -> Id<Leg>? {
   first = ids.partition_point(id => @legs.at(id).late_departure() < earliest)
   leaves = @legs.at(try ids.get(first)).late_departure()
   end = ids.partition_point(id => @legs.at(id).late_departure() <= leaves)
-  ids[first..end].min_by(id => @legs.at(id).late_arrival())
+  ids[first..end].min_by(id => @legs.at(id).real_arrival())
 }
