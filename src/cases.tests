@@ -649,3 +649,56 @@ test "a correction gives the scheduled arrival, though the last leg is early" wi
     "{ruhr_correction}\n\nDry run: 1 message would be sent.\n",
   )
 }
+
+// Goods that miss R7a take R7b, which has to be 30 minutes early for T9.
+const evening_truck =
+  "T9,Basel truck,Duisburg,Basel,2027-01-07 20:30+01:00,2027-01-08 04:00+01:00\n"
+
+test "an early leg makes a sooner replacement" with scenarios {
+  check_dry_run(changed(evening_truck, "C-101,alpen,V7 R7a T7\n", "R7b,-30\n"), [], """
+    Rebook C-101 at Rotterdam: missed R7a, take R7b
+    Rebook C-101 at Duisburg: missed T7, take T9
+
+    To: Alpen Werkzeug AG <goods@alpen.example>
+    Subject: Revised arrival for consignment C-101
+
+    Dear Alpen Werkzeug AG,
+
+    A delay has changed the arrival of this consignment.
+
+    Consignment C-101 to Basel
+      Scheduled arrival: Thu 2027-01-07 23:00 UTC+01:00
+      Revised arrival:   Fri 2027-01-08 04:00 UTC+01:00
+      Connection broken at Rotterdam: missed R7a, rebooked on R7b
+      Connection broken at Duisburg: missed T7, rebooked on T9
+
+    Dry run: 1 message would be sent.
+
+    """)
+}
+
+test "a rebooking that needs an early leg can be written back" with scenarios {
+  sheets = changed(evening_truck, "C-101,alpen,V7 R7b T9\n", "R7b,-30\n")
+  check_dry_run(sheets, [], "Dry run: 0 messages would be sent.\n")
+}
+
+test "a booking that needed an early leg is missed once that's less early" with scenarios {
+  check_dry_run(changed(evening_truck, "C-101,alpen,V7 R7b T9\n", "R7b,-30\nR7b,-29\n"), [], """
+    Rebook C-101 at Duisburg: missed T9, take T8
+
+    To: Alpen Werkzeug AG <goods@alpen.example>
+    Subject: Revised arrival for consignment C-101
+
+    Dear Alpen Werkzeug AG,
+
+    A delay has changed the arrival of this consignment.
+
+    Consignment C-101 to Basel
+      Scheduled arrival: Fri 2027-01-08 04:00 UTC+01:00
+      Revised arrival:   Fri 2027-01-08 23:00 UTC+01:00
+      Connection broken at Duisburg: missed T9, rebooked on T8
+
+    Dry run: 1 message would be sent.
+
+    """)
+}

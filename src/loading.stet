@@ -231,6 +231,27 @@ fn add_delays(edit network: Network, text: Str) {
   })
 }
 
+// Holds and early arrivals decide which bookings are accepted. This looks for either in a
+// delays.csv that has a mistake, as far as its rows can be told apart.
+fn may_excuse_bookings(delays: Str) -> Bool {
+  columns = columns_of(delays)
+  if columns.has(hold_column) { return true }
+
+  at = columns.find("minutes_late") else return false
+  var reader = csv.reader(delays, ',')
+  while reader.next() catch _ { false } {
+    if reader.row.get(at) is some(cell) and cell.trim().to_float() is some(delay) and delay < 0.0 {
+      return true
+    }
+  }
+
+  false
+}
+
+fn add_consignments(edit network: Network, text: Str) {
+  each_row<ConsignmentRow>("consignments.csv", text, row => add_consignment(edit network, row))
+}
+
 pub fn load(files: Files) -> Network {
   var network = Network.new(read_timetable(files.legs, read_hubs(files.hubs)))
   each_row<ConsigneeRow>(
@@ -239,14 +260,12 @@ pub fn load(files: Files) -> Network {
     row => add_consignee(edit network, row),
   )
 
-  // Holds decide which bookings are accepted. Without them, a booking's mistake is reported first.
-  has_holds = columns_of(files.delays).has(hold_column)
-  if has_holds { add_delays(edit network, files.delays) }
-  each_row<ConsignmentRow>(
-    "consignments.csv",
-    files.consignments,
-    row => add_consignment(edit network, row),
-  )
-  if not has_holds { add_delays(edit network, files.delays) }
+  add_delays(edit network, files.delays) catch mistake {
+    // A booking's mistake is reported first, unless a report that wasn't added may excuse it.
+    if not may_excuse_bookings(files.delays) { add_consignments(edit network, files.consignments) }
+    fail mistake
+  }
+
+  add_consignments(edit network, files.consignments)
   network
 }

@@ -218,8 +218,28 @@ test "a booking isn't blamed for a hold that couldn't be read" {
     == "delays.csv, line 2: leg V9 isn't in legs.csv"
 }
 
-test "without holds, a booking's mistake is reported before a delay's" {
-  expect complaint_of_tight_booking(each("leg,minutes_late\nV9,5\n", "leg,leg\n")) == too_tight
+test "without holds or early arrivals, a booking's mistake is reported before a delay's" {
+  delays = each("leg,minutes_late\nV9,5\n", "leg,leg\n", "leg,minutes_late,note\nV-9,-0,-5\n")
+  expect complaint_of_tight_booking(delays) == too_tight
+}
+
+test "a tight transfer is accepted if an early arrival and a hold add up to enough" {
+  rows = each("R7b,-30,\nT7,,300\n", "R7b,-30,\nR7b,-5,\nR7b,cancelled,\nT7,,300\nT7,0,\n")
+  expect complaint_of_tight_booking(with_holds + rows) == "none"
+}
+
+test "a tight transfer is refused unless its own inbound leg was early enough" {
+  rows = each("R7b,-29,\n", "R7b,-20,\nR7b,-20,\n", "V7,-30,\n", "R7a,-30,\n", "T7,-30,\n")
+  expect complaint_of_tight_booking("{with_holds}T7,,300\n{rows}") == too_tight
+}
+
+test "a booking isn't blamed for an early arrival that comes after a mistake" {
+  (row, reason) = each(
+    ("V9,5", "leg V9 isn't in legs.csv"),
+    ("V7", "a row has a different number of cells than the header"),
+  )
+  expect complaint_of_tight_booking("leg, minutes_late\n{row}\nR7b,{each(" -30", "-3e+01")}\n")
+    == "delays.csv, line 2: {reason}"
 }
 
 test "a damaged file is loaded or refused, without a panic" (
@@ -230,7 +250,7 @@ test "a damaged file is loaded or refused, without a panic" (
 ) {
   var files = example_files()
   if has_holds {
-    files.delays = with_holds + "V7,90\nR7a,,240\r\nT7,cancelled,\nT8,\"5\"\n"
+    files.delays = with_holds + "V7,90\nR7b,-45\nR7a,,240\r\nT7,cancelled,\nT8,\"5\"\n"
   }
 
   bytes = copy files.sheet(sheet).bytes

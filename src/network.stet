@@ -8,11 +8,12 @@ pub data Consignee { code: Text, mailbox: smtp.Mailbox }
 // `legs` are as they were booked, in travel order.
 pub data Consignment { name: Text, legs: List<Id<Leg>> }
 
-// Goods can change from `inbound` to `onward` if that arrives on time, and `onward` is held for as
-// long as any report has said.
+// Goods can change from `inbound` to `onward` if that arrives on time or as early as any report has
+// said, and `onward` is held for as long as any report has said.
 pub spec fn is_transfer(inbound: Leg, onward: Leg) -> Bool {
   inbound.route.to == onward.route.from
-    and inbound.arrives + inbound.route.to.min_transfer <= onward.departs + onward.longest_hold
+    and inbound.arrives + inbound.least_delay + inbound.route.to.min_transfer
+      <= onward.departs + onward.longest_hold
 }
 
 // These legs are all in the timetable, and can be taken in this order on a good day.
@@ -69,12 +70,13 @@ pub fn Network.add_consignee(edit self, consignee: Consignee) -> Id<Consignee>? 
 }
 
 // A booking that can't be made on a good day is refused, or it would be reported as a delay. A hold
-// counts even once it's withdrawn, so that a rebooking that was written back can't stop a later
-// run.
+// or an early arrival counts even once it's withdrawn, so that a rebooking that was written back
+// can't stop a later run.
 fn check_transfer(inbound: Leg, onward: Leg) {
   hub = inbound.route.to
   if hub != onward.route.from { fail BookingError.different_hubs(inbound.name, onward.name) }
-  if inbound.arrives + hub.min_transfer > onward.departs + onward.longest_hold {
+  earliest_arrival = inbound.arrives + inbound.least_delay
+  if earliest_arrival + hub.min_transfer > onward.departs + onward.longest_hold {
     fail BookingError.too_tight(inbound.name, onward.name)
   }
 }

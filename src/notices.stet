@@ -168,11 +168,13 @@ pub fn forecast_of(network: Network, id: Id<Consignment>) -> Forecast {
         == if last is some(leg) and leg.report.delay != 0 { leg } else { none }
   }
 
-  // Goods whose own legs all run and arrive on time are never reported late, unless a hold was cut
-  // short.
+  // Goods whose own legs all run and arrive on time or early are never reported late, unless a hold
+  // or an early arrival was cut short.
   claim if every leg_id in network.consignments.at(id).legs {
     leg = network.timetable.legs.at(leg_id)
-    not leg.report.is_cancelled and leg.report.delay == 0 and leg.report.hold == leg.longest_hold
+    not leg.report.is_cancelled
+      and leg.report.delay == leg.least_delay
+      and leg.report.hold == leg.longest_hold
   } {
     result.revision.revised == result.revision.scheduled
   }

@@ -20,10 +20,12 @@ pub data Leg {
   arrival_offset: time.Offset,
   report: Report = Report {},
   longest_hold: Minutes = 0,  // in any report, even one that has been replaced
+  least_delay: Delay = 0,     // likewise, and 0 unless one has had the leg arrive early
 }
   where departs < arrives,
     departs + report.hold < arrives + report.delay,
     report.hold <= longest_hold,
+    least_delay <= min(report.delay, 0),
     Minute.of(arrives + report.delay) is not none
 
 pub fn Leg.late_departure(self) -> Int { @departs + @report.hold }
@@ -108,7 +110,7 @@ pub spec fn Leg.allows(self, report: Report) -> Bool {
     and Minute.of(@arrives + report.delay) is not none
 }
 
-// The legs are those of `earlier`, apart from this one's report and its longest hold.
+// The legs are those of `earlier`, apart from this one's report, longest hold and least delay.
 pub spec fn Timetable.is_reported_from(
   self,
   earlier: Timetable,
@@ -116,8 +118,10 @@ pub spec fn Timetable.is_reported_from(
   report: Report,
 ) -> Bool {
   was = earlier.legs.get(id) else return false
+  longest_hold = max(was.longest_hold, report.hold)
+  least_delay = min(was.least_delay, report.delay)
   was.allows(report)
-    and @legs.get(id) == Leg { ..was, report, longest_hold: max(was.longest_hold, report.hold) }
+    and @legs.get(id) == Leg { ..was, report, longest_hold, least_delay }
     and every other: Id<Leg> { other == id or @legs.get(other) == earlier.legs.get(other) }
 }
 
@@ -131,6 +135,7 @@ pub fn Timetable.add_report(edit self, id: Id<Leg>, report: Report) {
   arrival = leg.arrives + report.delay
   if report.delay > 0 and Minute.of(arrival) is none { fail ReportError.past_calendar }
   if arrival <= leg.departs + report.hold { fail ReportError.arrives_too_soon }
+  leg.least_delay = min(leg.least_delay, report.delay)
 
   // Most reports move only the arrival, which leaves the leg where it is in its route's list.
   if report.hold == leg.report.hold and report.is_cancelled == leg.report.is_cancelled {
