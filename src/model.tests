@@ -19,6 +19,7 @@ pub data Trip {
   delay: Int,
   hold: Int = 0,
   longest_hold: Int = 0,
+  most_early: Int = 0,
   is_cancelled: Bool = false,
 }
 
@@ -32,8 +33,16 @@ pub fn Trip.hold_for(edit self, minutes: Int) {
   @delay = max(@delay, @departs + minutes + 1 - @arrives)
 }
 
-// Brings the scheduled arrival forward, though not so far that a row with a hold would be refused.
-pub fn Trip.shorten(edit self) { @arrives = min(@arrives, @departs + @longest_hold + 1) }
+// Comes in up to this many minutes early, but still takes at least a minute.
+pub fn Trip.hurry(edit self, minutes: Int) {
+  @delay = max(-minutes, @departs + @hold + 1 - @arrives)
+  @most_early = max(@most_early, -@delay)
+}
+
+// Brings the scheduled arrival forward, though not so far that an earlier row would be refused.
+pub fn Trip.shorten(edit self) {
+  @arrives = min(@arrives, @departs + @longest_hold + @most_early + 1)
+}
 
 // The trip's row in delays.csv.
 pub fn Trip.report(self, name: Int) -> Text {
@@ -53,6 +62,7 @@ fn random_trip(edit rng: random.Rng) -> Trip {
   }
 
   if rng.below(4) == 0 { trip.hold_for(1 + rng.below(max_hold)) }
+  if rng.below(4) == 0 { trip.hurry(1 + rng.below(7)) }
   trip.is_cancelled = rng.below(8) == 0
   trip
 }
@@ -103,7 +113,7 @@ pub fn World.files(self) -> loading.Files {
   for at, trip in @trips {
     files.legs.add("{at},{trip.line},H{trip.from},H{trip.from + 1},")
     files.legs.add("{clock(trip.departs)},{clock(trip.arrives)}\n")
-    if trip.delay > 0 or trip.hold > 0 or trip.is_cancelled { files.delays.add(trip.report(at)) }
+    if trip.delay != 0 or trip.hold > 0 or trip.is_cancelled { files.delays.add(trip.report(at)) }
   }
 
   for at, booking in @bookings {

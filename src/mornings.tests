@@ -131,6 +131,14 @@ fn Desk.report_departure(edit self, edit rng: random.Rng) {
   @add_row(trip)
 }
 
+// Has any leg of a booking come in early, or less early than it was going to.
+fn Desk.report_early_arrival(edit self, edit rng: random.Rng) {
+  trip = rng.choice(@world.bookings[rng.below(3)].trips) else panic("a booking has a trip")
+  @world.trips[trip].hurry([0, 1, 7][rng.below(3)])
+  @world.trips[trip].is_cancelled = false
+  @add_row(trip)
+}
+
 fn Desk.add_row(edit self, trip: Int) {
   @delay_rows.add(@world.trips[trip].report(trip))
   write_file("work/delays.csv", @delay_rows)
@@ -215,6 +223,7 @@ test "each morning's mail is that of a plain model" (world_seed: u64, seed: u64)
     for _ in 0..morning_count {
       if rng.below(4) > 0 { desk.report_delay(edit rng) }
       if rng.below(2) == 0 { desk.report_departure(edit rng) }
+      if rng.below(3) == 0 { desk.report_early_arrival(edit rng) }
       if rng.below(3) == 0 { desk.change_plans(edit rng) }
       if rng.below(3) == 0 { desk.settle(edit rng) }
       if rng.below(4) == 0 { power_loss() }
