@@ -52,10 +52,16 @@ check_dry_run("with every leg late", missed=3 * CONSIGNMENTS, cancelled=0)
 
 # Now one leg in 20 is cancelled instead, and another is held until the one after it has left.
 CANCELLED, HELD, HOLD = range(0, DEPARTURES, 20), range(10, DEPARTURES, 20), 150
+# One in four is half an hour early, which stops a cascade.
+EARLY = range(1, DEPARTURES, 4)
+
+
+def delay(n):
+    return HOLD if n in HELD else -30 if n in EARLY else 1
 
 
 def report(n):
-    return "cancelled," if n in CANCELLED else f",{HOLD}" if n in HELD else "1,"
+    return "cancelled," if n in CANCELLED else f",{HOLD}" if n in HELD else f"{delay(n)},"
 
 
 def leaves(n):
@@ -72,11 +78,11 @@ def lost_legs(first):
             earliest = max(ready_at, 120 * booked)
             taken = min((n for n in range(DEPARTURES)
                          if n not in CANCELLED and leaves(n) >= earliest), key=leaves)
-        ready_at = leaves(taken) + (120 if taken in HELD else 121)
+        ready_at = 120 * taken + 120 + delay(taken)
 
 
 lost_by_first = [list(lost_legs(first)) for first in range(DEPARTURES - 10)]
 lost = [leg for n in range(CONSIGNMENTS) for leg in lost_by_first[n % (DEPARTURES - 10)]]
 cancelled = sum(leg in CANCELLED for leg in lost)
 write("delays", "leg,minutes_late,leaves_late", (f"L{r}-{n},{report(n)}" for r, n in legs))
-check_dry_run("with a tenth cancelled or held", len(lost) - cancelled, cancelled)
+check_dry_run("with a tenth cancelled or held and a quarter early", len(lost) - cancelled, cancelled)
