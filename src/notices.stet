@@ -213,6 +213,7 @@ pub fn outlook_for(network: Network, owner: Id<Consignee>) -> Outlook {
   claim result.has_no_repeats()
 
   ids = network.owners.members_of(owner)
+  prove every id in ids { network.consignments.has(id) }
   forecasts = ids.map(id => forecast_of(network, id))
   prove every at in 0..ids.size {
     network.consignments.find(forecasts[at].revision.consignment) == ids[at]
