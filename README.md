@@ -33,7 +33,7 @@ It holds five UTF-8 CSV files, as example/ does.
 | legs.csv | `leg`, `route`, `from`, `to`, `departs`, `arrives` | A row for each departure. A time looks like `2027-01-07 08:30+01:00`. |
 | consignees.csv | `consignee`, `name`, `email` | |
 | consignments.csv | `consignment`, `consignee`, `legs` | The legs in travel order, with spaces between them. |
-| delays.csv | `leg`, `minutes_late`, and `leaves_late` if you need it | How late the leg arrives, and how late it leaves. |
+| delays.csv | `leg`, `minutes_late`, and `leaves_late` if you need it | How late or early the leg arrives, and how late it leaves. |
 
 ## Reports
 Add each morning's reports to the end of delays.csv, and keep the earlier ones while their goods are
@@ -43,14 +43,15 @@ under way. A later row for a leg replaces its whole report. Under the header
 | Row | The leg |
 |-|-|
 | `V7,90,` | leaves on time, and arrives 90 minutes late |
+| `R7b,-45,` | leaves on time, and arrives 45 minutes early |
 | `R7a,,240` | is held: it leaves 240 minutes late, and arrives as late |
 | `R7a,200,240` | leaves 240 minutes late, and arrives 200 late |
 | `T7,cancelled,` | isn't running. Capitals don't matter. |
-| `T7,0,` | runs on time after all, whether it was late, held or cancelled |
+| `T7,0,` | runs on time after all, whether it was late, early, held or cancelled |
 
 A row may leave off a blank `leaves_late` at its end, as in `T7,0`. It's refused if both cells are
-blank, a number is negative or not whole, a cancelled leg has a `leaves_late`, or the leg would
-arrive no later than it really leaves.
+blank, a number isn't whole, `leaves_late` is negative, a cancelled leg has a `leaves_late`, or the
+leg would arrive no later than it really leaves.
 
 Goods keep a booked leg, however late it leaves, unless it's cancelled or their real arrival plus
 the hub's transfer time passes its real departure. They then take the route's first leg to really
@@ -58,10 +59,14 @@ leave, of those that run, that they can make, and that leave no earlier than the
 scheduled to. That may be an earlier service that's running late. A first leg's replacement needs no
 transfer time. With no replacement the goods are stranded, even at their origin.
 
+An early leg may save a connection, make a sooner replacement or bring late goods in sooner. But a
+revised arrival is never earlier than the scheduled one, so goods that beat their schedule count as
+on schedule.
+
 You can write back all the rebookings of goods that aren't stranded. A transfer that's too tight on
-the timetable is accepted if any row, even a replaced one, holds the onward leg for long enough. If
-that hold has since shrunk or gone, the goods miss the leg as usual. A booking on a cancelled leg is
-accepted too, and rebooked.
+the timetable is accepted if the inbound leg's earliest arrival and the onward leg's longest hold
+leave enough time, in any rows, even replaced ones. If the present reports don't, the goods miss the
+leg as usual. A booking on a cancelled leg is accepted too, and rebooked.
 
 ## The journal
 Each message is recorded in the folder's journal.jsonl before it's sent, so a rerun sends only
@@ -80,7 +85,9 @@ Read its warnings even after a 0: they name the goods that are stranded.
 - A name is one consignment for its consignee, so don't use it again. Their next goods would be
   taken for the earlier ones, and get a correction.
 - Removing a delay's rows while its goods are still listed withdraws it, and mails corrections.
-  Removing a hold's rows while a booking needs it stops the run.
+  Removing the rows of a hold or an early arrival while a booking needs it stops the run.
+- Writing back a rebooking onto an early last leg makes that leg's timetabled arrival the scheduled
+  one. A consignee who was told the early time then gets a correction to the timetabled one.
 - A journal that's deleted, cut or replaced by an older copy repeats mail. Nor can it correct an
   arrival that it has lost.
 
@@ -91,10 +98,12 @@ before it's worded. They don't rule out a panic.
 
 The network:
 - A booking keeps the consignee and the legs that it was given, in their order. It's refused only if
-  its name is taken, or it has no legs, or they wouldn't connect with each inbound leg on time and
-  each onward leg held for the longest that was ever reported. Every stored id resolves.
-- A report replaces the whole of its own leg's, and changes nothing else but that longest hold. It's
-  refused exactly if the leg would arrive no later than it really leaves, or after the calendar.
+  its name is taken, or it has no legs, or they wouldn't connect with each inbound leg on time or as
+  early as was ever reported, and each onward leg held for the longest that was ever reported. Every
+  stored id resolves.
+- A report replaces the whole of its own leg's, and changes nothing else but that earliest arrival
+  and longest hold. It's refused exactly if the leg would arrive no later than it really leaves, or
+  after the calendar.
 
 Arrivals:
 - Goods are never put on a cancelled leg, nor on one that really leaves before they can be on it.
@@ -105,8 +114,8 @@ Arrivals:
 - If goods aren't stranded, the legs that they take connect as a booking has to, and goods that are
   booked on those legs travel on just those, while the reports stay the same.
 - A revised arrival is when the last leg that's taken really arrives, or the scheduled arrival if
-  that's later. Goods whose booked legs all run and arrive on time are never reported late, unless
-  one's hold has shrunk or gone.
+  that's later. Goods whose booked legs all run and arrive on time or early are never reported late,
+  unless one's hold or early arrival has shrunk or gone.
 - Every leg that's taken in place of a booked one is found for the coordinator, and so is the one
   that stranded goods lost. Printing them is only tested.
 
@@ -140,18 +149,18 @@ has to be one of its own. Loading refuses input that would break these, and anyt
 panic.
 
 ## What's only tested
-- Reading the CSV files, and passing each row on to the network, with the holds before the bookings.
-  That's compared with a plain model on generated networks. So is the choice between two legs that
-  really leave and arrive together.
+- Reading the CSV files, and passing each row on to the network, with the reports before the
+  bookings. That's compared with a plain model on generated networks. So is the choice between two
+  legs that really leave and arrive together.
 - That the journal's file gives back every entry that was synced, and that its lock keeps other runs
   out. "Nobody is mailed twice" rests on these too. They're tried with kills, power cuts, disk and
   network faults, a file that's cut off or wiped at any byte, other line endings, and two runs at
   once.
 - A message's wording, the order of the rebookings, all that's printed, and `settle`.
   src/mornings.tests compares the mail, the rebookings and the warnings with a plain model, over
-  many mornings of changing delays, holds, cancellations, bookings and timetables, refusals, lost
-  replies and settlements.
+  many mornings of changing delays, early arrivals, holds, cancellations, bookings and timetables,
+  refusals, lost replies and settlements.
 - The conversation with the relay, including TLS and signing in, and whether its answer counts as
   accepted, refused or in doubt. That's tried against a simulated relay and a small local one.
 - Size: slow/largest.sh dry-runs a million consignments on 500,000 legs, in about 15 s, and again
-  with a tenth of the legs cancelled or held.
+  with a tenth of the legs cancelled or held and a quarter early.
