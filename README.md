@@ -162,5 +162,5 @@ panic.
   refusals, lost replies and settlements.
 - The conversation with the relay, including TLS and signing in, and whether its answer counts as
   accepted, refused or in doubt. That's tried against a simulated relay and a small local one.
-- Size: slow/largest.sh dry-runs a million consignments on 500,000 legs, in about 15 s, and again
+- Size: slow/largest.sh dry-runs a million consignments on 500,000 legs, in 15 to 30 s, and again
   with a tenth of the legs cancelled or held and a quarter early.
