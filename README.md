@@ -96,26 +96,33 @@ The proofs start from the hubs, legs, bookings and reports once they've been rea
 and from the journal's entries once they've been read back. They stop at a message's contents,
 before it's worded. They don't rule out a panic.
 
+They take each booking as it now stands in consignments.csv, so "scheduled" and "late" go by that
+booking. They don't cover a consignee who still expects the arrival of an earlier booking, and has
+had no message about those goods. Writing back a rebooking can leave that consignee untold of a
+delay, or mail them an arrival that hasn't changed.
+
 The network:
-- A booking keeps the consignee and the legs that it was given, in their order. It's refused only if
-  its name is taken, or it has no legs, or they wouldn't connect with each inbound leg on time or as
-  early as was ever reported, and each onward leg held for the longest that was ever reported. Every
-  stored id resolves.
-- A report replaces the whole of its own leg's, and changes nothing else but that earliest arrival
-  and longest hold. It's refused exactly if the leg would arrive no later than it really leaves, or
-  after the calendar.
+- A booking keeps the consignee and the legs that it was given, in their order, and each of those
+  can always be found.
+- A booking is refused only if its name is taken, it has no legs, or they don't connect. Two legs
+  connect if they meet at a hub with enough time, given the inbound leg's earliest arrival and the
+  onward leg's longest hold, in the timetable or any report.
+- A report replaces its leg's previous one, and changes no other leg. The leg's earliest arrival and
+  longest hold are remembered. A report is refused exactly if the leg would arrive no later than it
+  really leaves, or after 30 December 9999.
 
 Arrivals:
-- Goods are never put on a cancelled leg, nor on one that really leaves before they can be on it.
+- Goods are never put on a cancelled leg, nor on one that really leaves before they can be on it. At
+  their origin, they're taken to be ready when their booked first leg is scheduled to leave.
 - They leave a booked leg only if it's cancelled, or their real arrival plus the hub's minimum
   transfer time passes its real departure. They then take the replacement that "Reports" describes,
-  and are stranded only if there's none. Of two that really leave together, they take one that
-  really arrives no later.
-- If goods aren't stranded, the legs that they take connect as a booking has to, and goods that are
-  booked on those legs travel on just those, while the reports stay the same.
+  and are stranded only if there's none. Of two that really leave together, they never take the
+  one that really arrives later.
+- If goods aren't stranded, the legs that they take can be written back as their booking. They then
+  travel on just those legs, while the reports stay the same.
 - A revised arrival is when the last leg that's taken really arrives, or the scheduled arrival if
   that's later. Goods whose booked legs all run and arrive on time or early are never reported late,
-  unless one's hold or early arrival has shrunk or gone.
+  unless a hold or an early arrival of one of those legs has since shrunk or gone.
 - Every leg that's taken in place of a booked one is found for the coordinator, and so is the one
   that stranded goods lost. Printing them is only tested.
 
@@ -124,8 +131,8 @@ Messages:
   those whose arrival differs from the one that the consignee was last told, or from the scheduled
   one if they've been told nothing. A message in doubt counts as told.
 - Goods that are on schedule, and no others, are listed as a correction, with what was last told.
-- For each, it has exactly the connections that broke, in travel order, with the hub, the leg that
-  was lost, whether that's cancelled, and the one that was taken.
+- For each consignment, a message has exactly the connections that broke, in travel order, with the
+  hub, the leg that was lost, whether that's cancelled, and the one that was taken.
 - A run passes each consignee's message to the relay at most once, with that consignee as its only
   recipient. It leaves none out, unless the journal or the relay stops working, and it exits with 0
   only if each was reported as accepted.
@@ -138,10 +145,11 @@ The journal:
 - `notify` records a message as unsent only if it was reported as refused, or the relay as
   unavailable.
 - What a consignee was last told of a consignment comes from their latest message about it that
-  isn't recorded as unsent. So once a message is among the entries, confirmed or not, whatever that
-  consignee was last told of each of their consignments is its present arrival, and a rerun on the
-  same files has nothing for them. If their latest messages are recorded as unsent, what was due
-  before those is due again.
+  isn't recorded as unsent.
+- While the five files stay the same:
+  - Once a consignee's message is recorded as sent or in doubt, a rerun has nothing for them, and
+    whatever they were last told of each of their consignments is its present arrival.
+  - A message that's recorded as unsent is due again, unless a later one has told them.
 
 ## What's checked on every call
 A leg has to arrive after it departs, and within the calendar. An id that's passed to the network
