@@ -702,3 +702,26 @@ test "a booking that needed an early leg is missed once that's less early" with 
 
     """)
 }
+
+test "a write-back doesn't lose a message that an older journal has as unsent" with scenarios {
+  consignments = "C-101,alpen,V7 R7b T8\nC-102,alpen,V7\nC-103,ruhr,V7 R7b\nC-104,jura,V7 R7b T8\n"
+  check_dry_run(
+    changed(consignments: consignments),
+    [to_alpen, settled(1, "sent"), to_ruhr, settled(2, "unsent")],
+    """
+      To: Ruhr Bürobedarf <lager@ruhr.example>
+      Subject: Revised arrival for consignment C-103
+
+      Dear Ruhr Bürobedarf,
+
+      The arrival of this consignment has changed.
+
+      Consignment C-103 to Duisburg
+        Last advised:      Thu 2027-01-07 14:00 UTC+01:00
+        Revised arrival:   Thu 2027-01-07 20:00 UTC+01:00
+
+      Dry run: 1 message would be sent.
+
+      """,
+  )
+}

@@ -189,6 +189,59 @@ test "a rebooking that's written back doesn't repeat its arrival" with scenarios
   })
 }
 
+const written_back =
+  "C-101,alpen,V7 R7b T8\nC-102,alpen,V7\nC-103,ruhr,V7 R7b\nC-104,jura,V7 R7b T8"
+
+test "a write-back doesn't lose a message that hasn't gone out" with scenarios {
+  with_example(() => {
+    set_peer("smtp", each(:down, :status(451)))
+    expect notify().stdout == "{rebookings}Sent 0 of 2 messages.\n"
+
+    set_peer("smtp", :ok)
+    set_consignments(written_back)
+    expect notify().exit_code == 0
+    expect recipients() == both
+    expect mails().map(body_of) == [
+      """
+        Dear Alpen Werkzeug AG,
+
+        The arrival of these consignments has changed.
+
+        Consignment C-101 to Basel
+          Last advised:      Thu 2027-01-07 23:00 UTC+01:00
+          Revised arrival:   Fri 2027-01-08 23:00 UTC+01:00
+
+        Consignment C-102 to Rotterdam
+          Scheduled arrival: Thu 2027-01-07 06:00 UTC+01:00
+          Revised arrival:   Thu 2027-01-07 07:30 UTC+01:00
+          The last leg, V7, is 90 minutes late
+
+        """,
+      """
+        Dear Ruhr Bürobedarf,
+
+        The arrival of this consignment has changed.
+
+        Consignment C-103 to Duisburg
+          Last advised:      Thu 2027-01-07 14:00 UTC+01:00
+          Revised arrival:   Thu 2027-01-07 20:00 UTC+01:00
+
+        """,
+    ]
+  })
+}
+
+test "a write-back doesn't lose a message that bounces" with scenarios {
+  with_example(() => {
+    _ = notify()
+    set_consignments(written_back)
+    expect run_command("settle work 2 --as unsent").exit_code == 0
+    expect notify().exit_code == 0
+    expect recipients() == "{both} lager@ruhr.example"
+    expect mails()[2].body.contains("Revised arrival:   Thu 2027-01-07 20:00")
+  })
+}
+
 test "goods that are still stranded on a new booking aren't mailed again" with scenarios {
   with_example(() => {
     set_delays("R7a,2000")
