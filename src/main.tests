@@ -242,6 +242,46 @@ test "a write-back doesn't lose a message that bounces" with scenarios {
   })
 }
 
+fn set_holds(rows: Str) {
+  write_file("work/delays.csv", "leg,minutes_late,leaves_late\n{rows}\n")
+}
+
+// Ruhr's goods are due at 20:00 on R7b, and still come then on R7a, which is written back.
+fn write_back_held_train() {
+  set_consignments("C-103,ruhr,V7 R7b")
+  set_holds("R7b,cancelled,\nR7a,,360")
+  expect notify() == CommandResult {
+    stdout: "Rebook C-103 at Rotterdam: R7b is cancelled, take R7a\n\nSent 0 of 0 messages.\n",
+  }
+
+  set_consignments("C-103,ruhr,V7 R7a")
+}
+
+test "a write-back doesn't mail an arrival that's no later than expected" with scenarios {
+  with_example(() => {
+    write_back_held_train()
+    set_holds("R7b,cancelled,\nR7a,,360\n{each("", "R7a,,359", "R7a,0,")}")
+    expect run_command(dry) == CommandResult { stdout: "Dry run: 0 messages would be sent.\n" }
+    expect notify() == CommandResult { stdout: "Sent 0 of 0 messages.\n" }
+  })
+}
+
+test "goods that then come later than expected are mailed, with their present schedule"
+    with scenarios {
+  with_example(() => {
+    write_back_held_train()
+    set_holds("R7b,cancelled,\nR7a,,361")
+    expect notify().exit_code == 0
+    expect body_of(mails()[0]).ends_with("""
+      Consignment C-103 to Duisburg
+        Scheduled arrival: Thu 2027-01-07 14:00 UTC+01:00
+        Revised arrival:   Thu 2027-01-07 20:01 UTC+01:00
+        The last leg, R7a, is 361 minutes late
+
+      """)
+  })
+}
+
 test "goods that are still stranded on a new booking aren't mailed again" with scenarios {
   with_example(() => {
     set_delays("R7a,2000")
