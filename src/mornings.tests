@@ -3,8 +3,8 @@
 // of who has been told what.
 import random
 import server/scenarios {
-  Checkpoint, OutgoingCall, PeerResponse, mail_relay_address, power_loss, run_command, set_peer,
-  write_file,
+  Checkpoint, CommandResult, OutgoingCall, PeerResponse, mail_relay_address, power_loss,
+  run_command, set_peer, write_file,
 }
 import ./main
 import ./model { Booking, Line, World, is_late, random_world }
@@ -30,8 +30,15 @@ table response_of(relay: Relay) -> PeerResponse {
 
 data Letter { to: Text, lines: List<Line>, fate: Fate = :in_doubt }
 
-// The coordinator's desk. `letters` has every message that a run has tried to send.
-data Desk { world: World, delay_rows: Text, letters: List<Letter> = [] }
+// The coordinator's desk. `letters` has every message that a run has tried to send. `found` has the
+// arrival that was scheduled when a send first found goods late, stranded or rebooked, by address
+// and consignment.
+data Desk {
+  world: World,
+  delay_rows: Text,
+  letters: List<Letter> = [],
+  found: Map<(Text, Text), Int> = Map(),
+}
 
 // The arrival that was last given, by address and consignment.
 type Told = Map<(Text, Text), Int?>
@@ -46,14 +53,25 @@ fn Desk.told(self) -> Told {
   told
 }
 
-fn is_news(told: Told, to: Text, line: Line) -> Bool {
-  if told.get((to, line.0)) is some(last) { last != line.2 } else { is_late(line) }
+fn Desk.is_news(self, told: Told, to: Text, line: Line) -> Bool {
+  (name, scheduled, revised, _) = line
+  if told.get((to, name)) is some(last) { return last != revised }
+  arrival = revised else return true
+  arrival > (@found.get((to, name)) else scheduled)
+}
+
+fn Desk.note_findings(edit self) {
+  for (to, lines) in @world.lines_by_owner((_, line) => is_late(line) or not line.3.is_empty()) {
+    for (name, scheduled, _, _) in lines {
+      if not @found.has((to, name)) { @found[(to, name)] = scheduled }
+    }
+  }
 }
 
 fn Desk.due(self) -> List<Letter> {
   told = @told()
   @world
-    .lines_by_owner((to, line) => is_news(told, to, line))
+    .lines_by_owner((to, line) => @is_news(told, to, line))
     .map(((to, lines)) => Letter { to, lines })
 }
 
@@ -82,17 +100,20 @@ fn clock(arrival: Int?) -> Text {
 }
 
 // Returns the facts that the spec asks a message to give.
-fn Letter.facts(self, told: Told) -> List<Text> {
-  is_delay = @lines.all(line => is_late(line) and not line.3.any(why => why.ends_with("cancelled")))
-  var facts: List<Text> = [@to, if is_delay { "A delay" } else { "The arrival" }]
-  for line in @lines {
+fn Desk.facts_for(self, letter: Letter) -> List<Text> {
+  Letter { to, lines, .. } = letter
+  is_delay = lines.all(line => is_late(line) and not line.3.any(why => why.ends_with("cancelled")))
+  var facts: List<Text> = [to, if is_delay { "A delay" } else { "The arrival" }]
+  for line in lines {
     (name, scheduled, revised, breaks) = line
     facts.push(name)
     facts.push(
       if is_late(line) {
         "Scheduled arrival: {clock(scheduled)}"
+      } else if @told().get((to, name)) is some(last) {
+        "Last advised:      {clock(last)}"
       } else {
-        "Last advised:      {clock(told.get((@to, name)) else panic("it was told"))}"
+        "Last advised:      {clock(@found.get((to, name)) else panic("it wouldn't be news"))}"
       }
     )
     facts.push("Revised arrival:   {clock(revised)}")
@@ -137,6 +158,12 @@ fn Desk.report_early_arrival(edit self, edit rng: random.Rng) {
   @world.trips[trip].hurry([0, 1, 7][rng.below(3)])
   @world.trips[trip].is_cancelled = false
   @add_row(trip)
+}
+
+fn Desk.take_reports(edit self, edit rng: random.Rng) {
+  if rng.below(4) > 0 { @report_delay(edit rng) }
+  if rng.below(2) == 0 { @report_departure(edit rng) }
+  if rng.below(3) == 0 { @report_early_arrival(edit rng) }
 }
 
 fn Desk.add_row(edit self, trip: Int) {
@@ -190,24 +217,32 @@ fn Desk.check_dry_run(self) {
   for at, warning in expected { expect found[at].starts_with("delay-notifier: {warning}") }
 }
 
-fn Desk.check_run(edit self, relay: Relay) {
+fn random_relay(edit rng: random.Rng) -> Relay {
+  if rng.below(2) == 0 { :working } else { Relay.all[rng.below(Relay.all.size)] }
+}
+
+fn send(relay: Relay) -> CommandResult {
   set_peer("smtp", response_of(relay), optional: true)
+  run_command("notify work --relay {mail_relay_address("smtp")} --from desk@a.example")
+}
+
+fn Desk.check_run(edit self, relay: Relay) {
   start = scenarios.checkpoint()
-  result = run_command("notify work --relay {mail_relay_address("smtp")} --from desk@a.example")
+  result = send(relay)
   @check_rebookings(result.stdout)
+  @note_findings()
 
   due = @due()
   tried = due.first_items(if relay.ends_run { 1 } else { due.size })
   taken = if relay.takes_mail { tried } else { [] }
-  expect start.outgoing_calls("MAIL").map(facts_in) == taken.map(letter => letter.facts(@told()))
+  expect start.outgoing_calls("MAIL").map(facts_in) == taken.map(letter => @facts_for(letter))
 
   for letter in tried { @letters.push(Letter { ..letter, fate: relay.fate }) }
   is_everyone_told = @due().is_empty() and @letters.all(letter => letter.fate is not :in_doubt)
   expect result.exit_code == if is_everyone_told { 0 } else { 1 }
 }
 
-test "each morning's mail is that of a plain model" (world_seed: u64, seed: u64) with scenarios {
-  world = random_world(world_seed)
+fn with_folder(world: World, scene: fn()) {
   sheets = world.files()
   files: [(Str, [u8])] = [
     ("work/hubs.csv", sheets.hubs),
@@ -218,22 +253,56 @@ test "each morning's mail is that of a plain model" (world_seed: u64, seed: u64)
   ]
 
   _ = mail_relay_address("smtp")
-  scenarios.run(main.main, autostart: false, files: files, () => {
-    var rng = random.new(seed), desk = Desk { world, delay_rows: sheets.delays }
+  scenarios.run(main.main, autostart: false, files: files, scene)
+}
+
+test "each morning's mail is that of a plain model" (world_seed: u64, seed: u64) with scenarios {
+  world = random_world(world_seed)
+  with_folder(world, () => {
+    var rng = random.new(seed), desk = Desk { world, delay_rows: world.files().delays }
     for _ in 0..morning_count {
-      if rng.below(4) > 0 { desk.report_delay(edit rng) }
-      if rng.below(2) == 0 { desk.report_departure(edit rng) }
-      if rng.below(3) == 0 { desk.report_early_arrival(edit rng) }
+      desk.take_reports(edit rng)
       if rng.below(3) == 0 { desk.change_plans(edit rng) }
       if rng.below(3) == 0 { desk.settle(edit rng) }
       if rng.below(4) == 0 { power_loss() }
       desk.check_dry_run()
-      desk.check_run(
-        if rng.below(2) == 0 { :working } else { Relay.all[rng.below(Relay.all.size)] }
-      )
+      desk.check_run(random_relay(edit rng))
     }
 
     // Once the relay works, one run tells everyone, and the next has nothing to send.
     for _ in 0..2 { desk.check_run(:working) }
+  })
+}
+
+fn all_lines(world: World) -> List<Line> {
+  world.lines_by_owner((_, _) => true).flat_map(((_, lines)) => lines)
+}
+
+// This takes the consignees' side. They know only the first timetable and their mail, and compare
+// times as they're written, where "not known yet" sorts last.
+test "write-backs never hide a delay, nor make one up" (world_seed: u64, seed: u64) with scenarios {
+  world = random_world(world_seed)
+  with_folder(world, () => {
+    var rng = random.new(seed), desk = Desk { world, delay_rows: world.files().delays }
+    for _ in 0..3 {
+      desk.take_reports(edit rng)
+      _ = send(random_relay(edit rng))
+      desk.world.bookings = desk.world.bookings.map(booking => desk.world.written_back(booking))
+      write_file("work/consignments.csv", desk.world.files().consignments)
+    }
+
+    _ = send(:working)
+    var expected = Map.of(all_lines(world), line => (line.0, clock(line.1))), heard_of = Set<Text>()
+    for mail in Checkpoint {}.outgoing_calls("MAIL") {
+      var name = ""
+      for line in mail.body.lines() {
+        if line.strip_prefix("Consignment ") is some(rest) { name = rest.cut(' ').0 }
+        arrival = line.strip_prefix("  Revised arrival:   ") else continue
+        if heard_of.add(name) { expect arrival > expected[name] }
+        expected[name] = arrival
+      }
+    }
+
+    for (name, _, revised, _) in all_lines(desk.world) { expect clock(revised) <= expected[name] }
   })
 }
