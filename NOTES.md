@@ -13,7 +13,8 @@ rebooking is written back.
    leave, of those that they can make and that leave no earlier than the lost one was scheduled to.
 2. I'm never given an arrival earlier than the scheduled one.
 3. My message lists only my own consignments.
-4. If none of my arrivals changed, I get no message. If some did, I get one that has them all.
+4. If none of my arrivals changed, I get no message. If some did, I get one that has them all. For
+   goods that I've been told nothing of, rule 14 says what counts as a change.
 5. I'm never told the same arrival for a consignment twice running, even after a crash. A message in
    doubt counts as told.
 6. A dry run sends nothing and records nothing.
@@ -26,6 +27,9 @@ rebooking is written back.
     accepted, and they travel on just those legs.
 11. Whether my goods make a transfer goes by when their leg really arrives, early or late.
 12. No leg is taken to arrive before it really leaves.
+13. Once a send has listed the rebookings, writing them back never keeps a delay from me.
+14. If I've been told nothing of some goods, I hear of them only if they're stranded or later than I
+    expect.
 
 ## Other rules
 - Legs are of the same route if they have the same route name and the same two hubs.
@@ -51,14 +55,19 @@ rebooking is written back.
 - Capacity isn't considered, and a rebooking isn't written back to consignments.csv.
 - A late last leg changes the arrival, and is mailed, though no connection broke.
 - A message says how late or early the last leg is, except in a correction.
+- Until a consignee has been told of a consignment, they expect the arrival that was scheduled when
+  a send first found it, as theirs, late, stranded or rebooked, however that run ended. If none has,
+  they expect the present schedule. A message in the journal counts as such a finding, even if it's
+  unsent.
 - A message lists only news. Once a consignee has been told of a consignment, it's news exactly when
   its arrival differs from the one they were last told. So a changed schedule alone isn't news, nor
   is "not known yet" twice running, but an estimate that moves and then moves back is mailed each
-  time. Until they've been told of it, it's news only if it's late or stranded.
-- News of goods that are on schedule is a correction. It gives the arrival that was last advised,
+  time. Until they've been told of it, it's news only if it's stranded, or its revised arrival is
+  later than they expect.
+- News of goods that are on schedule is a correction. It gives the expected arrival as last advised,
   which may be earlier than the present schedule, then the scheduled arrival of the present booking,
-  and each connection that broke. A message with any correction, or that names a cancelled leg,
-  doesn't blame a delay.
+  and each connection that broke. Other news gives the present booking's scheduled arrival, whatever
+  was expected. A message with any correction, or that names a cancelled leg, doesn't blame a delay.
 - A message in doubt counts as told until it's settled as unsent, and doesn't hold back later ones.
   So if a correction never really arrived, and the arrival moves back before that's settled, the
   consignee reads the earlier time twice.
@@ -78,16 +87,16 @@ rebooking is written back.
 - If delays.csv has a `leaves_late` column or a negative `minutes_late`, its mistakes are reported
   ahead of those in consignments.csv, since holds and early arrivals decide which bookings are
   accepted.
-- A run that can't start, as when the journal is damaged or another run has it, exits with 2 and
-  lists no rebookings.
+- A run that can't start, as when the journal is damaged, can't record what the run has found, or is
+  held by another run, exits with 2 and lists no rebookings.
 - A file that's a link to somewhere outside the folder is refused. The folder itself may be a link.
 - A refused message doesn't hold up the others. A relay that can't be reached, refuses the login or
   leaves a message in doubt ends the run, and the next run sends the rest.
 - A relay that has begun to take a message, and goes silent before the end of its body, fails only
   that message, after 5 minutes. So one address can't hold up the rest.
 - The mail goes out even if standard output can't be written, as after `| head`.
-- Journals from before there were corrections still open, but the program from then refuses one that
-  holds a correction.
+- Older journals still open, but a program from before there were corrections or findings refuses
+  one that holds any.
 - A run that sends takes the journal, and creates it if it's missing, before it reads the other
   files. So it never mails older delays than a run before it did.
 - A last journal entry that a crash may have torn is dropped, with a warning. One that only lacks

@@ -19,10 +19,15 @@ arrive on time. Each is listed on every run, until you write it into consignment
     Rebook C-104 at Rotterdam: missed R7a, take R7b
     Rebook C-104 at Duisburg: T8 is cancelled, take T9
 
-A consignee first hears of a consignment when it's late or stranded. After that they're mailed
-whenever its arrival differs from the one they were last told, so goods that are on schedule again,
-or on a new schedule, get a correction. Nobody is told the same arrival twice running, where a
-message in doubt counts as told. Each message's result is printed before the next is started.
+A consignee first hears of a consignment when it's stranded, or later than they expect. They expect
+the arrival that was scheduled when a send first found it late, stranded or rebooked, or the present
+schedule if none has. So once a send has listed a rebooking you can write it back, even if the mail
+didn't go out.
+
+After that they're mailed whenever its arrival differs from the one they were last told, so goods
+that are on schedule again, or on a new schedule, get a correction. Nobody is told the same arrival
+twice running, where a message in doubt counts as told. Each message's result is printed before the
+next is started.
 
 ## The folder
 It holds five UTF-8 CSV files, as example/ does.
@@ -77,9 +82,13 @@ suits one that bounced.
 
     out/delay-notifier settle example 1 --as unsent
 
+Before a send lists any rebookings, it also records the scheduled arrival of the goods that it's the
+first to find late, stranded or rebooked.
+
 A run that sends exits with 0 if every message that was due has gone out, and 1 if one failed or is
-in doubt. 2 means that a mistake in the options or the files, or another run, kept it from starting.
-Read its warnings even after a 0: they name the goods that are stranded.
+in doubt. 2 means that a mistake in the options or the files, another run, or a journal that can't
+be written kept it from starting. Read its warnings even after a 0: they name the goods that are
+stranded.
 
 ## Limits
 - A name is one consignment for its consignee, so don't use it again. Their next goods would be
@@ -89,7 +98,7 @@ Read its warnings even after a 0: they name the goods that are stranded.
 - Writing back a rebooking onto an early last leg makes that leg's timetabled arrival the scheduled
   one. A consignee who was told the early time then gets a correction to the timetabled one.
 - A journal that's deleted, cut or replaced by an older copy repeats mail. Nor can it correct an
-  arrival that it has lost.
+  arrival that it has lost, or know what was expected before a write-back.
 
 ## What's proved
 The proofs start from the hubs, legs, bookings and reports once they've been read from the files,

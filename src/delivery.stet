@@ -124,6 +124,7 @@ pub fn deliver_all(due: [Notice], first_number: Int) -> Report {
           :sent => reply is :accepted
           :unsent => reply is :refused(_) | :unavailable(_)
         }
+      :found(_) => false
     }
   }
 

@@ -1,8 +1,8 @@
-// What the journal's entries say that each consignee has been told.
+// What the journal's entries say that each consignee has been told, and still expects.
 import idmap { Id }
 import json { Json }
-import ./network { Consignee, Network }
-import ./notices { Change, Forecast, Notice, Outlook, Revision }
+import ./network { Consignee, Consignment, Network }
+import ./notices { Change, Expectation, Forecast, Notice, Outlook, Revision }
 import ./times { Minute }
 
 part proofs/history
@@ -20,7 +20,14 @@ pub data Attempt {
 pub type Outcome = sent | unsent
 pub data Settlement { number: Int, outcome: Outcome }
 
-pub type Entry = sending(Attempt) | settled(Settlement)
+// A send has found these goods late, stranded or rebooked. Their booking may change afterward, so
+// this keeps the arrival that it gave.
+pub data Finding { consignee: Text, consignment: Text, scheduled: Minute }
+
+// One send's new findings, which share an entry so that they take only one sync.
+pub data Survey { findings: List<Finding> }
+
+pub type Entry = sending(Attempt) | settled(Settlement) | found(Survey)
 
 pub Entry is Json {
   tag = :member("entry")
@@ -40,6 +47,7 @@ data Mention { message: Size, revision: Revision }
 pub type History {
   messages: List<Message> = [],
   mentions: Map<(Text, Text), List<Mention>> = Map(),  // by consignee and consignment, oldest first
+  first_schedules: Map<(Text, Text), Minute> = Map(),  // likewise, from the first finding of each
 }
   claim every at, message in @messages { message.attempt.number == at + 1 }
   // `mentions` is an exact index of the messages.
@@ -75,6 +83,7 @@ pub fn History.add(edit self, entry: Entry) -> Bool {
   claim result == match entry {
     :sending(attempt) => attempt.number == old @messages.size + 1
     :settled(settlement) => 1 <= settlement.number <= old @messages.size
+    :found(_) => true
   }
 
   // An entry adds one message or settles one, and no other is changed or forgotten.
@@ -88,6 +97,7 @@ pub fn History.add(edit self, entry: Entry) -> Bool {
           number - 1,
           Message { attempt: (old @messages)[number - 1].attempt, outcome },
         )
+        :found(_) => old @messages
       }
     }
 
@@ -107,6 +117,10 @@ pub fn History.add(edit self, entry: Entry) -> Bool {
 
         mention = Mention { message: @messages.size, revision }
         @mentions.get_or_insert((attempt.consignee, revision.consignment), []).push(mention)
+
+        // A message is a finding too, since older journals have no others.
+        key = (attempt.consignee, revision.consignment)
+        _ = @first_schedules.get_or_insert(key, revision.scheduled)
       }
 
       @messages.push(Message { attempt })
@@ -116,9 +130,31 @@ pub fn History.add(edit self, entry: Entry) -> Bool {
       @messages[settlement.number - 1].outcome = settlement.outcome
       proof outcomes_leave_mentions(old @messages, @messages)
     }
+    :found(survey) => for finding in survey.findings {
+      key = (finding.consignee, finding.consignment)
+      _ = @first_schedules.get_or_insert(key, finding.scheduled)
+    }
   }
 
   true
+}
+
+fn History.finding_for(self, network: Network, id: Id<Consignment>) -> Finding? {
+  require network.consignments.has(id)
+
+  owner = network.owners.owner_of(id) else panic("every consignment has an owner")
+  consignee = network.consignees.at(owner).code
+  consignment = network.consignments.at(id).name
+  if @first_schedules.has((consignee, consignment)) { return none }
+
+  forecast = notices.forecast_of(network, id)
+  if forecast.revision.is_on_schedule() and forecast.broken.is_empty() { return none }
+  Finding { consignee, consignment, scheduled: forecast.revision.scheduled }
+}
+
+// Returns the findings that the journal doesn't have yet.
+pub fn History.new_findings(self, network: Network) -> List<Finding> {
+  network.consignments.by_id.ids().filter_map(id => @finding_for(network, id))
 }
 
 // An unconfirmed message counts as told, because sending it again could mail someone twice.
@@ -130,57 +166,83 @@ pub fn History.last_told(self, consignee: Text, consignment: Text) -> Revision? 
   mentions.last_where(mention => @messages[mention.message].outcome != :unsent)?.revision
 }
 
-// The arrival that the consignee was last given, whatever the schedule was then, or else the
-// scheduled one. It's none if they were told that it isn't known.
+// The arrival that the consignee was last given, whatever the schedule was then, or else the one
+// that was scheduled when the goods were first found, or else the one that's scheduled now. It's
+// none if they were told that it isn't known.
 spec fn History.expected_arrival(self, consignee: Text, revision: Revision) -> Minute? {
-  told = last_word(@messages, consignee, revision.consignment) else return revision.scheduled
-  told.revised
+  if last_word(@messages, consignee, revision.consignment) is some(told) { return told.revised }
+  @first_schedules.get((consignee, revision.consignment)) else revision.scheduled
+}
+
+// A consignee who has been told of the goods is owed any other arrival. One who hasn't is owed only
+// a later one, or that the goods are stranded.
+spec fn History.is_owed(self, consignee: Text, revision: Revision) -> Bool {
+  expected = @expected_arrival(consignee, revision)
+  if last_word(@messages, consignee, revision.consignment) is not none {
+    return revision.revised != expected
+  }
+
+  arrival = revision.revised else return true
+  expected is some(minute) and arrival > minute
+}
+
+// Returns the arrival that the consignee expects until they've been told of the goods.
+fn History.first_schedule(self, consignee: Text, revision: Revision) -> Minute {
+  @first_schedules.get((consignee, revision.consignment)) else revision.scheduled
 }
 
 pub fn History.is_news(self, consignee: Text, revision: Revision) -> Bool {
-  told = @last_told(consignee, revision.consignment) else return not revision.is_on_schedule()
-  told.revised != revision.revised
+  if @last_told(consignee, revision.consignment) is some(told) {
+    return told.revised != revision.revised
+  }
+
+  arrival = revision.revised else return true
+  arrival > @first_schedule(consignee, revision)
+}
+
+fn History.expectation(self, consignee: Text, revision: Revision) -> Expectation {
+  match @last_told(consignee, revision.consignment) {
+    some(told) => Expectation { arrival: told.revised }
+    none => Expectation { arrival: @first_schedule(consignee, revision) }
+  }
 }
 
 fn History.change_for(self, consignee: Text, forecast: Forecast) -> Change {
   revision = forecast.revision
   Change {
     forecast,
-    corrects: if revision.is_on_schedule() {
-      @last_told(consignee, revision.consignment)
-    } else {
-      none
-    },
+    corrects: if revision.is_on_schedule() { @expectation(consignee, revision) } else { none },
   }
 }
 
 // Returns the part of an outlook that its consignee hasn't been told, or none if nothing is new.
 pub fn History.news_in(self, outlook: Outlook) -> Notice? {
-  // Nobody is told the same arrival twice running, and any other arrival is news. A message in
-  // doubt counts as told.
+  // A consignee hears just what they're owed, which is never the arrival that they expect. A
+  // message in doubt counts as told.
   claim if result is some(news) {
     news.consignee == outlook.consignee
       and not news.changes.is_empty()
       and every change in news.changes {
         revision = change.forecast.revision
         outlook.forecasts.has(change.forecast)
+          and @is_owed(outlook.consignee.code, revision)
           and @expected_arrival(outlook.consignee.code, revision) != revision.revised
       }
   }
 
   claim every forecast in outlook.forecasts {
-    if @expected_arrival(outlook.consignee.code, forecast.revision) != forecast.revision.revised {
+    if @is_owed(outlook.consignee.code, forecast.revision) {
       result is some(news) and any change in news.changes { change.forecast == forecast }
     }
   }
 
-  // News of goods that are on schedule, and no other, quotes the last word that it corrects.
+  // News of goods that are on schedule, and no other, quotes the arrival that it corrects.
   claim if result is some(news) {
     every change in news.changes {
       revision = change.forecast.revision
       if revision.revised == revision.scheduled {
-        change.corrects is some(told)
-          and told == last_word(@messages, outlook.consignee.code, revision.consignment)
+        change.corrects is some(expected)
+          and expected.arrival == @expected_arrival(outlook.consignee.code, revision)
       } else {
         change.corrects is none
       }

@@ -6,7 +6,7 @@ import settings
 import ./alerts { find_alerts }
 import ./coordinator { show, warn }
 import ./delivery { Relay, deliver_all, record, warn_unconfirmed }
-import ./history { History, Outcome, Settlement }
+import ./history { History, Outcome, Settlement, Survey }
 import ./journal { Journal }
 import ./loading
 import ./messages
@@ -133,8 +133,15 @@ fn send(folder: Path, relay: SmtpRelay) -> Exit {
     }
   }
 
-  (file, history) = journal.open(folder)
+  var (file, history) = journal.open(folder)
   network = read_network(folder)
+
+  // Rebookings may be written back as soon as they're listed, however this run ends.
+  findings = history.new_findings(network)
+  if not findings.is_empty() {
+    with Journal = edit file { record(:found(Survey { findings })) }
+  }
+
   brief_coordinator(network, history)
 
   due = history.due_notices(network)

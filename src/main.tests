@@ -3,7 +3,8 @@ import sim
 import tasks
 import server/scenarios {
   CommandResult, Checkpoint, OutgoingCall, mail_relay_address, read_file, set_peer, remove_file,
-  run_command, start_command, write_file, check_all_or_nothing, check_concurrent,
+  run_command, start_command, write_file, check_all_or_nothing, check_concurrent, power_loss,
+  set_disk_fault,
 }
 import ./samples { example_files }
 
@@ -228,6 +229,32 @@ test "a write-back doesn't lose a message that hasn't gone out" with scenarios {
 
         """,
     ]
+  })
+}
+
+test "whatever fails, rebookings that were listed can be written back" with scenarios {
+  with_example(() => {
+    if not simulate(() => notify()).stdout.contains("Rebook") { return }
+    power_loss()
+    set_consignments(written_back)
+    rerun = notify()
+    for (address, name) in [("goods@alpen.example", "C-101"), ("lager@ruhr.example", "C-103")] {
+      count = mails().count(mail => mail.body.contains(name))
+      expect count == 1
+        or (count == 0
+          and rerun.exit_code == 1
+          and rerun.stderr.contains("{address} may not have been sent"))
+    }
+  })
+}
+
+test "a send that can't record what it found lists no rebookings" with scenarios {
+  with_example(() => {
+    write_file("work/journal.jsonl", "")
+    set_disk_fault(:full)
+    result = notify()
+    expect result.exit_code == 2 and result.stdout == "" and recipients() == ""
+    expect result.stderr.starts_with("delay-notifier: couldn't write to the journal: ")
   })
 }
 

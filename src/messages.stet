@@ -1,7 +1,7 @@
 // The words of a consignee's message.
 import time
-import ./notices { BrokenConnection, Change, Notice, Revision }
-import ./times
+import ./notices { BrokenConnection, Change, Notice }
+import ./times { Minute }
 
 pub fn subject(notice: Notice) -> Text {
   if notice.changes is [change] {
@@ -20,8 +20,8 @@ fn describe_connection(broken: BrokenConnection) -> Text {
   "Connection broken at {broken.hub}: {broken.cause()}, {outcome}"
 }
 
-fn describe_arrival(revision: Revision, offset: time.Offset) -> Text {
-  revision.revised.map(minute => times.format(minute, offset)) else "not known yet"
+fn describe_arrival(arrival: Minute?, offset: time.Offset) -> Text {
+  arrival.map(minute => times.format(minute, offset)) else "not known yet"
 }
 
 fn describe_change(change: Change) -> Text {
@@ -30,10 +30,10 @@ fn describe_change(change: Change) -> Text {
   var lines: List<Text> = [
     "Consignment {revision.consignment} to {forecast.destination}",
     match change.corrects {
-      some(told) => "Last advised:      {describe_arrival(told, forecast.offset)}"
+      some(expected) => "Last advised:      {describe_arrival(expected.arrival, forecast.offset)}"
       none => "Scheduled arrival: {times.format(revision.scheduled, forecast.offset)}"
     },
-    "Revised arrival:   {describe_arrival(revision, forecast.offset)}",
+    "Revised arrival:   {describe_arrival(revision.revised, forecast.offset)}",
   ]
 
   for broken in forecast.broken { lines.push(describe_connection(broken)) }

@@ -39,9 +39,12 @@ pub data Forecast {
 // The forecasts of all of one consignee's consignments, whether or not they're news.
 pub data Outlook { consignee: Consignee, forecasts: List<Forecast> }
 
+// When a consignee takes some goods to be due, which is none if they were told that it isn't known.
+pub data Expectation { arrival: Minute? }
+
 // A forecast that's news to its consignee. If the goods are on schedule, it's a correction, and
-// `corrects` is what the consignee was last told.
-pub data Change { forecast: Forecast, corrects: Revision? }
+// `corrects` is what the consignee expected.
+pub data Change { forecast: Forecast, corrects: Expectation? }
 
 // The contents of one consignee's message.
 pub data Notice { consignee: Consignee, changes: List<Change> }
