@@ -91,12 +91,16 @@ be written kept it from starting. Read its warnings even after a 0: they name th
 stranded.
 
 ## Limits
+- A dry run records nothing, so it can't protect a write-back, and warns of that if it lists any
+  rebookings. Send before you write them back, or a consignee may miss a delay, or be mailed one
+  that never was.
 - A name is one consignment for its consignee, so don't use it again. Their next goods would be
   taken for the earlier ones, and get a correction.
 - Removing a delay's rows while its goods are still listed withdraws it, and mails corrections.
   Removing the rows of a hold or an early arrival while a booking needs it stops the run.
 - Writing back a rebooking onto an early last leg makes that leg's timetabled arrival the scheduled
-  one. A consignee who was told the early time then gets a correction to the timetabled one.
+  one. A consignee who was told the early time then gets a correction to the timetabled one. So
+  does one who was told nothing, if that's later than they expect.
 - A journal that's deleted, cut or replaced by an older copy repeats mail. Nor can it correct an
   arrival that it has lost, or know what was expected before a write-back.
 

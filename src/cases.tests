@@ -2,7 +2,7 @@
 import server/scenarios { CommandResult, run_command }
 import ./loading { Files }
 import ./main
-import ./samples { example_files }
+import ./samples { example_files, send_first }
 
 // These entries are as the release before corrections wrote them. They hold what the example mails.
 const to_alpen = `{"entry":"sending","number":1,"at":"2027-01-07T06:00:00Z","consignee":"alpen","email":"goods@alpen.example","message_id":"a","revisions":[{"consignment":"C-101","scheduled":29989320,"revised":29990760},{"consignment":"C-102","scheduled":29988300,"revised":29988390}]}`
@@ -37,6 +37,7 @@ fn with_holds(rows: Str, legs: Str = "", consignments: Str? = none) -> Files {
   Files { ..changed(legs, consignments), delays: "leg,minutes_late,leaves_late\n{rows}" }
 }
 
+// `stderr` leaves out the warning that comes with any rebookings.
 fn check_dry_run(sheets: Files, entries: [Text], stdout: Str, stderr: Str = "", exit_code: u8 = 0) {
   journal = entries.map(entry => "{entry}\n").join("")
   files: [(Str, [u8])] = [
@@ -48,8 +49,10 @@ fn check_dry_run(sheets: Files, entries: [Text], stdout: Str, stderr: Str = "", 
     ("work/journal.jsonl", journal),
   ]
 
+  warnings = if stdout.starts_with("Rebook ") { stderr + send_first } else { stderr }
   scenarios.run(main.main, autostart: false, files: files, () => {
-    expect run_command("notify work --dry-run") == CommandResult { exit_code, stdout, stderr }
+    expect run_command("notify work --dry-run")
+      == CommandResult { exit_code, stdout, stderr: warnings }
   })
 }
 

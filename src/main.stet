@@ -80,13 +80,15 @@ fn read_relay(options: Notify) -> SmtpRelay {
 
 fn count_messages(count: Int) -> Text { count.with_noun("message", "messages") }
 
-fn brief_coordinator(network: Network, history: History) {
+// Returns whether it listed any rebookings.
+fn brief_coordinator(network: Network, history: History) -> Bool {
   alerts = find_alerts(network)
   rebookings = alerts.map(alert => alert.rebookings()).join("")
   if not rebookings.is_empty() { show("{rebookings}\n") }
 
   for warning in alerts.filter_map(alert => alert.warning()) { warn(warning) }
   for attempt in history.unconfirmed() { warn_unconfirmed(attempt) }
+  not rebookings.is_empty()
 }
 
 fn dry_run(folder: Path) -> Exit {
@@ -95,7 +97,8 @@ fn dry_run(folder: Path) -> Exit {
 
   network = read_network(folder)
   history = journal.peek(folder)
-  brief_coordinator(network, history)
+  has_rebookings = brief_coordinator(network, history)
+  if has_rebookings { warn("send before you write these rebookings back") }
 
   due = history.due_notices(network)
   for notice in due { Console.print(messages.preview(notice)) }
@@ -142,7 +145,7 @@ fn send(folder: Path, relay: SmtpRelay) -> Exit {
     with Journal = edit file { record(:found(Survey { findings })) }
   }
 
-  brief_coordinator(network, history)
+  _ = brief_coordinator(network, history)
 
   due = history.due_notices(network)
   report = with Journal = take file, Relay = relay { deliver_all(due, history.next_number()) }

@@ -6,7 +6,7 @@ import server/scenarios {
   run_command, start_command, write_file, check_all_or_nothing, check_concurrent, power_loss,
   set_disk_fault,
 }
-import ./samples { example_files }
+import ./samples { example_files, send_first }
 
 // Every mail that the relay has taken.
 fn mails() -> List<OutgoingCall> { Checkpoint {}.outgoing_calls("MAIL") }
@@ -82,6 +82,7 @@ test "a dry run prints each affected consignee's message" with scenarios {
         Dry run: 2 messages would be sent.
 
         """,
+      stderr: send_first,
     }
   })
 }
@@ -158,8 +159,11 @@ test "the mail is what the dry run showed, and a rerun sends no more" with scena
     }
 
     expect notify() == CommandResult { stdout: "{rebookings}Sent 0 of 0 messages.\n" }
-    expect run_command(dry)
-      == CommandResult { stdout: "{rebookings}Dry run: 0 messages would be sent.\n" }
+    expect run_command(dry) == CommandResult {
+      stdout: "{rebookings}Dry run: 0 messages would be sent.\n",
+      stderr: send_first,
+    }
+
     expect recipients() == both
   })
 }
@@ -446,7 +450,7 @@ test "a message whose confirmation was lost waits for the coordinator" with scen
     expect rerun.stderr
       == "delay-notifier: message 1 to goods@alpen.example may not have been sent. Look for {id} "
         + "in the relay's log, and record the answer with `settle`.\n"
-    expect run_command(dry).stderr == rerun.stderr
+    expect run_command(dry).stderr == rerun.stderr + send_first
 
     (outcome, expected) = each(("sent", "{both}"), ("unsent", "{both} goods@alpen.example"))
     expect run_command("settle work 1 --as {outcome}")

@@ -75,7 +75,7 @@ fn Desk.due(self) -> List<Letter> {
     .map(((to, lines)) => Letter { to, lines })
 }
 
-// Returns how each of a run's warnings begins, in order.
+// Returns how each of a dry run's warnings begins, in order.
 fn Desk.warnings(self) -> List<Text> {
   stranded = @world.lines_by_owner((_, line) => line.2 is none).flat_map(((_, lines)) => lines)
   var warnings = List<Text>()
@@ -90,6 +90,10 @@ fn Desk.warnings(self) -> List<Text> {
     if letter.fate is :in_doubt {
       warnings.push("message {at + 1} to {letter.to} may not have been sent")
     }
+  }
+
+  if not @world.rebookings().is_empty() {
+    warnings.push("send before you write these rebookings back")
   }
 
   warnings
