@@ -728,3 +728,52 @@ test "a write-back doesn't lose a message that an older journal has as unsent" w
       """,
   )
 }
+
+test "an arrival report that leaves out its leg's hold stops the run" with scenarios {
+  check_dry_run(
+    with_holds("V7,90,\nR7a,,240\n{each("R7a,250,", "R7a,250")}\n"),
+    [],
+    "",
+    "delay-notifier: delays.csv, line 4: leg R7a is held for 240 minutes, so repeat the hold or "
+      + "put 0 in leaves_late\n",
+    exit_code: 2,
+  )
+}
+
+test "an arrival report that repeats the hold keeps the goods on their train" with scenarios {
+  check_dry_run(with_holds("V7,90,\nR7a,,240\nR7a,250,240\n"), [], """
+    Rebook C-101 at Duisburg: missed T7, take T8
+
+    To: Alpen Werkzeug AG <goods@alpen.example>
+    Subject: Revised arrivals for 2 consignments
+
+    Dear Alpen Werkzeug AG,
+
+    A delay has changed the arrival of these consignments.
+
+    Consignment C-101 to Basel
+      Scheduled arrival: Thu 2027-01-07 23:00 UTC+01:00
+      Revised arrival:   Fri 2027-01-08 23:00 UTC+01:00
+      Connection broken at Duisburg: missed T7, rebooked on T8
+
+    Consignment C-102 to Rotterdam
+      Scheduled arrival: Thu 2027-01-07 06:00 UTC+01:00
+      Revised arrival:   Thu 2027-01-07 07:30 UTC+01:00
+      The last leg, V7, is 90 minutes late
+
+    To: Ruhr Bürobedarf <lager@ruhr.example>
+    Subject: Revised arrival for consignment C-103
+
+    Dear Ruhr Bürobedarf,
+
+    A delay has changed the arrival of this consignment.
+
+    Consignment C-103 to Duisburg
+      Scheduled arrival: Thu 2027-01-07 14:00 UTC+01:00
+      Revised arrival:   Thu 2027-01-07 18:10 UTC+01:00
+      The last leg, R7a, is 250 minutes late
+
+    Dry run: 2 messages would be sent.
+
+    """)
+}
