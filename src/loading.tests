@@ -57,6 +57,36 @@ test "a later report withdraws a hold" {
   expect report_of_ferry(with_holds + "V7,,240\nV7,0,\n") == Report {}
 }
 
+// Rows of delays.csv, and the hold that each shows. A late arrival alone says nothing of a hold.
+table Said      | cells: Str   | hold: Int? {
+  held          | ",240"       | 240
+  barely_held   | "250,1"      | 1
+  released      | "250,0"      | 0
+  punctual      | "0,"         | 0
+  ahead         | "-1"         | 0
+  not_running   | "cancelled," | 0
+  barely_late   | "1, "        | none
+  late_and_bare | "250"        | none
+}
+
+test "a hold ends only by a row that shows it" (rows: List<(Bool, Said)>) {
+  var files = Files { ..example_files(), delays: with_holds }, holds = Map<Text, Int>()
+  for at, (is_ferry, row) in rows.first_items(8) {
+    leg = if is_ferry { "V7" } else { "R7a" }
+    files.delays.add("{leg},{row.cells}\n")
+    if row.hold is none and holds.get(leg) is some(hold) and hold > 0 {
+      expect complaint(files).starts_with("delays.csv, line {at + 2}: leg {leg} is held")
+      return
+    }
+
+    holds[leg] = row.hold else 0
+    network = load(files)
+    for name, hold in holds {
+      expect network.timetable.legs.at(find_leg(network, name)).report.hold == hold
+    }
+  }
+}
+
 test "a row may stop short of the holds, if they're the last column" {
   earlier = each("V7,,240\n", "V7,cancelled\r\n\r\n", "V7,5\n\n")
   expect report_of_ferry(with_holds + earlier + each("V7,0", "V7,0\n", "V7,0\r\n")) == Report {}
