@@ -82,6 +82,8 @@ rebooking is written back.
 - A report is refused if both its cells are blank, `leaves_late` is negative or not a whole number,
   a cancelled leg has any number there, even 0, or the leg would arrive no later than it really
   leaves.
+- A row with a positive `minutes_late` and no `leaves_late` is refused if the leg's previous report
+  holds it for a minute or more. Any other row replaces the hold.
 - If `leaves_late` is the last column, a row may stop short of it, as `V7,0` does. Any other row
   needs a cell for each column.
 - If delays.csv has a `leaves_late` column or a negative `minutes_late`, its mistakes are reported

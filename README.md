@@ -58,6 +58,9 @@ A row may leave off a blank `leaves_late` at its end, as in `T7,0`. It's refused
 blank, a number isn't whole, `leaves_late` is negative, a cancelled leg has a `leaves_late`, or the
 leg would arrive no later than it really leaves.
 
+While a leg is held, a row with a positive `minutes_late` is refused unless it has a `leaves_late`
+too. After `R7a,,240`, write `R7a,250,240` to keep the hold, or `R7a,250,0` to end it.
+
 Goods keep a booked leg, however late it leaves, unless it's cancelled or their real arrival plus
 the hub's transfer time passes its real departure. They then take the route's first leg to really
 leave, of those that run, that they can make, and that leave no earlier than the lost one was

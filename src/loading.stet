@@ -189,7 +189,16 @@ fn add_delay(edit network: Network, row: DelayRow) {
   leg = find_leg(network, row.leg)
   hold = row.leaves_late else 0
   if hold < 0 { fail bad_row("minutes can't be negative in leaves_late") }
-  add_report(edit network, leg, Report { hold: read_minutes(hold), delay: read_delay(delay) })
+  report = Report { hold: read_minutes(hold), delay: read_delay(delay) }
+
+  // A late arrival doesn't show whether the leg is still held.
+  previous_hold = network.timetable.legs.at(leg).report.hold
+  if previous_hold > 0 and delay > 0 and row.leaves_late is none {
+    minutes = previous_hold.with_noun("minute", "minutes")
+    fail bad_row("leg {row.leg} is held for {minutes}, so repeat the hold or put 0 in leaves_late")
+  }
+
+  add_report(edit network, leg, report)
 }
 
 fn add_cancellation(edit network: Network, row: CancellationRow) {

@@ -44,10 +44,10 @@ pub fn Trip.shorten(edit self) {
   @arrives = min(@arrives, @departs + @longest_hold + @most_early + 1)
 }
 
-// The trip's row in delays.csv.
+// The trip's row in delays.csv. If it's late and has been held, that has to give the hold, even 0.
 pub fn Trip.report(self, name: Int) -> Text {
   if @is_cancelled { return "{name},cancelled,\n" }
-  if @hold == 0 { return "{name},{@delay},\n" }
+  if @hold == 0 and (@delay <= 0 or @longest_hold == 0) { return "{name},{@delay},\n" }
   if @hold == @delay { "{name},,{@hold}\n" } else { "{name},{@delay},{@hold}\n" }
 }
 
