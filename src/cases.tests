@@ -777,3 +777,14 @@ test "an arrival report that repeats the hold keeps the goods on their train" wi
 
     """)
 }
+
+test "a misspelt column of holds stops the run" with scenarios {
+  check_dry_run(
+    Files { ..example_files(), delays: "leg,minutes_late,Leaves_late\nV7,61,\nR7a,240,240\n" },
+    [],
+    "",
+    "delay-notifier: delays.csv, line 1: there's a column called Leaves_late, but none called "
+      + "leaves_late\n",
+    exit_code: 2,
+  )
+}
