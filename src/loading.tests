@@ -272,6 +272,53 @@ test "a booking isn't blamed for an early arrival that comes after a mistake" {
     == "delays.csv, line 2: {reason}"
 }
 
+// Spells the word with a capital for each bit that's set.
+fn in_capitals(word: Str, bits: u8) -> Text {
+  List
+    .filled_by(word.size, at => {
+      letter = word[at..=at]
+      if ((bits >> at) & 1) == 1 { letter.upper_ascii() } else { letter.lower_ascii() }
+    })
+    .join("")
+}
+
+type Ending = s_late | spaced | dashed | bare | other(u8)
+
+// The booking needs the hold, so it would be blamed if that were lost.
+test "holds are read, or their column is named, however it's spelt" (
+  capitals: u8,
+  ending: Ending,
+  is_first: Bool,
+) {
+  column = in_capitals("leave", capitals) + match ending {
+    :s_late => "s_late"
+    :spaced => "s late"
+    :dashed => "s-late"
+    :bare => ""
+    :other(number) => "s_late{number}"
+  }
+
+  delays = if is_first {
+    "\u{feff} {column} ,leg,minutes_late\n330,T7,330\n"
+  } else {
+    "leg,note,minutes_late,{column}\nT7,,330,330\n"
+  }
+
+  expect complaint_of_tight_booking(delays)
+    == if column == "leaves_late" {
+      "none"
+    } else {
+      "delays.csv, line 1: there's a column called {column}, but none called leaves_late"
+    }
+}
+
+test "any other extra column is ignored" {
+  expect report_of_ferry("leg,minutes_late,leaves_late,Leaves_late\nV7,90,30,60\n")
+    == Report { hold: 30, delay: 90 }
+  expect report_of_ferry("leg,minutes_late,{each("leav", "left_late", "may leave")}\nV7,90,30\n")
+    == late(90)
+}
+
 test "a damaged file is loaded or refused, without a panic" (
   sheet: Sheet,
   position: u16,
