@@ -86,6 +86,8 @@ rebooking is written back.
   holds it for a minute or more. Any other row replaces the hold.
 - If `leaves_late` is the last column, a row may stop short of it, as `V7,0` does. Any other row
   needs a cell for each column.
+- If delays.csv has no `leaves_late`, but has a column that begins with "leave" in any capitals, the
+  run stops at line 1 and names that column, ahead of any booking's mistake.
 - If delays.csv has a `leaves_late` column or a negative `minutes_late`, its mistakes are reported
   ahead of those in consignments.csv, since holds and early arrivals decide which bookings are
   accepted.

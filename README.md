@@ -40,6 +40,10 @@ It holds five UTF-8 CSV files, as example/ does.
 | consignments.csv | `consignment`, `consignee`, `legs` | The legs in travel order, with spaces between them. |
 | delays.csv | `leg`, `minutes_late`, and `leaves_late` if you need it | How late or early the leg arrives, and how late it leaves. |
 
+Extra columns are ignored, with one exception. If delays.csv has no `leaves_late`, a column that
+begins with "leave", in any capitals, is taken for a misspelling and stops the run. Holds under any
+other name aren't read.
+
 ## Reports
 Add each morning's reports to the end of delays.csv, and keep the earlier ones while their goods are
 under way. A later row for a leg replaces its whole report. Under the header

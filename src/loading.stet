@@ -212,6 +212,17 @@ fn columns_of(text: Str) -> List<Text> {
   reader.names.map(name => name.trim())
 }
 
+// Extra columns are ignored, so a misspelt column of holds would lose them all.
+fn check_hold_column(delays: Str) {
+  columns = columns_of(delays)
+  if columns.has(hold_column) { return }
+
+  if columns.first_where(name => name.lower_ascii().starts_with("leave")) is some(name) {
+    reason = "there's a column called {name}, but none called {hold_column}"
+    fail BadInput { file: "delays.csv", line: 1, reason }
+  }
+}
+
 // If the holds are the last column, this adds a blank one to each row that stops short of it.
 fn with_blank_holds(text: Str) -> Text {
   columns = columns_of(text)
@@ -269,6 +280,7 @@ pub fn load(files: Files) -> Network {
     row => add_consignee(edit network, row),
   )
 
+  check_hold_column(files.delays)
   add_delays(edit network, files.delays) catch mistake {
     // A booking's mistake is reported first, unless a report that wasn't added may excuse it.
     if not may_excuse_bookings(files.delays) { add_consignments(edit network, files.consignments) }
