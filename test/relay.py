@@ -11,10 +11,12 @@ import socketserver
 import ssl
 import subprocess
 import threading
+import time
 from pathlib import Path
 
 EXAMPLE = Path(__file__).resolve().parent.parent / "example"
 ALPEN, RUHR = "goods@alpen.example", "lager@ruhr.example"
+PAUSE = float(os.environ.get("PAUSE", 0.2))  # in seconds, which slow/pause.sh makes longer
 
 subprocess.run(
     "openssl req -x509 -newkey rsa:2048 -nodes -keyout key.pem -out cert.pem -subj /CN=localhost"
@@ -61,6 +63,13 @@ class Session(socketserver.BaseRequestHandler):
                 self.say(relay.recipient_replies.get(recipient, "250 ok"))
             elif command == "DATA":
                 self.say("354 go ahead")
+                if recipient == relay.pauses_on:
+                    time.sleep(PAUSE)
+                if recipient == relay.cuts_off:
+                    lines.read(100_000)
+                    self.say("552 message too big")
+                    time.sleep(0.5)
+                    return self.request.close()
                 data = b""
                 while (line := lines.readline()) not in (b".\r\n", b""):
                     data += line
@@ -81,7 +90,7 @@ class Relay(socketserver.ThreadingTCPServer):
     def __init__(self, tls="off"):
         super().__init__(("127.0.0.1", 0), Session)
         self.tls, self.mails, self.recipient_replies, self.body_replies = tls, [], {}, {}
-        self.stalls_on = None
+        self.stalls_on = self.pauses_on = self.cuts_off = None
         self.has_stalled, self.may_go_on = threading.Event(), threading.Event()
         shutil.rmtree("work", ignore_errors=True)
         shutil.copytree(EXAMPLE, "work", ignore=shutil.ignore_patterns("journal.jsonl"))
@@ -95,7 +104,7 @@ class Relay(socketserver.ThreadingTCPServer):
         """Runs the program, and checks its exit code and all the mail taken so far."""
         run = subprocess.run(
             self.command(options),
-            env={**os.environ, **variables}, capture_output=True, text=True, timeout=60)
+            env={**os.environ, **variables}, capture_output=True, text=True, timeout=60 + PAUSE)
         assert run.returncode == code and warning in run.stderr, run
         assert [recipient for recipient, _ in self.mails] == recipients, (self.mails, run)
 
@@ -155,3 +164,25 @@ for tls in ["starttls", "implicit"]:
     relay.expect(1, [], "TLS failed", options, SMTP_PASSWORD="secret")
     relay.expect(1, [], "535", options, SMTP_PASSWORD="wrong", **trust)
     relay.expect(0, [ALPEN, RUHR], "", options, SMTP_PASSWORD="secret", **trust)
+
+
+def relay_with_large_message(tls):
+    """Alpen's message is 520 KB."""
+    relay = Relay(tls)
+    with open("work/consignments.csv", "a") as file:
+        file.writelines(f"A-{n},alpen,V7 R7a T7\n" for n in range(2000))
+    return relay
+
+
+# A relay may pause inside a large message, or refuse it and hang up, and the others still go out.
+for tls in ["off", "starttls", "implicit"]:
+    relay, options = relay_with_large_message(tls), f"--tls {tls}"
+    relay.cuts_off = ALPEN
+    relay.expect(1, [RUHR], "failed: the relay answered 552 message too big", options, **trust)
+    relay.cuts_off = None
+    relay.expect(0, [RUHR, ALPEN], "", options, **trust)
+
+    relay = relay_with_large_message(tls)
+    relay.pauses_on = ALPEN
+    relay.expect(0, [ALPEN, RUHR], "", options, **trust)
+    assert relay.mails[0][1].count(b"Consignment ") == 2002
