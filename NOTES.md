@@ -30,6 +30,8 @@ rebooking is written back.
 13. Once a send has listed the rebookings, writing them back never keeps a delay from me.
 14. If I've been told nothing of some goods, I hear of them only if they're stranded or later than I
     expect.
+15. A message that the relay may have taken is never sent again unless the coordinator settles it.
+    One whose end was never handed over isn't left in doubt, short of a crash.
 
 ## Other rules
 - Legs are of the same route if they have the same route name and the same two hubs.
@@ -96,8 +98,11 @@ rebooking is written back.
 - A file that's a link to somewhere outside the folder is refused. The folder itself may be a link.
 - A refused message doesn't hold up the others. A relay that can't be reached, refuses the login or
   leaves a message in doubt ends the run, and the next run sends the rest.
-- A relay that has begun to take a message, and goes silent before the end of its body, fails only
-  that message, after 5 minutes. So one address can't hold up the rest.
+- A relay that has begun to take a message, and refuses it, hangs up or stalls for 5 minutes before
+  its end has been handed over, fails only that message. Its reason is shown if that can be read.
+- A message whose end has been handed over stays in doubt if the relay hangs up, or gives no clear
+  answer in 10 minutes. Handing over means writing to the connection, so that goes even for a
+  message that the relay never read. Over TLS, a write of the end that fails counts too.
 - The mail goes out even if standard output can't be written, as after `| head`.
 - Older journals still open, but a program from before there were corrections or findings refuses
   one that holds any.

@@ -189,6 +189,7 @@ panic.
   many mornings of changing delays, early arrivals, holds, cancellations, bookings and timetables,
   refusals, lost replies and settlements.
 - The conversation with the relay, including TLS and signing in, and whether its answer counts as
-  accepted, refused or in doubt. That's tried against a simulated relay and a small local one.
+  accepted, refused or in doubt. That's tried against a small local relay, and simulated ones that
+  pause, stall, refuse or hang up at any byte of a message. slow/pause.sh waits out a real pause.
 - Size: slow/largest.sh dry-runs a million consignments on 500,000 legs, in 15 to 30 s, and again
   with a tenth of the legs cancelled or held and a quarter early.

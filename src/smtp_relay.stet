@@ -13,14 +13,17 @@ import ./notices { Notice }
 const command_timeout = 5m
 const confirmation_timeout = 10m
 
+// A relay may stop reading a message for this long.
+const pause_timeout = 5m
+
 pub type Security = starttls | implicit | off
 
 pub data Login { user: Text, password: settings.Secret }
 
 pub data SmtpRelay { peer: settings.Peer, security: Security, login: Login?, sender: smtp.Address }
 
-// `has_ended_body` is set before the body's end is written, since a write that fails may still have
-// delivered it.
+// `has_ended_body` is set if the body's end may have been handed over. Until then, the relay can't
+// have taken the message.
 type Conversation { client: smtp.Client, has_ended_body: Bool = false }
 
 fn domain_of(address: smtp.Address) -> Str {
@@ -78,6 +81,42 @@ fn explain(failure: smtp.Failure, client: smtp.Client) -> LogLine {
   }
 }
 
+// Returns how the write ended, and anything that the relay has said meanwhile. A relay that refuses
+// a message may never read the rest, so its answer or its hanging up stops the write.
+fn write_while_listening(connection: net.Conn, bytes: [u8]) -> (Net.write, List<u8>) {
+  ((written, _), (heard, answer)) = tasks.race(
+    () => net.write_counted(connection, bytes, pause_timeout),
+    () => {
+      var input = List<u8>()
+      (Net.read(connection, edit input, 4096), input)
+    },
+  )
+
+  (if heard is :closed | :malformed { :closed } else { written }, answer)
+}
+
+// Returns the next step. After a write to a closed connection, that's to read any reason for it.
+fn SmtpRelay.send_body(
+  self,
+  connection: net.Conn,
+  edit talk: Conversation,
+  text: Str,
+) -> smtp.Step {
+  var body = List<u8>(), end = List<u8>()
+  if not talk.client.write_data(text, edit body) { panic("the client asked for the body") }
+  (written, answer) = write_while_listening(connection, body)
+  if not answer.is_empty() { return talk.client.read(answer, edit end) }
+  if written is :timed_out { fail error.other("the relay stopped reading the message") }
+  if written is not :sent { return :need_input }
+
+  // The end has a write of its own, since over TLS one that fails may still have been delivered.
+  step = talk.client.end_data(edit end)
+  (ended, count) = net.write_counted(connection, end, pause_timeout)
+  talk.has_ended_body = count == end.size or @security is not :off or ended is :malformed
+  if ended is :timed_out { fail error.other("the relay stopped reading the message") }
+  step
+}
+
 // Returns once the relay has accepted the message.
 fn SmtpRelay.converse(self, edit talk: Conversation, text: Str) fails error.Error {
   connection = net.connect(@peer.host, @peer.port)
@@ -104,11 +143,7 @@ fn SmtpRelay.converse(self, edit talk: Conversation, text: Str) fails error.Erro
         login = @login else panic("the client only signs in if there's a login")
         step = talk.client.sign_in(login.user, login.password.expose(), edit out)
       }
-      :send_body => {
-        if not talk.client.write_data(text, edit out) { panic("the client asked for the body") }
-        talk.has_ended_body = true
-        step = talk.client.end_data(edit out)
-      }
+      :send_body => step = @send_body(connection, edit talk, text)
       :sent => {
         // This is the QUIT. The message has been accepted, whether or not that gets through.
         tasks.limit_waits(5s, () => connection.add(out)) catch _ {}

@@ -112,7 +112,7 @@ fn check_relay(mishap: Mishap, position: Int, room: Int) {
     :long_pause => expect trial.was_taken == has_ended
     :hang_up | :stall => expect (trial.reply is :unconfirmed(_)) == has_ended
     :refusal | :refusal_and_wait | :refusal_and_read => {
-      expect trial.reply == :refused("the relay answered 552 message too big")
+      expect trial.reply == :refused(`the relay answered 552 "message too big"`)
       expect trial.time < 1s
     }
   }

@@ -178,7 +178,7 @@ def relay_with_large_message(tls):
 for tls in ["off", "starttls", "implicit"]:
     relay, options = relay_with_large_message(tls), f"--tls {tls}"
     relay.cuts_off = ALPEN
-    relay.expect(1, [RUHR], "failed: the relay answered 552 message too big", options, **trust)
+    relay.expect(1, [RUHR], 'failed: the relay answered 552 "message too big"', options, **trust)
     relay.cuts_off = None
     relay.expect(0, [RUHR, ALPEN], "", options, **trust)
 
