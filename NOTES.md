@@ -1,12 +1,5 @@
 # Notes
 
-## Open questions
-Should a consignee be given an arrival that's earlier than the scheduled one? The ticket for early
-legs says that the revised arrival is when the last leg really arrives, but SPEC.md and rule 2 say
-never before the schedule, so the schedule stands. Goods that are booked on R7b are then due at
-20:00 even with `R7b,-45`. So Ruhr, told 19:15 in the example, is corrected to 20:00 once that
-rebooking is written back.
-
 ## Rules that must always hold
 1. My goods leave a booked leg only if it's cancelled, or their real arrival plus the hub's minimum
    transfer time passes its real departure. Then they take the same route's first leg to really
