@@ -117,9 +117,7 @@ and from the journal's entries once they've been read back. They stop at a messa
 before it's worded. They don't rule out a panic.
 
 They take each booking as it now stands in consignments.csv, so "scheduled" and "late" go by that
-booking. They don't cover a consignee who still expects the arrival of an earlier booking, and has
-had no message about those goods. Writing back a rebooking can leave that consignee untold of a
-delay, or mail them an arrival that hasn't changed.
+booking. What a consignee expects goes by the journal.
 
 The network:
 - A booking keeps the consignee and the legs that it was given, in their order, and each of those
@@ -148,9 +146,12 @@ Arrivals:
 
 Messages:
 - A message is never empty, and lists only its consignee's consignments, once each. It lists exactly
-  those whose arrival differs from the one that the consignee was last told, or from the scheduled
-  one if they've been told nothing. A message in doubt counts as told.
-- Goods that are on schedule, and no others, are listed as a correction, with what was last told.
+  those whose arrival differs from the one that the consignee was last told, or, if they've been told
+  nothing, that are stranded or have a revised arrival later than they expect. A message in doubt
+  counts as told.
+- Once goods have been found, no new booking hides their delay from a consignee who has been told
+  nothing of them. Nor does it make one up, unless its own schedule is later than they expect.
+- Goods that are on schedule, and no others, are listed as a correction, with what was expected.
 - For each consignment, a message has exactly the connections that broke, in travel order, with the
   hub, the leg that was lost, whether that's cancelled, and the one that was taken.
 - A run passes each consignee's message to the relay at most once, with that consignee as its only
@@ -162,6 +163,9 @@ Messages:
 The journal:
 - A message goes to the relay only after the journal has reported recording it, which it does only
   once the entry is synced. An entry's JSON reads back as the same entry.
+- A send lists rebookings only after the journal has reported recording the scheduled arrival of
+  exactly the goods that are late, stranded or rebooked, and that hadn't been found as their
+  consignee's. The first such finding, or message, fixes what an untold consignee expects.
 - `notify` records a message as unsent only if it was reported as refused, or the relay as
   unavailable.
 - What a consignee was last told of a consignment comes from their latest message about it that
@@ -177,9 +181,9 @@ has to be one of its own. Loading refuses input that would break these, and anyt
 panic.
 
 ## What's only tested
-- Reading the CSV files, and passing each row on to the network, with the reports before the
-  bookings. That's compared with a plain model on generated networks. So is the choice between two
-  legs that really leave and arrive together.
+- Reading the CSV files, refusing a row or a header that would lose a hold, and passing each row on
+  to the network, with the reports before the bookings. That's compared with plain models on
+  generated files. So is the choice between two legs that really leave and arrive together.
 - That the journal's file gives back every entry that was synced, and that its lock keeps other runs
   out. "Nobody is mailed twice" rests on these too. They're tried with kills, power cuts, disk and
   network faults, a file that's cut off or wiped at any byte, other line endings, and two runs at
@@ -187,7 +191,8 @@ panic.
 - A message's wording, the order of the rebookings, all that's printed, and `settle`.
   src/mornings.tests compares the mail, the rebookings and the warnings with a plain model, over
   many mornings of changing delays, early arrivals, holds, cancellations, bookings and timetables,
-  refusals, lost replies and settlements.
+  refusals, lost replies and settlements. It also writes back every rebooking, and checks from the
+  mail alone that no delay is hidden or made up.
 - The conversation with the relay, including TLS and signing in, and whether its answer counts as
   accepted, refused or in doubt. That's tried against a small local relay, and simulated ones that
   pause, stall, refuse or hang up at any byte of a message. slow/pause.sh waits out a real pause.

@@ -24,6 +24,8 @@ pub data Settlement { number: Int, outcome: Outcome }
 // this keeps the arrival that it gave.
 pub data Finding { consignee: Text, consignment: Text, scheduled: Minute }
 
+spec fn Finding.is_of(self, key: (Text, Text)) -> Bool { (@consignee, @consignment) == key }
+
 // One send's new findings, which share an entry so that they take only one sync.
 pub data Survey { findings: List<Finding> }
 
@@ -68,8 +70,21 @@ spec fn last_word(messages: [Message], consignee: Text, consignment: Text) -> Re
   last_word(messages[..messages.size - 1], consignee, consignment)
 }
 
+// The scheduled arrival that this entry first gives for a consignee and a consignment, if any.
+spec fn schedule_in(entry: Entry, key: (Text, Text)) -> Minute? {
+  match entry {
+    :sending(attempt) => if attempt.consignee == key.0 {
+      attempt.revisions.first_where(each => each.consignment == key.1)?.scheduled
+    } else {
+      none
+    }
+    :settled(_) => none
+    :found(survey) => survey.findings.first_where(each => each.is_of(key))?.scheduled
+  }
+}
+
 pub fn History.new() -> History {
-  claim result.messages.is_empty()
+  claim result.messages.is_empty() and result.first_schedules.is_empty()
 
   History {}
 }
@@ -101,6 +116,12 @@ pub fn History.add(edit self, entry: Entry) -> Bool {
       }
     }
 
+  // The first finding or message of some goods fixes their schedule, and nothing changes it.
+  claim every key: (Text, Text) {
+    @first_schedules.get(key)
+      == ((old @first_schedules).get(key) else if result { schedule_in(entry, key) } else { none })
+  }
+
   match entry {
     :sending(attempt) => {
       if attempt.number != @next_number() { return false }
@@ -113,6 +134,13 @@ pub fn History.add(edit self, entry: Entry) -> Bool {
               } else {
                 []
               }
+        }
+
+        invariant every key: (Text, Text) {
+          given = attempt.revisions[..at].first_where(each => each.consignment == key.1)?.scheduled
+          @first_schedules.get(key)
+            == ((old @first_schedules).get(key)
+              else if key.0 == attempt.consignee { given } else { none })
         }
 
         mention = Mention { message: @messages.size, revision }
@@ -130,7 +158,12 @@ pub fn History.add(edit self, entry: Entry) -> Bool {
       @messages[settlement.number - 1].outcome = settlement.outcome
       proof outcomes_leave_mentions(old @messages, @messages)
     }
-    :found(survey) => for finding in survey.findings {
+    :found(survey) => for at, finding in survey.findings {
+      invariant every key: (Text, Text) {
+        given = survey.findings[..at].first_where(each => each.is_of(key))?.scheduled
+        @first_schedules.get(key) == ((old @first_schedules).get(key) else given)
+      }
+
       key = (finding.consignee, finding.consignment)
       _ = @first_schedules.get_or_insert(key, finding.scheduled)
     }
@@ -141,6 +174,18 @@ pub fn History.add(edit self, entry: Entry) -> Bool {
 
 fn History.finding_for(self, network: Network, id: Id<Consignment>) -> Finding? {
   require network.consignments.has(id)
+
+  // Goods are found if they're late, stranded or rebooked, unless they've been found before as
+  // this consignee's.
+  claim if notices.forecast_of(network, id) returns forecast {
+    Revision { consignment, scheduled, revised } = forecast.revision
+    is_affected = revised != scheduled or forecast.broken.size > 0
+    network.owners.owner_of(id) is some(owner) and {
+      consignee = network.consignees.at(owner).code
+      is_new = is_affected and not @first_schedules.has((consignee, consignment))
+      result == if is_new { Finding { consignee, consignment, scheduled } } else { none }
+    }
+  }
 
   owner = network.owners.owner_of(id) else panic("every consignment has an owner")
   consignee = network.consignees.at(owner).code
@@ -154,6 +199,17 @@ fn History.finding_for(self, network: Network, id: Id<Consignment>) -> Finding? 
 
 // Returns the findings that the journal doesn't have yet.
 pub fn History.new_findings(self, network: Network) -> List<Finding> {
+  // No consignment is passed over, and no finding is made up.
+  claim every finding in result {
+    any id in network.consignments.by_id.ids() { @finding_for(network, id) == finding }
+  }
+
+  claim every id: Id<Consignment> {
+    if network.consignments.has(id) and @finding_for(network, id) is some(finding) {
+      result.has(finding)
+    }
+  }
+
   network.consignments.by_id.ids().filter_map(id => @finding_for(network, id))
 }
 
@@ -295,6 +351,17 @@ pub fn History.unconfirmed(self) -> List<Attempt> {
   @messages.filter(message => message.outcome is none).map(message => message.attempt)
 }
 
+// Anything that has been found of this outlook's goods since `earlier` has the schedule that they
+// have now, as it does while the files stay the same.
+spec fn has_same_schedules(earlier: History, later: History, outlook: Outlook) -> Bool {
+  every forecast in outlook.forecasts {
+    key = (outlook.consignee.code, forecast.revision.consignment)
+    later.first_schedules.get(key) == earlier.first_schedules.get(key)
+      or (not earlier.first_schedules.has(key)
+        and later.first_schedules.get(key) == forecast.revision.scheduled)
+  }
+}
+
 // Nobody is mailed twice. Once a run has recorded the news in an outlook, a rerun finds nothing
 // more in it, whether the message was confirmed or the run was cut off, and whoever else was
 // mailed.
@@ -306,6 +373,7 @@ pub proof fn recorded_news_is_not_repeated(
   at: Int,
 ) {
   require outlook.has_no_repeats(), earlier.news_in(outlook) == news
+  require has_same_schedules(earlier, later, outlook)
   require earlier.messages.is_prefix_of(later.messages),
     earlier.messages.size <= at < later.messages.size
   require later.messages[at].reaches(news.consignee.code)
@@ -341,7 +409,7 @@ pub proof fn unsent_news_stays_due(
   outlook: Outlook,
   change: Change,
 ) {
-  require earlier.messages.is_prefix_of(later.messages)
+  require earlier.messages.is_prefix_of(later.messages), has_same_schedules(earlier, later, outlook)
   require every at in earlier.messages.size..later.messages.size {
     not later.messages[at].reaches(outlook.consignee.code)
   }
@@ -353,4 +421,26 @@ pub proof fn unsent_news_stays_due(
   others_leave_last_word(
     later.messages, earlier.messages.size, later.messages.size, outlook.consignee.code,
   )
+}
+
+// Once goods have been found, no new booking hides their delay from a consignee who has been told
+// nothing of them. Nor does it make one up, unless its own schedule is later than they expect.
+pub proof fn write_backs_leave_delays(
+  history: History,
+  consignee: Text,
+  consignment: Text,
+  expected: Minute,
+  new_schedule: Minute,
+  real_arrival: Minute?,
+) {
+  require history.first_schedules.get((consignee, consignment)) == expected
+  require last_word(history.messages, consignee, consignment) is none
+
+  claim {
+    is_news = history.is_news(consignee, notices.revise(consignment, new_schedule, real_arrival))
+    match real_arrival {
+      some(arrival) if arrival <= expected => is_news == (new_schedule > expected)
+      else => is_news
+    }
+  }
 }

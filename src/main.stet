@@ -111,6 +111,17 @@ fn send(folder: Path, relay: SmtpRelay) -> Exit {
   // read after another run has mailed newer ones, and the next run would mail the newer ones again.
   claim before read_network(_) { journal.open returned _ }
 
+  // No rebooking is listed until the journal has everything that this run is the first to find.
+  claim before brief_coordinator(briefed, _) {
+    any journal.open(opened) returned (_, history) {
+      opened == folder
+        and (history.new_findings(briefed).is_empty()
+          or last journal.JournalFile.record(_, entry) returned :ok
+            and entry is :found(survey)
+            and survey.findings == history.new_findings(briefed))
+    }
+  }
+
   // The coordinator has this folder's rebookings before anything is sent.
   claim before deliver_all(_, _) {
     last read_network(folder) returned network
@@ -139,7 +150,8 @@ fn send(folder: Path, relay: SmtpRelay) -> Exit {
   var (file, history) = journal.open(folder)
   network = read_network(folder)
 
-  // Rebookings may be written back as soon as they're listed, however this run ends.
+  // Rebookings may be written back as soon as they're listed, however this run ends. New findings
+  // hold the present schedule, so `history` gives the same mail without them.
   findings = history.new_findings(network)
   if not findings.is_empty() {
     with Journal = edit file { record(:found(Survey { findings })) }
