@@ -313,6 +313,24 @@ test "goods that then come later than expected are mailed, with their present sc
   })
 }
 
+test "an early leg that's written back counts as arriving on its schedule" with scenarios {
+  with_example(() => {
+    set_consignments("C-103,ruhr,V7 R7a")
+    write_file("work/legs.csv", example_files().legs.replace("07 14:00", "07 19:30"))
+    set_delays("V7,90\nR7b,-45")
+    expect notify().stdout.ends_with("take R7b\n\nSent 0 of 0 messages.\n")
+
+    set_consignments("C-103,ruhr,V7 R7b")
+    expect notify().exit_code == 0
+    expect body_of(mails()[0]).ends_with("""
+      Consignment C-103 to Duisburg
+        Last advised:      Thu 2027-01-07 19:30 UTC+01:00
+        Revised arrival:   Thu 2027-01-07 20:00 UTC+01:00
+
+      """)
+  })
+}
+
 test "goods that are still stranded on a new booking aren't mailed again" with scenarios {
   with_example(() => {
     set_delays("R7a,2000")
