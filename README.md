@@ -197,4 +197,5 @@ panic.
   accepted, refused or in doubt. That's tried against a small local relay, and simulated ones that
   pause, stall, refuse or hang up at any byte of a message. slow/pause.sh waits out a real pause.
 - Size: slow/largest.sh dry-runs a million consignments on 500,000 legs, in 15 to 30 s, and again
-  with a tenth of the legs cancelled or held and a quarter early.
+  with a tenth of the legs cancelled or held and a quarter early. It then has a send find them all
+  late, which takes about as long, and books them anew.

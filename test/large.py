@@ -20,8 +20,8 @@ def clock(hours):
     return f"{datetime(2027, 1, 1) + timedelta(hours=hours):%Y-%m-%d %H:%M}Z"
 
 
-def itinerary(n):
-    route, departure = n % (ROUTES - 3), n % (DEPARTURES - 10)
+def itinerary(n, later=0):
+    route, departure = n % (ROUTES - 3), n % (DEPARTURES - 10) + later
     return " ".join(f"L{route + step}-{departure + step}" for step in range(4))
 
 
@@ -32,21 +32,32 @@ write("legs", "leg,route,from,to,departs,arrives",
       (f"L{r}-{n},R{r},H{r},H{r + 1},{clock(2 * n)},{clock(2 * n + 1)}" for r, n in legs))
 write("consignees", "consignee,name,email",
       (f"K{n},Firm {n},k{n}@example.com" for n in range(CONSIGNEES)))
-write("consignments", "consignment,consignee,legs",
-      (f"C{n},K{n % CONSIGNEES},{itinerary(n)}" for n in range(CONSIGNMENTS)))
+
+
+def book(later):
+    write("consignments", "consignment,consignee,legs",
+          (f"C{n},K{n % CONSIGNEES},{itinerary(n, later)}" for n in range(CONSIGNMENTS)))
+
+
+def notify(title, options, code):
+    start = time.monotonic()
+    run = subprocess.run([os.environ["PROGRAM"], "notify", ".", *options.split()],
+                         capture_output=True, text=True)
+    print(f"{title} took {time.monotonic() - start:.1f} s")
+    assert run.returncode == code, run.stderr
+    return run.stdout
 
 
 def check_dry_run(title, missed, cancelled):
-    start = time.monotonic()
-    output = subprocess.run([os.environ["PROGRAM"], "notify", ".", "--dry-run"],
-                            check=True, stdout=subprocess.PIPE, text=True).stdout
-    print(f"{title}, the dry run took {time.monotonic() - start:.1f} s")
+    output = notify(f"{title}, the dry run", "--dry-run", 0)
     assert output.endswith(f"Dry run: {CONSIGNEES:,} messages would be sent.\n")
     assert output.count("Rebook ") == missed + cancelled
     assert output.count("Connection broken") == missed + cancelled
     assert output.count("is cancelled, take") == cancelled
+    return output
 
 
+book(later=0)
 write("delays", "leg,minutes_late", (f"L{r}-{n},1" for r, n in legs))
 check_dry_run("with every leg late", missed=3 * CONSIGNMENTS, cancelled=0)
 
@@ -86,3 +97,10 @@ lost = [leg for n in range(CONSIGNMENTS) for leg in lost_by_first[n % (DEPARTURE
 cancelled = sum(leg in CANCELLED for leg in lost)
 write("delays", "leg,minutes_late,leaves_late", (f"L{r}-{n},{report(n)}" for r, n in legs))
 check_dry_run("with a tenth cancelled or held and a quarter early", len(lost) - cancelled, cancelled)
+
+# A send finds every consignment late, though its relay is down. Later bookings then hide nothing.
+write("delays", "leg,minutes_late", (f"L{r}-{n},1" for r, n in legs))
+notify("a send with no relay", "--relay 127.0.0.1:1 --tls off --from desk@a.example", 1)
+write("delays", "leg,minutes_late", [])
+book(later=1)
+assert check_dry_run("with new bookings", missed=0, cancelled=0).count("Last advised") == CONSIGNMENTS
