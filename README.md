@@ -146,9 +146,9 @@ Arrivals:
 
 Messages:
 - A message is never empty, and lists only its consignee's consignments, once each. It lists exactly
-  those whose arrival differs from the one that the consignee was last told, or, if they've been told
-  nothing, that are stranded or have a revised arrival later than they expect. A message in doubt
-  counts as told.
+  those whose arrival differs from the one that the consignee was last told, or, if they've been
+  told nothing, that are stranded or have a revised arrival later than they expect. A message in
+  doubt counts as told.
 - Once goods have been found, no new booking hides their delay from a consignee who has been told
   nothing of them. Nor does it make one up, unless its own schedule is later than they expect.
 - Goods that are on schedule, and no others, are listed as a correction, with what was expected.

@@ -103,4 +103,5 @@ write("delays", "leg,minutes_late", (f"L{r}-{n},1" for r, n in legs))
 notify("a send with no relay", "--relay 127.0.0.1:1 --tls off --from desk@a.example", 1)
 write("delays", "leg,minutes_late", [])
 book(later=1)
-assert check_dry_run("with new bookings", missed=0, cancelled=0).count("Last advised") == CONSIGNMENTS
+corrections = check_dry_run("with new bookings", missed=0, cancelled=0).count("Last advised")
+assert corrections == CONSIGNMENTS
