@@ -1,8 +1,8 @@
 // Dry runs of changed copies of example/, on the journal that a run before the change has left.
-import server/scenarios { CommandResult, run_command }
+import server/scenarios { CommandResult, run_command, write_file }
 import ./loading { Files }
-import ./main
-import ./samples { example_files, send_first }
+import ./machine { dry, send_first, with_folder }
+import ./samples { example_files, holds_header }
 
 // These entries are as the release before corrections wrote them. They hold what the example mails.
 const to_alpen = `{"entry":"sending","number":1,"at":"2027-01-07T06:00:00Z","consignee":"alpen","email":"goods@alpen.example","message_id":"a","revisions":[{"consignment":"C-101","scheduled":29989320,"revised":29990760},{"consignment":"C-102","scheduled":29988300,"revised":29988390}]}`
@@ -34,25 +34,15 @@ fn changed(legs: Str = "", consignments: Str? = none, delays: Str = "") -> Files
 
 // The example, with a delays.csv that has holds and just these rows.
 fn with_holds(rows: Str, legs: Str = "", consignments: Str? = none) -> Files {
-  Files { ..changed(legs, consignments), delays: "leg,minutes_late,leaves_late\n{rows}" }
+  Files { ..changed(legs, consignments), delays: holds_header + rows }
 }
 
 // `stderr` leaves out the warning that comes with any rebookings.
 fn check_dry_run(sheets: Files, entries: [Text], stdout: Str, stderr: Str = "", exit_code: u8 = 0) {
-  journal = entries.map(entry => "{entry}\n").join("")
-  files: [(Str, [u8])] = [
-    ("work/hubs.csv", sheets.hubs),
-    ("work/legs.csv", sheets.legs),
-    ("work/consignees.csv", sheets.consignees),
-    ("work/consignments.csv", sheets.consignments),
-    ("work/delays.csv", sheets.delays),
-    ("work/journal.jsonl", journal),
-  ]
-
   warnings = if stdout.starts_with("Rebook ") { stderr + send_first } else { stderr }
-  scenarios.run(main.main, autostart: false, files: files, () => {
-    expect run_command("notify work --dry-run")
-      == CommandResult { exit_code, stdout, stderr: warnings }
+  with_folder(sheets, () => {
+    write_file("work/journal.jsonl", entries.map(entry => "{entry}\n").join(""))
+    expect run_command(dry) == CommandResult { exit_code, stdout, stderr: warnings }
   })
 }
 

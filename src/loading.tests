@@ -1,4 +1,4 @@
-import ./samples { cancelled, early, example_files, held, late }
+import ./samples { cancelled, early, example_files, held, holds_header, late }
 
 type Sheet = hubs | legs | consignees | consignments | delays
 
@@ -31,30 +31,28 @@ fn report_of_ferry(delays: Str) -> Report {
 
 fn delay_of_ferry(delays: Str) -> Int { report_of_ferry(delays).delay }
 
-const with_holds = "leg,minutes_late,leaves_late\n"
-
 test "a later report for a leg replaces an earlier one" {
   expect delay_of_ferry("leg,minutes_late\n") == 0
   expect delay_of_ferry("leg,minutes_late\nV7,90\nV7,15\n") == 15
 }
 
 test "a blank hold is none, and a blank delay is as long as the hold" {
-  expect report_of_ferry(with_holds + "V7,90,\n") == late(90)
-  expect report_of_ferry(with_holds + "V7, ,240\n") == held(240)
-  expect report_of_ferry(with_holds + "V7,,0\n") == Report {}
-  expect report_of_ferry(with_holds + "V7,0,479\n") == Report { hold: 479 }
+  expect report_of_ferry(holds_header + "V7,90,\n") == late(90)
+  expect report_of_ferry(holds_header + "V7, ,240\n") == held(240)
+  expect report_of_ferry(holds_header + "V7,,0\n") == Report {}
+  expect report_of_ferry(holds_header + "V7,0,479\n") == Report { hold: 479 }
   expect report_of_ferry(" leaves_late,leg,minutes_late\n30,V7,31\n")
     == Report { hold: 30, delay: 31 }
 }
 
 test "a leg may arrive early, with a hold or without, until a later report" {
   expect report_of_ferry("leg,minutes_late\nV7,90\nV7,-479\n") == early(479)
-  expect report_of_ferry(with_holds + "V7,-449,30\n") == Report { hold: 30, delay: -449 }
-  expect report_of_ferry(with_holds + "V7,-45\nV7,,30\n") == held(30)
+  expect report_of_ferry(holds_header + "V7,-449,30\n") == Report { hold: 30, delay: -449 }
+  expect report_of_ferry(holds_header + "V7,-45\nV7,,30\n") == held(30)
 }
 
 test "a later report withdraws a hold" {
-  expect report_of_ferry(with_holds + "V7,,240\nV7,0,\n") == Report {}
+  expect report_of_ferry(holds_header + "V7,,240\nV7,0,\n") == Report {}
 }
 
 // Rows of delays.csv, and the hold that each shows. A late arrival alone says nothing of a hold.
@@ -70,7 +68,7 @@ table Said      | cells: Str   | hold: Int? {
 }
 
 test "a hold ends only by a row that shows it" (rows: List<(Bool, Said)>) {
-  var files = Files { ..example_files(), delays: with_holds }, holds = Map<Text, Int>()
+  var files = Files { ..example_files(), delays: holds_header }, holds = Map<Text, Int>()
   for at, (is_ferry, row) in rows.first_items(8) {
     leg = if is_ferry { "V7" } else { "R7a" }
     files.delays.add("{leg},{row.cells}\n")
@@ -89,7 +87,7 @@ test "a hold ends only by a row that shows it" (rows: List<(Bool, Said)>) {
 
 test "a row may stop short of the holds, if they're the last column" {
   earlier = each("V7,,240\n", "V7,cancelled\r\n\r\n", "V7,5\n\n")
-  expect report_of_ferry(with_holds + earlier + each("V7,0", "V7,0\n", "V7,0\r\n")) == Report {}
+  expect report_of_ferry(holds_header + earlier + each("V7,0", "V7,0\n", "V7,0\r\n")) == Report {}
   expect report_of_ferry(
     "\u{feff}leg,minutes_late,note,leaves_late\nV7,5,\"fog\n\nand ice\"\nV7,90,\"\r\n\"\n"
   ) == late(90)
@@ -110,7 +108,7 @@ test "no other row may be short, and a short one hides no mistake" {
 test "a leg is cancelled in capitals or not, until a later report" {
   row = "V7,{each("cancelled", " CANCELLED ", "Cancelled")}"
   expect report_of_ferry("leg,minutes_late\nV7,90\n{row}\n") == cancelled
-  expect report_of_ferry("{with_holds}V7,,90\n{row}, \n") == cancelled
+  expect report_of_ferry("{holds_header}V7,,90\n{row}, \n") == cancelled
   expect report_of_ferry("leg,minutes_late\n{row}\nV7,0\n") == Report {}
 }
 
@@ -214,7 +212,7 @@ test "a bad hold is reported with its line, even if a later row replaces it" {
     ("V7,,5000000000", "leg V7 would arrive after the end of the calendar"),
     ("V7,5000000000,5000000480", "leg V7 would arrive after the end of the calendar"),
   ] {
-    expect complaint(Files { ..example_files(), delays: "{with_holds}{row}\nV7,0,\n" })
+    expect complaint(Files { ..example_files(), delays: "{holds_header}{row}\nV7,0,\n" })
       == "delays.csv, line 2: {reason}"
   }
 }
@@ -229,22 +227,22 @@ const too_tight = "consignments.csv, line 2: even on time, R7b arrives too late 
 
 test "a tight transfer is accepted if any row held its onward leg for long enough" {
   rows = each("T7,,330\n", "T7,,330\nT7,0,\n", "T7,,5\nT7,,330\nT7,,329\n", "R7b,90,\nT7,0,330\n")
-  expect complaint_of_tight_booking(with_holds + rows) == "none"
+  expect complaint_of_tight_booking(holds_header + rows) == "none"
 }
 
 test "any other tight transfer is refused" {
   rows = each("", "T7,,329\n", "T7,,200\nT7,,200\n", "T7,330,\n", "T8,,330\n", "R7b,,330\n")
-  expect complaint_of_tight_booking(with_holds + rows) == too_tight
+  expect complaint_of_tight_booking(holds_header + rows) == too_tight
 }
 
 test "a cancellation neither refuses a booking nor excuses it" {
-  expect complaint_of_tight_booking(with_holds + "T7,,330\nT7,cancelled,\n") == "none"
-  expect complaint_of_tight_booking(with_holds + each("T7,cancelled,\n", "R7b,cancelled,\n"))
+  expect complaint_of_tight_booking(holds_header + "T7,,330\nT7,cancelled,\n") == "none"
+  expect complaint_of_tight_booking(holds_header + each("T7,cancelled,\n", "R7b,cancelled,\n"))
     == too_tight
 }
 
 test "a booking isn't blamed for a hold that couldn't be read" {
-  expect complaint_of_tight_booking(with_holds + "V9,5,\nT7,,330\n")
+  expect complaint_of_tight_booking(holds_header + "V9,5,\nT7,,330\n")
     == "delays.csv, line 2: leg V9 isn't in legs.csv"
 }
 
@@ -255,12 +253,12 @@ test "without holds or early arrivals, a booking's mistake is reported before a 
 
 test "a tight transfer is accepted if an early arrival and a hold add up to enough" {
   rows = each("R7b,-30,\nT7,,300\n", "R7b,-30,\nR7b,-5,\nR7b,cancelled,\nT7,,300\nT7,0,\n")
-  expect complaint_of_tight_booking(with_holds + rows) == "none"
+  expect complaint_of_tight_booking(holds_header + rows) == "none"
 }
 
 test "a tight transfer is refused unless its own inbound leg was early enough" {
   rows = each("R7b,-29,\n", "R7b,-20,\nR7b,-20,\n", "V7,-30,\n", "R7a,-30,\n", "T7,-30,\n")
-  expect complaint_of_tight_booking("{with_holds}T7,,300\n{rows}") == too_tight
+  expect complaint_of_tight_booking("{holds_header}T7,,300\n{rows}") == too_tight
 }
 
 test "a booking isn't blamed for an early arrival that comes after a mistake" {
@@ -327,7 +325,7 @@ test "a damaged file is loaded or refused, without a panic" (
 ) {
   var files = example_files()
   if has_holds {
-    files.delays = with_holds + "V7,90\nR7b,-45\nR7a,,240\r\nT7,cancelled,\nT8,\"5\"\n"
+    files.delays = holds_header + "V7,90\nR7b,-45\nR7a,,240\r\nT7,cancelled,\nT8,\"5\"\n"
   }
 
   bytes = copy files.sheet(sheet).bytes

@@ -2,48 +2,15 @@
 import sim
 import tasks
 import server/scenarios {
-  CommandResult, Checkpoint, OutgoingCall, mail_relay_address, read_file, set_peer, remove_file,
-  run_command, start_command, write_file, check_all_or_nothing, check_concurrent, power_loss,
-  set_disk_fault,
+  CommandResult, check_all_or_nothing, check_concurrent, power_loss, read_file, remove_file,
+  run_command, set_disk_fault, set_peer, start_command, write_file,
 }
-import ./samples { example_files, send_first }
-
-// Every mail that the relay has taken.
-fn mails() -> List<OutgoingCall> { Checkpoint {}.outgoing_calls("MAIL") }
-
-fn recipient(mail: OutgoingCall) -> Text { mail.text.words().get(1) else panic("it follows MAIL") }
-
-fn recipients() -> Text { mails().map(recipient).join(" ") }
-
-fn body_of(mail: OutgoingCall) -> Text { mail.body.replace("\r\n", "\n") }
-
-fn with_example(scene: fn()) {
-  example = example_files()
-  files: [(Str, [u8])] = [
-    ("work/hubs.csv", example.hubs),
-    ("work/legs.csv", example.legs),
-    ("work/consignees.csv", example.consignees),
-    ("work/consignments.csv", example.consignments),
-    ("work/delays.csv", example.delays),
-  ]
-
-  _ = mail_relay_address("smtp")
-  scenarios.run(main, autostart: false, files: files, scene)
+import ./machine {
+  body_of, both, check_mailed_once_or_in_doubt, dry, journal_text, mails, notify, notify_command,
+  rebookings, recipient, recipients, send_first, set_addresses, set_consignments, set_delays,
+  set_holds, with_example, written_back,
 }
-
-fn set_delays(rows: Str) { write_file("work/delays.csv", "leg,minutes_late\n{rows}\n") }
-
-const dry = "notify work --dry-run"
-
-// Every `notify` on the example's own files starts with these.
-const rebookings = """
-  Rebook C-101 at Rotterdam: missed R7a, take R7b
-  Rebook C-101 at Duisburg: missed T7, take T8
-  Rebook C-103 at Rotterdam: missed R7a, take R7b
-  Rebook C-104 at Rotterdam: missed R7a, take R7b
-
-
-  """
+import ./samples { example_files }
 
 test "a dry run prints each affected consignee's message" with scenarios {
   with_example(() => {
@@ -131,14 +98,6 @@ test "a letter that isn't UTF-8 is reported with its line" with scenarios {
   })
 }
 
-fn notify_command() -> Text {
-  "notify work --relay {mail_relay_address("smtp")} --from desk@carrier.example"
-}
-
-fn notify(more: Str = "") -> CommandResult { run_command("{notify_command()} {more}") }
-
-const both = "goods@alpen.example lager@ruhr.example"
-
 test "the mail is what the dry run showed, and a rerun sends no more" with scenarios {
   with_example(() => {
     preview = notify("--dry-run").stdout
@@ -178,10 +137,6 @@ test "a longer delay is mailed only for the arrivals that it moves again" with s
   })
 }
 
-fn set_consignments(rows: Str) {
-  write_file("work/consignments.csv", "consignment,consignee,legs\n{rows}\n")
-}
-
 test "a rebooking that's written back doesn't repeat its arrival" with scenarios {
   with_example(() => {
     set_delays("V7,90\nR7b,30")
@@ -193,9 +148,6 @@ test "a rebooking that's written back doesn't repeat its arrival" with scenarios
     expect recipients() == both
   })
 }
-
-const written_back =
-  "C-101,alpen,V7 R7b T8\nC-102,alpen,V7\nC-103,ruhr,V7 R7b\nC-104,jura,V7 R7b T8"
 
 test "a write-back doesn't lose a message that hasn't gone out" with scenarios {
   with_example(() => {
@@ -244,10 +196,7 @@ test "whatever fails, rebookings that were listed can be written back" with scen
     rerun = notify()
     for (address, name) in [("goods@alpen.example", "C-101"), ("lager@ruhr.example", "C-103")] {
       count = mails().count(mail => mail.body.contains(name))
-      expect count == 1
-        or (count == 0
-          and rerun.exit_code == 1
-          and rerun.stderr.contains("{address} may not have been sent"))
+      check_mailed_once_or_in_doubt(address, count, rerun)
     }
   })
 }
@@ -271,10 +220,6 @@ test "a write-back doesn't lose a message that bounces" with scenarios {
     expect recipients() == "{both} lager@ruhr.example"
     expect mails()[2].body.contains("Revised arrival:   Thu 2027-01-07 20:00")
   })
-}
-
-fn set_holds(rows: Str) {
-  write_file("work/delays.csv", "leg,minutes_late,leaves_late\n{rows}\n")
 }
 
 // Ruhr's goods are due at 20:00 on R7b, and still come then on R7a, which is written back.
@@ -340,22 +285,15 @@ test "goods that are still stranded on a new booking aren't mailed again" with s
   })
 }
 
-fn set_consignees(alpen: Str, ruhr: Str) {
-  write_file(
-    "work/consignees.csv",
-    "consignee,name,email\nalpen,Alpen,{alpen}\nruhr,Ruhr,{ruhr}\njura,Jura,orders@jura.example\n",
-  )
-}
-
 test "consignees who share an address get a message each, and a new address repeats none"
     with scenarios {
   with_example(() => {
-    set_consignees("agent@port.example", "agent@port.example")
+    set_addresses("agent@port.example", "agent@port.example")
     _ = notify()
     expect recipients() == "agent@port.example agent@port.example"
     expect mails().map(mail => mail.body.contains("C-103")) == [false, true]
 
-    set_consignees("goods@alpen.example", "lager@ruhr.example")
+    set_addresses("goods@alpen.example", "lager@ruhr.example")
     expect notify() == CommandResult { stdout: "{rebookings}Sent 0 of 0 messages.\n" }
   })
 }
@@ -498,10 +436,7 @@ test "whatever fails, nobody is mailed twice, and nobody is missed without a war
     rerun = notify()
     for address in both.words() {
       count = mails().count(mail => recipient(mail) == address)
-      expect count == 1
-        or (count == 0
-          and rerun.exit_code == 1
-          and rerun.stderr.contains("{address} may not have been sent"))
+      check_mailed_once_or_in_doubt(address, count, rerun)
     }
   })
 }
@@ -517,10 +452,7 @@ test "whatever fails on a later morning, the earlier mail isn't repeated" with s
     expect mails().count(mail => recipient(mail) == "lager@ruhr.example") == 1
     for address in ["goods@alpen.example", "orders@jura.example"] {
       count = mails()[2..].count(mail => recipient(mail) == address)
-      expect count == 1
-        or (count == 0
-          and rerun.exit_code == 1
-          and rerun.stderr.contains("{address} may not have been sent"))
+      check_mailed_once_or_in_doubt(address, count, rerun)
     }
   })
 }
@@ -689,16 +621,9 @@ test "whatever fails, a correction is mailed once, or its doubt is reported" wit
     expect mails()[2..].all(mail => mail.body.contains("Last advised"))
     for address in both.words() {
       count = mails()[2..].count(mail => recipient(mail) == address)
-      expect count == 1
-        or (count == 0
-          and rerun.exit_code == 1
-          and rerun.stderr.contains("{address} may not have been sent"))
+      check_mailed_once_or_in_doubt(address, count, rerun)
     }
   })
-}
-
-fn journal_text() -> Text {
-  read_file("work/journal.jsonl") else panic("a run has made it")
 }
 
 test "a journal that's lost its last line break doesn't repeat a message" with scenarios {

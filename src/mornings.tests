@@ -3,10 +3,9 @@
 // of who has been told what.
 import random
 import server/scenarios {
-  Checkpoint, CommandResult, OutgoingCall, PeerResponse, mail_relay_address, power_loss,
-  run_command, set_peer, write_file,
+  CommandResult, OutgoingCall, PeerResponse, power_loss, run_command, set_peer, write_file,
 }
-import ./main
+import ./machine { dry, mails, notify, recipient, with_folder }
 import ./model { Booking, Line, World, is_late, random_world }
 
 const morning_count = 12
@@ -128,7 +127,7 @@ fn Desk.facts_for(self, letter: Letter) -> List<Text> {
 }
 
 fn facts_in(mail: OutgoingCall) -> List<Text> {
-  var facts: List<Text> = [mail.text.words().get(1) else panic("it follows MAIL")]
+  var facts: List<Text> = [recipient(mail)]
   for line in mail.body.lines() {
     if line.contains("has changed") { facts.push(line.words().list()[..2].join(" ")) }
     if line.strip_prefix("Consignment ") is some(rest) { facts.push(rest.cut(' ').0) }
@@ -210,7 +209,7 @@ fn Desk.check_rebookings(self, output: Str) {
 }
 
 fn Desk.check_dry_run(self) {
-  result = run_command("notify work --dry-run")
+  result = run_command(dry)
   expect result.exit_code == 0
   @check_rebookings(result.stdout)
   expect result.stdout.lines().filter(line => line.starts_with("To: ")).join("\n")
@@ -227,7 +226,7 @@ fn random_relay(edit rng: random.Rng) -> Relay {
 
 fn send(relay: Relay) -> CommandResult {
   set_peer("smtp", response_of(relay), optional: true)
-  run_command("notify work --relay {mail_relay_address("smtp")} --from desk@a.example")
+  notify()
 }
 
 fn Desk.check_run(edit self, relay: Relay) {
@@ -246,23 +245,9 @@ fn Desk.check_run(edit self, relay: Relay) {
   expect result.exit_code == if is_everyone_told { 0 } else { 1 }
 }
 
-fn with_folder(world: World, scene: fn()) {
-  sheets = world.files()
-  files: [(Str, [u8])] = [
-    ("work/hubs.csv", sheets.hubs),
-    ("work/legs.csv", sheets.legs),
-    ("work/consignees.csv", sheets.consignees),
-    ("work/consignments.csv", sheets.consignments),
-    ("work/delays.csv", sheets.delays),
-  ]
-
-  _ = mail_relay_address("smtp")
-  scenarios.run(main.main, autostart: false, files: files, scene)
-}
-
 test "each morning's mail is that of a plain model" (world_seed: u64, seed: u64) with scenarios {
   world = random_world(world_seed)
-  with_folder(world, () => {
+  with_folder(world.files(), () => {
     var rng = random.new(seed), desk = Desk { world, delay_rows: world.files().delays }
     for _ in 0..morning_count {
       desk.take_reports(edit rng)
@@ -286,7 +271,7 @@ fn all_lines(world: World) -> List<Line> {
 // times as they're written, where "not known yet" sorts last.
 test "write-backs never hide a delay, nor make one up" (world_seed: u64, seed: u64) with scenarios {
   world = random_world(world_seed)
-  with_folder(world, () => {
+  with_folder(world.files(), () => {
     var rng = random.new(seed), desk = Desk { world, delay_rows: world.files().delays }
     for _ in 0..3 {
       desk.take_reports(edit rng)
@@ -297,7 +282,7 @@ test "write-backs never hide a delay, nor make one up" (world_seed: u64, seed: u
 
     _ = send(:working)
     var expected = Map.of(all_lines(world), line => (line.0, clock(line.1))), heard_of = Set<Text>()
-    for mail in Checkpoint {}.outgoing_calls("MAIL") {
+    for mail in mails() {
       var name = ""
       for line in mail.body.lines() {
         if line.strip_prefix("Consignment ") is some(rest) { name = rest.cut(' ').0 }

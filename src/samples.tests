@@ -74,8 +74,7 @@ pub const cancelled = Report { is_cancelled: true }
 // The notices that are due if nobody has been told anything yet.
 pub fn first_notices(network: Network) -> List<Notice> { History.new().due_notices(network) }
 
-// A dry run that lists any rebooking ends its warnings with this.
-pub const send_first = "delay-notifier: send before you write these rebookings back\n"
+pub const holds_header = "leg,minutes_late,leaves_late\n"
 
 // The files in example/.
 pub fn example_files() -> Files {
