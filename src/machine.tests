@@ -52,6 +52,9 @@ pub fn notify_command() -> Text {
 
 pub fn notify(more: Str = "") -> CommandResult { run_command("{notify_command()} {more}") }
 
+// A line of standard error.
+pub fn warning(text: Str) -> Text { "delay-notifier: {text}\n" }
+
 // ## The mail
 
 // Every mail that the relay has taken.
@@ -93,4 +96,4 @@ pub const written_back =
   "C-101,alpen,V7 R7b T8\nC-102,alpen,V7\nC-103,ruhr,V7 R7b\nC-104,jura,V7 R7b T8"
 
 // A dry run that lists any rebooking ends its warnings with this.
-pub const send_first = "delay-notifier: send before you write these rebookings back\n"
+pub const send_first = "send before you write these rebookings back"

@@ -8,7 +8,7 @@ import server/scenarios {
 import ./machine {
   body_of, both, check_mailed_once_or_in_doubt, dry, journal_text, mails, notify, notify_command,
   rebookings, recipient, recipients, send_first, set_addresses, set_consignments, set_delays,
-  set_holds, with_example, written_back,
+  set_holds, warning, with_example, written_back,
 }
 import ./samples { example_files }
 
@@ -49,7 +49,7 @@ test "a dry run prints each affected consignee's message" with scenarios {
         Dry run: 2 messages would be sent.
 
         """,
-      stderr: send_first,
+      stderr: warning(send_first),
     }
   })
 }
@@ -120,7 +120,7 @@ test "the mail is what the dry run showed, and a rerun sends no more" with scena
     expect notify() == CommandResult { stdout: "{rebookings}Sent 0 of 0 messages.\n" }
     expect run_command(dry) == CommandResult {
       stdout: "{rebookings}Dry run: 0 messages would be sent.\n",
-      stderr: send_first,
+      stderr: warning(send_first),
     }
 
     expect recipients() == both
@@ -406,7 +406,7 @@ test "a message whose confirmation was lost waits for the coordinator" with scen
     expect rerun.stderr
       == "delay-notifier: message 1 to goods@alpen.example may not have been sent. Look for {id} "
         + "in the relay's log, and record the answer with `settle`.\n"
-    expect run_command(dry).stderr == rerun.stderr + send_first
+    expect run_command(dry).stderr == rerun.stderr + warning(send_first)
 
     (outcome, expected) = each(("sent", "{both}"), ("unsent", "{both} goods@alpen.example"))
     expect run_command("settle work 1 --as {outcome}")
