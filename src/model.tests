@@ -194,9 +194,9 @@ pub fn World.rebookings(self) -> Text {
 }
 
 // A consignment, its old and new arrivals, and where and why each connection broke.
-pub type Line = (Text, Int, Int?, List<Text>)
+pub data Line { name: Text, scheduled: Int, revised: Int?, breaks: List<Text> }
 
-pub fn is_late(line: Line) -> Bool { line.2 != line.1 }
+pub fn Line.is_late(self) -> Bool { @revised != @scheduled }
 
 // Each owner's address, and a line for each of their consignments that `is_wanted` accepts.
 pub fn World.lines_by_owner(self, is_wanted: fn(Text, Line) -> Bool) -> List<(Text, List<Line>)> {
@@ -209,7 +209,8 @@ pub fn World.lines_by_owner(self, is_wanted: fn(Text, Line) -> Bool) -> List<(Te
       (arrival, misses) = @travel(booking)
       breaks = misses.map(miss => "{miss.hub}: {@cause_of(miss)}")
       is_early = arrival is some(minute) and minute < scheduled
-      line: Line = ("C{at}", scheduled, if is_early { scheduled } else { arrival }, breaks)
+      revised: Int? = if is_early { scheduled } else { arrival }
+      line = Line { name: "C{at}", scheduled, revised, breaks }
       if booking.owner == owner and is_wanted(to, line) { lines.push(line) }
     }
 
@@ -221,19 +222,19 @@ pub fn World.lines_by_owner(self, is_wanted: fn(Text, Line) -> Bool) -> List<(Te
 
 fn line_of(change: notices.Change) -> Line {
   revision = change.forecast.revision
-  (
-    revision.consignment,
-    revision.scheduled,
-    revision.revised,
-    change.forecast.broken.map(broken => "{broken.hub}: {broken.cause()}"),
-  )
+  Line {
+    name: revision.consignment,
+    scheduled: revision.scheduled,
+    revised: revision.revised,
+    breaks: change.forecast.broken.map(broken => "{broken.hub}: {broken.cause()}"),
+  }
 }
 
 test "the notices are those of a plain model" (seed: u64) {
   world = random_world(seed)
   found: List<(Text, List<Line>)> = first_notices(loading.load(world.files()))
     .map(notice => ("{notice.consignee.mailbox.address.as_str()}", notice.changes.map(line_of)))
-  expect found == world.lines_by_owner((_, line) => is_late(line))
+  expect found == world.lines_by_owner((_, line) => line.is_late())
 }
 
 test "with no delays, nobody gets a notice" (seed: u64) {

@@ -6,7 +6,7 @@ import server/scenarios {
   CommandResult, OutgoingCall, PeerResponse, power_loss, run_command, set_peer, write_file,
 }
 import ./machine { dry, mails, notify, recipient, with_folder }
-import ./model { Booking, Line, World, is_late, random_world }
+import ./model { Booking, Line, World, random_world }
 
 const morning_count = 12
 
@@ -46,23 +46,25 @@ type Told = Map<(Text, Text), Int?>
 fn Desk.told(self) -> Told {
   var told: Told = Map()
   for letter in @letters.filter(each => each.fate is not :unsent) {
-    for (name, _, revised, _) in letter.lines { told[(letter.to, name)] = revised }
+    for line in letter.lines { told[(letter.to, line.name)] = line.revised }
   }
 
   told
 }
 
 fn Desk.is_news(self, told: Told, to: Text, line: Line) -> Bool {
-  (name, scheduled, revised, _) = line
+  Line { name, scheduled, revised, .. } = line
   if told.get((to, name)) is some(last) { return last != revised }
   arrival = revised else return true
   arrival > (@found.get((to, name)) else scheduled)
 }
 
 fn Desk.note_findings(edit self) {
-  for (to, lines) in @world.lines_by_owner((_, line) => is_late(line) or not line.3.is_empty()) {
-    for (name, scheduled, _, _) in lines {
-      if not @found.has((to, name)) { @found[(to, name)] = scheduled }
+  for (to, lines) in @world.lines_by_owner(
+    (_, line) => line.is_late() or not line.breaks.is_empty()
+  ) {
+    for line in lines {
+      if not @found.has((to, line.name)) { @found[(to, line.name)] = line.scheduled }
     }
   }
 }
@@ -76,10 +78,11 @@ fn Desk.due(self) -> List<Letter> {
 
 // Returns how each of a dry run's warnings begins, in order.
 fn Desk.warnings(self) -> List<Text> {
-  stranded = @world.lines_by_owner((_, line) => line.2 is none).flat_map(((_, lines)) => lines)
+  stranded =
+    @world.lines_by_owner((_, line) => line.revised is none).flat_map(((_, lines)) => lines)
   var warnings = List<Text>()
   for at in 0..@world.bookings.size {
-    if stranded.first_where(line => line.0 == "C{at}") is some((name, _, _, breaks)) {
+    if stranded.first_where(line => line.name == "C{at}") is some(Line { name, breaks, .. }) {
       last = breaks[breaks.size - 1]
       warnings.push("{name} is stranded at {last.replace("missed", "no departure follows")}")
     }
@@ -105,13 +108,14 @@ fn clock(arrival: Int?) -> Text {
 // Returns the facts that the spec asks a message to give.
 fn Desk.facts_for(self, letter: Letter) -> List<Text> {
   Letter { to, lines, .. } = letter
-  is_delay = lines.all(line => is_late(line) and not line.3.any(why => why.ends_with("cancelled")))
+  is_delay =
+    lines.all(line => line.is_late() and not line.breaks.any(why => why.ends_with("cancelled")))
   var facts: List<Text> = [to, if is_delay { "A delay" } else { "The arrival" }]
   for line in lines {
-    (name, scheduled, revised, breaks) = line
+    Line { name, scheduled, revised, breaks } = line
     facts.push(name)
     facts.push(
-      if is_late(line) {
+      if line.is_late() {
         "Scheduled arrival: {clock(scheduled)}"
       } else if @told().get((to, name)) is some(last) {
         "Last advised:      {clock(last)}"
@@ -281,7 +285,8 @@ test "write-backs never hide a delay, nor make one up" (world_seed: u64, seed: u
     }
 
     _ = send(:working)
-    var expected = Map.of(all_lines(world), line => (line.0, clock(line.1))), heard_of = Set<Text>()
+    var expected = Map.of(all_lines(world), line => (line.name, clock(line.scheduled)))
+    var heard_of = Set<Text>()
     for mail in mails() {
       var name = ""
       for line in mail.body.lines() {
@@ -292,6 +297,6 @@ test "write-backs never hide a delay, nor make one up" (world_seed: u64, seed: u
       }
     }
 
-    for (name, _, revised, _) in all_lines(desk.world) { expect clock(revised) <= expected[name] }
+    for line in all_lines(desk.world) { expect clock(line.revised) <= expected[line.name] }
   })
 }

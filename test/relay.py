@@ -24,6 +24,7 @@ subprocess.run(
     check=True, capture_output=True)
 TLS = ssl.SSLContext(ssl.PROTOCOL_TLS_SERVER)
 TLS.load_cert_chain("cert.pem", "key.pem")
+TRUST = {"SSL_CERT_FILE": os.path.abspath("cert.pem")}  # has the program trust that certificate
 
 
 class Session(socketserver.BaseRequestHandler):
@@ -160,10 +161,9 @@ relay.expect(0, [ALPEN, RUHR])
 Relay().expect(1, [], "TLS", options="")
 for tls in ["starttls", "implicit"]:
     relay, options = Relay(tls), f"--tls {tls} --user desk"
-    trust = {"SSL_CERT_FILE": os.path.abspath("cert.pem")}
     relay.expect(1, [], "TLS failed", options, SMTP_PASSWORD="secret")
-    relay.expect(1, [], "535", options, SMTP_PASSWORD="wrong", **trust)
-    relay.expect(0, [ALPEN, RUHR], "", options, SMTP_PASSWORD="secret", **trust)
+    relay.expect(1, [], "535", options, SMTP_PASSWORD="wrong", **TRUST)
+    relay.expect(0, [ALPEN, RUHR], "", options, SMTP_PASSWORD="secret", **TRUST)
 
 
 def relay_with_large_message(tls):
@@ -178,11 +178,11 @@ def relay_with_large_message(tls):
 for tls in ["off", "starttls", "implicit"]:
     relay, options = relay_with_large_message(tls), f"--tls {tls}"
     relay.cuts_off = ALPEN
-    relay.expect(1, [RUHR], 'failed: the relay answered 552 "message too big"', options, **trust)
+    relay.expect(1, [RUHR], 'failed: the relay answered 552 "message too big"', options, **TRUST)
     relay.cuts_off = None
-    relay.expect(0, [RUHR, ALPEN], "", options, **trust)
+    relay.expect(0, [RUHR, ALPEN], "", options, **TRUST)
 
     relay = relay_with_large_message(tls)
     relay.pauses_on = ALPEN
-    relay.expect(0, [ALPEN, RUHR], "", options, **trust)
+    relay.expect(0, [ALPEN, RUHR], "", options, **TRUST)
     assert relay.mails[0][1].count(b"Consignment ") == 2002
