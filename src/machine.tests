@@ -38,6 +38,10 @@ pub fn set_addresses(alpen: Str, ruhr: Str) {
   )
 }
 
+pub fn set_journal(entries: [Text]) {
+  write_file("work/journal.jsonl", entries.map(entry => "{entry}\n").join(""))
+}
+
 pub fn journal_text() -> Text {
   read_file("work/journal.jsonl") else panic("a run has made it")
 }

@@ -1,7 +1,7 @@
 // Ways to change the example and its journal, and to check all that a dry run then prints.
-import server/scenarios { CommandResult, run_command, write_file }
+import server/scenarios { CommandResult, run_command }
 import ../loading { Files }
-import ../machine { dry, warning, with_folder }
+import ../machine { dry, set_journal, warning, with_folder }
 import ../samples { example_files, holds_header }
 
 // These entries are as the release before corrections wrote them. They hold what the example mails.
@@ -77,6 +77,14 @@ pub fn change_letter(to: Firm, paragraphs: [Str]) -> Text {
 }
 
 // Several cases have these paragraphs.
+pub const c101_misses_both = """
+  Consignment C-101 to Basel
+    Scheduled arrival: Thu 2027-01-07 23:00 UTC+01:00
+    Revised arrival:   Fri 2027-01-08 23:00 UTC+01:00
+    Connection broken at Rotterdam: missed R7a, rebooked on R7b
+    Connection broken at Duisburg: missed T7, rebooked on T8
+  """
+
 pub const c101_misses_t7 = """
   Consignment C-101 to Basel
     Scheduled arrival: Thu 2027-01-07 23:00 UTC+01:00
@@ -97,7 +105,16 @@ pub const c103_corrected = """
     Revised arrival:   Thu 2027-01-07 14:00 UTC+01:00
   """
 
-// Checks all that a dry run prints, so a list that's left out has to be empty.
+// All that a dry run prints.
+pub fn preview(rebookings: [Str], letters: [Text], warnings: [Str]) -> CommandResult {
+  var stdout = ""
+  if not rebookings.is_empty() { stdout.add("{rebookings.join("\n")}\n\n") }
+  for text in letters { stdout.add("{text}\n") }
+  stdout.add("Dry run: {letters.size.with_noun("message", "messages")} would be sent.\n")
+  CommandResult { stdout, stderr: warnings.map(warning).join("") }
+}
+
+// A list that's left out has to be empty.
 pub fn check_dry_run(
   sheets: Files,
   journal: [Text] = [],
@@ -105,14 +122,9 @@ pub fn check_dry_run(
   letters: [Text] = [],
   warnings: [Str] = [],
 ) {
-  var stdout = ""
-  if not rebookings.is_empty() { stdout.add("{rebookings.join("\n")}\n\n") }
-  for text in letters { stdout.add("{text}\n") }
-  stdout.add("Dry run: {letters.size.with_noun("message", "messages")} would be sent.\n")
-
   with_folder(sheets, () => {
-    write_file("work/journal.jsonl", journal.map(entry => "{entry}\n").join(""))
-    expect run_command(dry) == CommandResult { stdout, stderr: warnings.map(warning).join("") }
+    set_journal(journal)
+    expect run_command(dry) == preview(rebookings, letters, warnings)
   })
 }
 

@@ -1,10 +1,10 @@
 // Legs that arrive early.
 import server/scenarios
 import ../loading { Files }
-import ../machine { send_first }
+import ../machine { rebookings, send_first }
 import ./dry_runs {
-  c101_misses_t7, c102_late, changed, check_dry_run, check_refusal, delay_letter, only_ruhr_told,
-  with_holds,
+  c101_misses_both, c101_misses_t7, c102_late, changed, check_dry_run, check_refusal, delay_letter,
+  only_ruhr_told, with_holds,
 }
 
 // Goods that miss R7a take R7b, which has to be 30 minutes early for T9.
@@ -25,13 +25,6 @@ test "goods that beat their schedule on an early leg aren't news" with scenarios
 }
 
 test "an early replacement brings the revised arrival forward" with scenarios {
-  c101 = """
-    Consignment C-101 to Basel
-      Scheduled arrival: Thu 2027-01-07 23:00 UTC+01:00
-      Revised arrival:   Fri 2027-01-08 23:00 UTC+01:00
-      Connection broken at Rotterdam: missed R7a, rebooked on R7b
-      Connection broken at Duisburg: missed T7, rebooked on T8
-    """
   c103 = """
     Consignment C-103 to Duisburg
       Scheduled arrival: Thu 2027-01-07 14:00 UTC+01:00
@@ -41,13 +34,8 @@ test "an early replacement brings the revised arrival forward" with scenarios {
     """
   check_dry_run(
     changed(delays: "R7b,-45\n"),
-    rebookings: [
-      "Rebook C-101 at Rotterdam: missed R7a, take R7b",
-      "Rebook C-101 at Duisburg: missed T7, take T8",
-      "Rebook C-103 at Rotterdam: missed R7a, take R7b",
-      "Rebook C-104 at Rotterdam: missed R7a, take R7b",
-    ],
-    letters: [delay_letter(:alpen, [c101, c102_late]), delay_letter(:ruhr, [c103])],
+    rebookings: rebookings.trim().lines(),
+    letters: [delay_letter(:alpen, [c101_misses_both, c102_late]), delay_letter(:ruhr, [c103])],
     warnings: [send_first],
   )
 }

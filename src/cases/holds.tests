@@ -4,7 +4,8 @@ import ../loading { Files }
 import ../machine { send_first }
 import ../samples { example_files }
 import ./dry_runs {
-  c101_misses_t7, c102_late, check_dry_run, check_refusal, delay_letter, settled, with_holds,
+  c101_misses_t7, c102_late, change_letter, check_dry_run, check_refusal, delay_letter, settled,
+  with_holds,
 }
 
 test "goods stay on a train that's held for them" with scenarios {
@@ -65,6 +66,29 @@ test "a booking that needed a hold is missed once that shrinks" with scenarios {
     journal: [told_of_hold, settled(1, "sent")],
     rebookings: ["Rebook C-101 at Duisburg: missed T7, take T8"],
     letters: [delay_letter(:alpen, [c101_misses_t7])],
+    warnings: [send_first],
+  )
+}
+
+test "a spreadsheet's delays.csv gives its delays, holds and cancellations" with scenarios {
+  delays = "\u{feff}leg,note, minutes_late,leaves_late\r\nV7,\"fog,\r\nthen ice\", 90\r\n,,,\r\n"
+    + "R7a,waits for V7,,30\r\nT7,no driver,CANCELLED\r\n"
+  c101 = """
+    Consignment C-101 to Basel
+      Scheduled arrival: Thu 2027-01-07 23:00 UTC+01:00
+      Revised arrival:   Fri 2027-01-08 23:00 UTC+01:00
+      Connection broken at Duisburg: T7 is cancelled, rebooked on T8
+    """
+  c103 = """
+    Consignment C-103 to Duisburg
+      Scheduled arrival: Thu 2027-01-07 14:00 UTC+01:00
+      Revised arrival:   Thu 2027-01-07 14:30 UTC+01:00
+      The last leg, R7a, is 30 minutes late
+    """
+  check_dry_run(
+    Files { ..example_files(), delays },
+    rebookings: ["Rebook C-101 at Duisburg: T7 is cancelled, take T8"],
+    letters: [change_letter(:alpen, [c101, c102_late]), delay_letter(:ruhr, [c103])],
     warnings: [send_first],
   )
 }

@@ -3,9 +3,10 @@ import sim
 import tasks
 import server/scenarios { CommandResult, run_command, set_peer, write_file }
 import ../machine {
-  both, check_mailed_once_or_in_doubt, dry, journal_text, mails, notify, recipient, recipients,
-  set_delays, with_example,
+  both, check_mailed_once_or_in_doubt, dry, journal_text, mails, notify, rebookings, recipient,
+  recipients, send_first, set_delays, with_example,
 }
+import ./dry_runs { delay_letter, preview, settled, to_alpen, to_ruhr }
 
 test "whatever fails, nobody is mailed twice, and nobody is missed without a warning"
     with scenarios {
@@ -93,6 +94,25 @@ test "a journal that's lost its last line break doesn't repeat a message" with s
     }
 
     expect recipients() == both
+  })
+}
+
+test "a message whose entry is torn is still due, with a warning" with scenarios {
+  c103 = """
+    Consignment C-103 to Duisburg
+      Scheduled arrival: Thu 2027-01-07 14:00 UTC+01:00
+      Revised arrival:   Thu 2027-01-07 20:00 UTC+01:00
+      Connection broken at Rotterdam: missed R7a, rebooked on R7b
+    """
+  torn = "journal.jsonl, line 3: the entry is unfinished, and is left out. Unless a crash or a "
+    + "full disk did that, messages may be repeated."
+  with_example(() => {
+    write_file(
+      "work/journal.jsonl",
+      "{to_alpen}\n{settled(1, "sent")}\n{to_ruhr.cut_text("ail").0}",
+    )
+    expect run_command(dry)
+      == preview(rebookings.trim().lines(), [delay_letter(:ruhr, [c103])], [torn, send_first])
   })
 }
 

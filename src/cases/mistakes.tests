@@ -1,6 +1,8 @@
 // Mistakes in the options or the files, which stop a run before anything is sent.
 import server/scenarios { CommandResult, read_file, remove_file, run_command, write_file }
+import ../loading { Files }
 import ../machine { both, dry, notify, recipients, set_delays, with_example }
+import ./dry_runs { changed, check_refusal }
 
 test "sending needs a relay, a sender and a safe way to sign in" with scenarios {
   with_example(() => {
@@ -46,6 +48,15 @@ test "a letter that isn't UTF-8 is reported with its line" with scenarios {
       stderr: "delay-notifier: consignees.csv, line 3: the text isn't UTF-8\n",
     }
   })
+}
+
+test "a booking's mistake comes before a delay's, unless a leg is early" with scenarios {
+  (minutes, reason) = each(
+    (30, "consignments.csv, line 2: even on time, R7b arrives too late for T7"),
+    (-30, "delays.csv, line 2: leg V9 isn't in legs.csv"),
+  )
+  sheets = changed(consignments: "C-101,alpen,V7 R7b T7\n")
+  check_refusal(Files { ..sheets, delays: "leg,minutes_late\nV9,5\nR7b,{minutes}\n" }, reason)
 }
 
 test "a mistake in a file stops a run that would send, and the next one sends it all"

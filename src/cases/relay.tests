@@ -3,9 +3,10 @@ import server/scenarios {
   CommandResult, check_all_or_nothing, check_concurrent, run_command, set_peer, start_command,
 }
 import ../machine {
-  both, dry, mails, notify, notify_command, rebookings, recipients, send_first, warning,
-  with_example,
+  both, dry, mails, notify, notify_command, rebookings, recipients, send_first, set_journal,
+  warning, with_example,
 }
+import ./dry_runs { c101_misses_both, c102_late, delay_letter, preview, settled, to_alpen, to_ruhr }
 
 test "what a relay that's down couldn't take is sent by the next run" with scenarios {
   with_example(() => {
@@ -53,6 +54,19 @@ test "a message whose confirmation was lost waits for the coordinator" with scen
       == CommandResult { stdout: "Message 1 is recorded as {outcome}.\n" }
     expect notify().exit_code == 0
     expect recipients() == expected
+  })
+}
+
+test "a message in doubt that's settled as unsent is due again, and no other" with scenarios {
+  with_example(() => {
+    set_journal([to_alpen, to_ruhr, settled(2, "sent")])
+    expect run_command("settle work 1 --as unsent")
+      == CommandResult { stdout: "Message 1 is recorded as unsent.\n" }
+
+    letter = delay_letter(:alpen, [c101_misses_both, c102_late])
+    expect run_command(dry) == preview(rebookings.trim().lines(), [letter], [send_first])
+    expect run_command("settle work 3 --as sent")
+      == CommandResult { exit_code: 2, stderr: warning("the journal has no message 3") }
   })
 }
 

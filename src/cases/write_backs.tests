@@ -9,6 +9,12 @@ import ../machine {
 import ../samples { example_files }
 import ./dry_runs { all_sent, change_letter, changed, check_dry_run, settled, to_alpen, to_ruhr }
 
+const c103_written_back = """
+  Consignment C-103 to Duisburg
+    Last advised:      Thu 2027-01-07 14:00 UTC+01:00
+    Revised arrival:   Thu 2027-01-07 20:00 UTC+01:00
+  """
+
 // Ruhr's goods are due at 20:00 on R7b, and still come then on R7a, which is written back.
 fn write_back_held_train() {
   set_consignments("C-103,ruhr,V7 R7b")
@@ -87,15 +93,21 @@ test "a write-back doesn't lose a message that bounces" with scenarios {
 }
 
 test "a write-back doesn't lose a message that an older journal has as unsent" with scenarios {
-  c103 = """
-    Consignment C-103 to Duisburg
-      Last advised:      Thu 2027-01-07 14:00 UTC+01:00
-      Revised arrival:   Thu 2027-01-07 20:00 UTC+01:00
-    """
   check_dry_run(
     changed(consignments: written_back),
     journal: [to_alpen, settled(1, "sent"), to_ruhr, settled(2, "unsent")],
-    letters: [change_letter(:ruhr, [c103])],
+    letters: [change_letter(:ruhr, [c103_written_back])],
+  )
+}
+
+test "only the first finding for the goods' own consignee fixes what's expected" with scenarios {
+  first = `{"entry":"found","findings":[{"consignee":"jura","consignment":"C-101","scheduled":29989320},{"consignee":"ruhr","consignment":"C-103","scheduled":29988780},{"consignee":"jura","consignment":"C-104","scheduled":29990760}]}`
+  second =
+    `{"entry":"found","findings":[{"consignee":"ruhr","consignment":"C-103","scheduled":29989140}]}`
+  check_dry_run(
+    changed(consignments: "C-101,alpen,V7 R7b T8\nC-103,ruhr,V7 R7b\nC-104,jura,V7 R7b T8\n"),
+    journal: [first, second],
+    letters: [change_letter(:ruhr, [c103_written_back])],
   )
 }
 
