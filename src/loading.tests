@@ -197,6 +197,36 @@ test "a bad delay is reported with its line" {
   }
 }
 
+test "a row's mistakes come in order: its length, its cells from the left, and what they say" {
+  for (delays, reason) in [
+    (
+      "leg,minutes_late\nV7,x,off \"Hook\"",
+      "a row has a different number of cells than the header",
+    ),
+    ("leg,minutes_late\n,x", "leg: can't be blank"),
+    ("leg,minutes_late\nV\u{1}7,x", "leg: can't have a control character"),
+    ("minutes_late,leg\nx,", "minutes_late: must be a whole number"),
+    ("leaves_late,minutes_late,leg\nx,x,", "leaves_late: must be a whole number"),
+    ("{holds_header}V9,,", "minutes_late: is empty, but must be a whole number"),
+    ("{holds_header}V9,cancelled,-1", "a cancelled leg can't have a leaves_late"),
+    ("{holds_header}V9,9000000000,-1", "leg V9 isn't in legs.csv"),
+    ("{holds_header}V7,9000000000,-1", "minutes can't be negative in leaves_late"),
+  ] {
+    expect complaint(Files { ..example_files(), delays }) == "delays.csv, line 2: {reason}"
+  }
+}
+
+test "a stray CR is passed over only between whole rows, with the holds as the last column" {
+  expect report_of_ferry(holds_header + "V7,5\nV7,5,\r\r\nV7,90,\n") == late(90)
+  for (delays, reason) in [
+    ("leg,minutes_late\n\nV7,5\r\r\nV7,90\n", "a CR isn't followed by an LF"),
+    ("{holds_header}\nV7,5,\r\r\n", "a CR isn't followed by an LF"),
+    ("{holds_header}V7,5,\r\r\nV7,90\n", "a row has a different number of cells than the header"),
+  ] {
+    expect complaint(Files { ..example_files(), delays }) == "delays.csv, line 3: {reason}"
+  }
+}
+
 test "a bad hold is reported with its line, even if a later row replaces it" {
   for (row, reason) in [
     ("V7,,", "minutes_late: is empty, but must be a whole number"),
@@ -268,6 +298,14 @@ test "a booking isn't blamed for an early arrival that comes after a mistake" {
   )
   expect complaint_of_tight_booking("leg, minutes_late\n{row}\nR7b,{each(" -30", "-3e+01")}\n")
     == "delays.csv, line 2: {reason}"
+}
+
+test "nor is it blamed for an early arrival that's a mistake itself" {
+  (row, reason) = each(
+    ("R7b,-1.5", "minutes_late: must be a whole number"),
+    ("R7b,-30,fog", "a row has a different number of cells than the header"),
+  )
+  expect complaint_of_tight_booking("leg,minutes_late\n{row}\n") == "delays.csv, line 2: {reason}"
 }
 
 // Spells the word with a capital for each bit that's set.
