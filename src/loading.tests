@@ -1,4 +1,5 @@
 import ./samples { cancelled, early, example_files, held, holds_header, late }
+import ./timetable { Report }
 
 type Sheet = hubs | legs | consignees | consignments | delays
 
@@ -203,6 +204,7 @@ test "a row's mistakes come in order: its length, its cells from the left, and w
       "leg,minutes_late\nV7,x,off \"Hook\"",
       "a row has a different number of cells than the header",
     ),
+    ("leg,minutes_late\nV7,x,\"fog", "a row has a different number of cells than the header"),
     ("leg,minutes_late\n,x", "leg: can't be blank"),
     ("leg,minutes_late\nV\u{1}7,x", "leg: can't have a control character"),
     ("minutes_late,leg\nx,", "minutes_late: must be a whole number"),
@@ -214,6 +216,12 @@ test "a row's mistakes come in order: its length, its cells from the left, and w
   ] {
     expect complaint(Files { ..example_files(), delays }) == "delays.csv, line 2: {reason}"
   }
+}
+
+test "a second byte-order mark is passed over only with the holds as the last column" {
+  expect report_of_ferry("\u{feff}\u{feff}{holds_header}V7,90\n") == late(90)
+  expect complaint(Files { ..example_files(), delays: "\u{feff}\u{feff}leg,minutes_late\n" })
+    == "delays.csv, line 1: there's no column called leg"
 }
 
 test "a stray CR is passed over only between whole rows, with the holds as the last column" {

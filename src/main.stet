@@ -11,6 +11,7 @@ import ./journal { Journal }
 import ./loading
 import ./messages
 import ./network { Network }
+import ./sheets
 import ./smtp_relay { Login, Security, SmtpRelay }
 
 // This is the only way to send, so the claims of `send` and `deliver_all` cover every message.
@@ -51,7 +52,7 @@ table Exit   | code: u8 {
   not_run    | 2  // Nothing was sent, because of a mistake in the options or the files.
 }
 
-fn read_csv(folder: Path, file: Str) -> Text { loading.decode(file, io.read("{folder}/{file}")) }
+fn read_csv(folder: Path, file: Str) -> Text { sheets.decode(file, io.read("{folder}/{file}")) }
 
 fn read_network(folder: Path) -> Network {
   loading.load(loading.Files {
