@@ -19,7 +19,7 @@ pub port Relay {
 pub data Delivery { attempt: Attempt, reply: Reply }
 
 // There's a delivery for each notice, unless the run had to stop early.
-pub data Report { deliveries: List<Delivery> = [], journal_failure: Text? = none }
+pub data Summary { deliveries: List<Delivery> = [], journal_failure: Text? = none }
 
 pub data JournalFailure { reason: Text }
 
@@ -79,7 +79,7 @@ fn report_delivery(delivery: Delivery) {
   }
 }
 
-pub fn deliver_all(due: [Notice], first_number: Int) -> Report {
+pub fn deliver_all(due: [Notice], first_number: Int) -> Summary {
   // No message is sent unless the journal has just recorded it, with all of its revisions.
   claim before Relay.send(notice, message_id) {
     last Journal.record(entry) returned :ok
@@ -134,7 +134,7 @@ pub fn deliver_all(due: [Notice], first_number: Int) -> Report {
       call => call.result is some(:ok(reply)) and reply is not :unconfirmed(_)
     )
 
-  var report = Report {}
+  var report = Summary {}
   for at, notice in due {
     delivery = deliver(notice, first_number + at) catch e {
       report.journal_failure = "{e}"

@@ -22,7 +22,7 @@ FakeRelay is Relay {
 with Journal = FakeJournal {}, Relay = FakeRelay {}, Stdout = FakeStdout.new()
 
 // Sends what's still due to ann, bo and cy.
-fn run() -> Report {
+fn run() -> Summary {
   var network = corridor()
   for owner in ["ann", "bo", "cy"] { _ = book(edit network, "goods of {owner}", owner, "ab1 bc1") }
   delay(edit network, "ab1", 60)
@@ -54,7 +54,7 @@ test "each journal entry is written before its message is sent" (
 
 test "a rerun sends nothing" {
   _ = run()
-  expect run() == Report {}
+  expect run() == Summary {}
   expect tried() == "ann bo cy"
 }
 
@@ -82,13 +82,13 @@ test "an unconfirmed message ends the run, and is never repeated" {
 
 test "nothing is sent while the journal can't be written" {
   Journal.record.answer_next(:failed("the disk is full"))
-  expect run() == Report { journal_failure: "couldn't write to the journal: the disk is full" }
+  expect run() == Summary { journal_failure: "couldn't write to the journal: the disk is full" }
   expect Relay.send never called
 }
 
 test "nothing is sent after a write to the journal that was interrupted" {
   Journal.record.answer_next(:malformed)
-  expect run() == Report { journal_failure: "couldn't write to the journal: it was interrupted" }
+  expect run() == Summary { journal_failure: "couldn't write to the journal: it was interrupted" }
   expect Relay.send never called
 }
 

@@ -62,7 +62,7 @@ fn next_ride(timetable: Timetable, inbound: Id<Leg>?, booked: Id<Leg>) -> Id<Leg
 
   planned = timetable.legs.at(booked)
   ready_at = inbound.map(id => timetable.legs.at(id).ready_at()) else planned.departs
-  if not planned.report.is_cancelled and ready_at <= planned.late_departure() { return booked }
+  if not planned.report.is_cancelled and ready_at <= planned.real_departure() { return booked }
   timetable.next_departure(planned.route, max(ready_at, planned.departs))
 }
 

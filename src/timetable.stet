@@ -28,7 +28,7 @@ pub data Leg {
     least_delay <= min(report.delay, 0),
     Minute.of(arrives + report.delay) is not none
 
-pub fn Leg.late_departure(self) -> Int { @departs + @report.hold }
+pub fn Leg.real_departure(self) -> Int { @departs + @report.hold }
 
 pub fn Leg.real_arrival(self) -> Minute { @arrives + @report.delay }
 
@@ -54,7 +54,7 @@ type Legs = NamedIdMap<Text, Leg>
 fn is_listed_before(legs: Legs, id: Id<Leg>, other: Id<Leg>) -> Bool {
   require legs.has(id), legs.has(other)
 
-  (leaves, other_leaves) = (legs.at(id).late_departure(), legs.at(other).late_departure())
+  (leaves, other_leaves) = (legs.at(id).real_departure(), legs.at(other).real_departure())
   leaves < other_leaves
     or (leaves == other_leaves and legs.by_id.position_of(id) < legs.by_id.position_of(other))
 }
@@ -171,8 +171,8 @@ pub fn Timetable.next_departure(self, route: Route, earliest: Int) -> Id<Leg>? {
   }
 
   ids = try @departures.get(route)
-  first = ids.partition_point(id => @legs.at(id).late_departure() < earliest)
-  leaves = @legs.at(try ids.get(first)).late_departure()
-  end = ids.partition_point(id => @legs.at(id).late_departure() <= leaves)
+  first = ids.partition_point(id => @legs.at(id).real_departure() < earliest)
+  leaves = @legs.at(try ids.get(first)).real_departure()
+  end = ids.partition_point(id => @legs.at(id).real_departure() <= leaves)
   ids[first..end].min_by(id => @legs.at(id).real_arrival())
 }
