@@ -168,9 +168,7 @@ fn read_row(columns: [Text], cells: [Text]) -> Row {
 // A row cancels its leg, or gives how late it arrives, how late it leaves, or both.
 fn add_row(edit network: Network, row: Row) {
   match (row.minutes_late, row.leaves_late) {
-    (:cancelled, none) => {
-      add_report(edit network, find_leg(network, row.leg), Report { is_cancelled: true })
-    }
+    (:cancelled, none) => add_report(edit network, find_leg(network, row.leg), :cancelled)
     (:cancelled, some(_)) => fail bad_row("a cancelled leg can't have a leaves_late")
     (:minutes(delay), hold) => add_delay(edit network, row.leg, delay, hold)
     (:blank, some(hold)) => add_delay(edit network, row.leg, hold, hold)
@@ -184,10 +182,10 @@ fn add_delay(edit network: Network, name: Str, delay: Int, hold: Int?) {
     fail bad_row("minutes can't be negative in leaves_late")
   }
 
-  report = Report { hold: read_minutes(hold else 0), delay: read_delay(delay) }
+  report = Report.running(read_minutes(hold else 0), read_delay(delay))
 
   // A late arrival doesn't show whether the leg is still held.
-  previous_hold = network.timetable.legs.at(leg).report.hold
+  previous_hold = network.timetable.legs.at(leg).report.hold()
   if previous_hold > 0 and delay > 0 and hold is none {
     minutes = previous_hold.with_noun("minute", "minutes")
     fail bad_row("leg {name} is held for {minutes}, so repeat the hold or put 0 in leaves_late")

@@ -15,7 +15,7 @@ pub spec fn leg_at(timetable: Timetable, ids: [Id<Leg>], step: Int) -> Leg? {
 
 // Goods that came in on `inbound`, or are at their origin if that's none, can be on `leg`.
 pub spec fn can_board(inbound: Leg?, leg: Leg) -> Bool {
-  not leg.report.is_cancelled
+  leg.report is not :cancelled
     and if inbound is some(arrived) { connects(arrived, leg) } else { true }
 }
 
@@ -62,7 +62,7 @@ fn next_ride(timetable: Timetable, inbound: Id<Leg>?, booked: Id<Leg>) -> Id<Leg
 
   planned = timetable.legs.at(booked)
   ready_at = inbound.map(id => timetable.legs.at(id).ready_at()) else planned.departs
-  if not planned.report.is_cancelled and ready_at <= planned.real_departure() { return booked }
+  if planned.report is not :cancelled and ready_at <= planned.real_departure() { return booked }
   timetable.next_departure(planned.route, max(ready_at, planned.departs))
 }
 
@@ -77,7 +77,7 @@ pub fn rides(timetable: Timetable, booked: [Id<Leg>]) -> List<Id<Leg>> {
   claim every at in 0..result.size {
     ride = timetable.legs.at(result[at])
     planned = timetable.legs.at(booked[at])
-    not ride.report.is_cancelled
+    ride.report is not :cancelled
       and ride.route == planned.route
       and if at == 0 {
         ride.really_leaves() >= planned.departs
@@ -90,12 +90,12 @@ pub fn rides(timetable: Timetable, booked: [Id<Leg>]) -> List<Id<Leg>> {
   claim every at in 0..min(result.size + 1, booked.size) {
     planned = timetable.legs.at(booked[at])
     result.get(at) == booked[at]
-      or planned.report.is_cancelled
+      or planned.report is :cancelled
       or (at > 0 and not connects(timetable.legs.at(result[at - 1]), planned))
   }
 
   // Nothing is rebooked while every leg runs and every connection holds.
-  claim if (every id in booked { not timetable.legs.at(id).report.is_cancelled })
+  claim if (every id in booked { timetable.legs.at(id).report is not :cancelled })
       and every at in 1..booked.size {
         connects(timetable.legs.at(booked[at - 1]), timetable.legs.at(booked[at]))
       } {

@@ -1,5 +1,5 @@
 import ./samples { cancelled, early, example_files, held, holds_header, late }
-import ./timetable { Report }
+import ./timetable { Report, on_time }
 
 type Sheet = hubs | legs | consignees | consignments | delays
 
@@ -30,7 +30,7 @@ fn report_of_ferry(delays: Str) -> Report {
   network.timetable.legs.at(find_leg(network, "V7")).report
 }
 
-fn delay_of_ferry(delays: Str) -> Int { report_of_ferry(delays).delay }
+fn delay_of_ferry(delays: Str) -> Int { report_of_ferry(delays).delay() }
 
 test "a later report for a leg replaces an earlier one" {
   expect delay_of_ferry("leg,minutes_late\n") == 0
@@ -40,20 +40,19 @@ test "a later report for a leg replaces an earlier one" {
 test "a blank hold is none, and a blank delay is as long as the hold" {
   expect report_of_ferry(holds_header + "V7,90,\n") == late(90)
   expect report_of_ferry(holds_header + "V7, ,240\n") == held(240)
-  expect report_of_ferry(holds_header + "V7,,0\n") == Report {}
-  expect report_of_ferry(holds_header + "V7,0,479\n") == Report { hold: 479 }
-  expect report_of_ferry(" leaves_late,leg,minutes_late\n30,V7,31\n")
-    == Report { hold: 30, delay: 31 }
+  expect report_of_ferry(holds_header + "V7,,0\n") == on_time
+  expect report_of_ferry(holds_header + "V7,0,479\n") == :running(479, 0)
+  expect report_of_ferry(" leaves_late,leg,minutes_late\n30,V7,31\n") == :running(30, 31)
 }
 
 test "a leg may arrive early, with a hold or without, until a later report" {
   expect report_of_ferry("leg,minutes_late\nV7,90\nV7,-479\n") == early(479)
-  expect report_of_ferry(holds_header + "V7,-449,30\n") == Report { hold: 30, delay: -449 }
+  expect report_of_ferry(holds_header + "V7,-449,30\n") == :running(30, -449)
   expect report_of_ferry(holds_header + "V7,-45\nV7,,30\n") == held(30)
 }
 
 test "a later report withdraws a hold" {
-  expect report_of_ferry(holds_header + "V7,,240\nV7,0,\n") == Report {}
+  expect report_of_ferry(holds_header + "V7,,240\nV7,0,\n") == on_time
 }
 
 // Rows of delays.csv, and the hold that each shows. A late arrival alone says nothing of a hold.
@@ -81,14 +80,14 @@ test "a hold ends only by a row that shows it" (rows: List<(Bool, Said)>) {
     holds[leg] = row.hold else 0
     network = load(files)
     for name, hold in holds {
-      expect network.timetable.legs.at(find_leg(network, name)).report.hold == hold
+      expect network.timetable.legs.at(find_leg(network, name)).report.hold() == hold
     }
   }
 }
 
 test "a row may stop short of the holds, if they're the last column" {
   earlier = each("V7,,240\n", "V7,cancelled\r\n\r\n", "V7,5\n\n")
-  expect report_of_ferry(holds_header + earlier + each("V7,0", "V7,0\n", "V7,0\r\n")) == Report {}
+  expect report_of_ferry(holds_header + earlier + each("V7,0", "V7,0\n", "V7,0\r\n")) == on_time
   expect report_of_ferry(
     "\u{feff}leg,minutes_late,note,leaves_late\nV7,5,\"fog\n\nand ice\"\nV7,90,\"\r\n\"\n"
   ) == late(90)
@@ -110,7 +109,7 @@ test "a leg is cancelled in capitals or not, until a later report" {
   row = "V7,{each("cancelled", " CANCELLED ", "Cancelled")}"
   expect report_of_ferry("leg,minutes_late\nV7,90\n{row}\n") == cancelled
   expect report_of_ferry("{holds_header}V7,,90\n{row}, \n") == cancelled
-  expect report_of_ferry("leg,minutes_late\n{row}\nV7,0\n") == Report {}
+  expect report_of_ferry("leg,minutes_late\n{row}\nV7,0\n") == on_time
 }
 
 test "minutes may be spelled as a spreadsheet writes them" {
@@ -358,7 +357,7 @@ test "holds are read, or their column is named, however it's spelt" (
 
 test "any other extra column is ignored" {
   expect report_of_ferry("leg,minutes_late,leaves_late,Leaves_late\nV7,90,30,60\n")
-    == Report { hold: 30, delay: 90 }
+    == :running(30, 90)
   expect report_of_ferry("leg,minutes_late,{each("leav", "left_late", "may leave")}\nV7,90,30\n")
     == late(90)
 }

@@ -38,8 +38,8 @@ fn describe_change(change: Change) -> Text {
 
   for broken in forecast.broken { lines.push(describe_connection(broken)) }
   if change.corrects is none and forecast.unpunctual_last_leg is some(leg) {
-    minutes = leg.report.delay.abs().with_noun("minute", "minutes")
-    direction = if leg.report.delay < 0 { "early" } else { "late" }
+    minutes = leg.report.delay().abs().with_noun("minute", "minutes")
+    direction = if leg.report.delay() < 0 { "early" } else { "late" }
     lines.push("The last leg, {leg.name}, is {minutes} {direction}")
   }
 

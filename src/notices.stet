@@ -90,7 +90,7 @@ spec fn describes(
   lost = leg_at(timetable, booked, step) else return false
   broken.hub == (leg_at(timetable, rides, step - 1)?.route.to.name else lost.route.from.name)
     and broken.lost == lost.name
-    and broken.is_cancelled == lost.report.is_cancelled
+    and broken.is_cancelled == (lost.report is :cancelled)
     and broken.rebooked == leg_at(timetable, rides, step)?.name
 }
 
@@ -129,7 +129,7 @@ pub fn broken_connections(
     broken.push(BrokenConnection {
       hub: lost.route.from.name,
       lost: lost.name,
-      is_cancelled: lost.report.is_cancelled,
+      is_cancelled: lost.report is :cancelled,
       rebooked: rides.get(at).map(ride => timetable.legs.at(ride).name),
     })
   }
@@ -168,16 +168,16 @@ pub fn forecast_of(network: Network, id: Id<Consignment>) -> Forecast {
       and result.destination == planned.route.to.name
       and result.offset == planned.arrival_offset
       and result.unpunctual_last_leg
-        == if last is some(leg) and leg.report.delay != 0 { leg } else { none }
+        == if last is some(leg) and leg.report.delay() != 0 { leg } else { none }
   }
 
   // Goods whose own legs all run and arrive on time or early are never reported late, unless a hold
   // or an early arrival was cut short.
   claim if every leg_id in network.consignments.at(id).legs {
     leg = network.timetable.legs.at(leg_id)
-    not leg.report.is_cancelled
-      and leg.report.delay == leg.least_delay
-      and leg.report.hold == leg.longest_hold
+    leg.report is not :cancelled
+      and leg.report.delay() == leg.least_delay
+      and leg.report.hold() == leg.longest_hold
   } {
     result.revision.revised == result.revision.scheduled
   }
@@ -194,7 +194,7 @@ pub fn forecast_of(network: Network, id: Id<Consignment>) -> Forecast {
     destination: planned.route.to.name,
     offset: planned.arrival_offset,
     broken: broken_connections(timetable, booked, rides),
-    unpunctual_last_leg: if last_leg is some(leg) and leg.report.delay != 0 { leg } else { none },
+    unpunctual_last_leg: if last_leg is some(leg) and leg.report.delay() != 0 { leg } else { none },
   }
 }
 

@@ -62,14 +62,14 @@ pub fn delay(edit network: Network, name: Str, minutes: Minutes) {
   report(edit network, name, late(minutes))
 }
 
-pub fn late(minutes: Minutes) -> Report { Report { delay: minutes } }
+pub fn late(minutes: Minutes) -> Report { :running(0, minutes) }
 
-pub fn early(minutes: Minutes) -> Report { Report { delay: -minutes } }
+pub fn early(minutes: Minutes) -> Report { :running(0, -minutes) }
 
 // The leg leaves late, and arrives as late.
-pub fn held(minutes: Minutes) -> Report { Report { hold: minutes, delay: minutes } }
+pub fn held(minutes: Minutes) -> Report { :running(minutes, minutes) }
 
-pub const cancelled = Report { is_cancelled: true }
+pub const cancelled = Report.cancelled
 
 // The notices that are due if nobody has been told anything yet.
 pub fn first_notices(network: Network) -> List<Notice> { History.new().due_notices(network) }

@@ -10,7 +10,22 @@ pub data Route { name: Text, from: Hub, to: Hub }
 
 // What the carrier last said of a leg. If it runs, it leaves `hold` minutes late, and arrives
 // `delay` minutes late, or early if that's negative.
-pub data Report { hold: Minutes = 0, delay: Delay = 0, is_cancelled: Bool = false }
+pub type Report = running(hold: Minutes, delay: Delay) | cancelled
+
+pub const on_time = Report.running(0, 0)
+
+// A cancelled leg keeps its timetabled times. Claims use these two, so each has one of its own.
+pub fn Report.hold(self) -> Minutes {
+  claim if self is :running(_, delay) { self == :running(result, delay) } else { result == 0 }
+
+  if self is :running(hold, _) { hold } else { 0 }
+}
+
+pub fn Report.delay(self) -> Delay {
+  claim if self is :running(hold, _) { self == :running(hold, result) } else { result == 0 }
+
+  if self is :running(_, delay) { delay } else { 0 }
+}
 
 pub data Leg {
   name: Text,
@@ -18,28 +33,30 @@ pub data Leg {
   departs: Minute,
   arrives: Minute,
   arrival_offset: time.Offset,
-  report: Report = Report {},
+  report: Report = on_time,
   longest_hold: Minutes = 0,  // in any report, even one that has been replaced
   least_delay: Delay = 0,     // likewise, and 0 unless one has had the leg arrive early
 }
   where departs < arrives,
-    departs + report.hold < arrives + report.delay,
-    report.hold <= longest_hold,
-    least_delay <= min(report.delay, 0),
-    Minute.of(arrives + report.delay) is not none
+    departs + report.hold() < arrives + report.delay(),
+    report.hold() <= longest_hold,
+    least_delay <= min(report.delay(), 0),
+    Minute.of(arrives + report.delay()) is not none
 
-pub fn Leg.real_departure(self) -> Int { @departs + @report.hold }
+pub fn Leg.real_departure(self) -> Int { @departs + @report.hold() }
 
-pub fn Leg.real_arrival(self) -> Minute { @arrives + @report.delay }
+pub fn Leg.real_arrival(self) -> Minute { @arrives + @report.delay() }
 
 // Returns the earliest time at which this leg's goods can leave the hub where it ends.
 pub fn Leg.ready_at(self) -> Int { @real_arrival() + @route.to.min_transfer }
 
-pub spec fn Leg.really_leaves(self) -> Int { @departs + @report.hold }
+pub spec fn Leg.really_leaves(self) -> Int { @departs + @report.hold() }
 
-pub spec fn Leg.really_arrives(self) -> Int { @arrives + @report.delay }
+pub spec fn Leg.really_arrives(self) -> Int { @arrives + @report.delay() }
 
-pub spec fn Leg.runs_on(self, route: Route) -> Bool { @route == route and not @report.is_cancelled }
+pub spec fn Leg.runs_on(self, route: Route) -> Bool {
+  @route == route and @report is not :cancelled
+}
 
 // `leg` really leaves before `other`, or else leaves with it and really arrives no later.
 pub spec fn is_as_soon(leg: Leg, other: Leg) -> Bool {
@@ -79,7 +96,7 @@ pub type Timetable {
     every id in ids { @legs.has(id) and @legs.at(id).runs_on(route) }
   }
   claim every id: Id<Leg> {
-    if @legs.has(id) and not @legs.at(id).report.is_cancelled {
+    if @legs.has(id) and @legs.at(id).report is not :cancelled {
       @departures.get(@legs.at(id).route) is some(ids) and ids.has(id)
     }
   }
@@ -98,16 +115,16 @@ pub fn Timetable.add_leg(edit self, leg: Leg) -> Id<Leg>? {
 
   id = try @legs.add(leg.name, leg)
   edit ids = @departures.get_or_insert(leg.route, [])
-  if not leg.report.is_cancelled { ids.insert(place_in(ids, @legs, id), id) }
+  if leg.report is not :cancelled { ids.insert(place_in(ids, @legs, id), id) }
   id
 }
 
 pub type ReportError = past_calendar | arrives_too_soon
 
-// With this report, the leg still arrives after it leaves, and by the end of the year 9999.
+// With this report, the leg still arrives after it leaves, and by the end of 30 December 9999.
 pub spec fn Leg.allows(self, report: Report) -> Bool {
-  @departs + report.hold < @arrives + report.delay
-    and Minute.of(@arrives + report.delay) is not none
+  @departs + report.hold() < @arrives + report.delay()
+    and Minute.of(@arrives + report.delay()) is not none
 }
 
 // The legs are those of `earlier`, apart from this one's report, longest hold and least delay.
@@ -118,11 +135,23 @@ pub spec fn Timetable.is_reported_from(
   report: Report,
 ) -> Bool {
   was = earlier.legs.get(id) else return false
-  longest_hold = max(was.longest_hold, report.hold)
-  least_delay = min(was.least_delay, report.delay)
+  longest_hold = max(was.longest_hold, report.hold())
+  least_delay = min(was.least_delay, report.delay())
   was.allows(report)
     and @legs.get(id) == Leg { ..was, report, longest_hold, least_delay }
     and every other: Id<Leg> { other == id or @legs.get(other) == earlier.legs.get(other) }
+}
+
+fn Leg.check_report(self, report: Report) {
+  arrival = @arrives + report.delay()
+  if report.delay() > 0 and Minute.of(arrival) is none { fail ReportError.past_calendar }
+  if arrival <= @departs + report.hold() { fail ReportError.arrives_too_soon }
+}
+
+fn Leg.take_report(edit self, report: Report) {
+  @longest_hold = max(@longest_hold, report.hold())
+  @least_delay = min(@least_delay, report.delay())
+  @report = report
 }
 
 // Replaces the whole of any earlier report for this leg.
@@ -131,26 +160,21 @@ pub fn Timetable.add_report(edit self, id: Id<Leg>, report: Report) {
   claim succeeds == (old @legs).at(id).allows(report)
   claim if succeeds { @is_reported_from(old self, id, report) } else { identical(self, old self) }
 
-  edit leg = @legs.at(id)
-  arrival = leg.arrives + report.delay
-  if report.delay > 0 and Minute.of(arrival) is none { fail ReportError.past_calendar }
-  if arrival <= leg.departs + report.hold { fail ReportError.arrives_too_soon }
-  leg.least_delay = min(leg.least_delay, report.delay)
+  was = @legs.at(id).report
+  @legs.at(id).check_report(report)
 
   // Most reports move only the arrival, which leaves the leg where it is in its route's list.
-  if report.hold == leg.report.hold and report.is_cancelled == leg.report.is_cancelled {
-    leg.report = report
+  if report.hold() == was.hold() and (report is :cancelled) == (was is :cancelled) {
+    @legs.at(id).take_report(report)
     return
   }
 
-  edit ids = @departures.get_or_insert(leg.route, [])
-  if not leg.report.is_cancelled { ids.remove(place_in(ids, @legs, id)) }
+  edit ids = @departures.get_or_insert(@legs.at(id).route, [])
+  if was is not :cancelled { ids.remove(place_in(ids, @legs, id)) }
   prove not ids.has(id) and is_in_order(@legs, ids)
-  edit moved = @legs.at(id)
-  moved.longest_hold = max(moved.longest_hold, report.hold)
-  moved.report = report
+  @legs.at(id).take_report(report)
   prove is_in_order(@legs, ids)
-  if not report.is_cancelled { ids.insert(place_in(ids, @legs, id), id) }
+  if report is not :cancelled { ids.insert(place_in(ids, @legs, id), id) }
   prove is_in_order(@legs, ids)
 }
 

@@ -46,7 +46,7 @@ test "a repeated name and a delay past the end of the calendar are refused" {
   id = timetable.add_leg(leg("a", "AB", 0, 1)) else panic("the name is free")
   expect timetable.add_leg(leg("a", "BC", 2, 3)) is none
   expect timetable.add_report(id, late(5_000_000_000)) fails :past_calendar
-  expect timetable.legs.at(id).report == Report {}
+  expect timetable.legs.at(id).report == on_time
 }
 
 fn Timetable.report_on(edit self, name: Str, report: Report) {
@@ -81,8 +81,8 @@ test "of legs that really leave and arrive together, the one that was added firs
 
 test "a leg has to arrive after it really leaves" {
   var timetable = unsorted_timetable()
-  expect timetable.report_on("early", Report { hold: 105, delay: 5 }) fails :arrives_too_soon
-  timetable.report_on("early", Report { hold: 104, delay: 5 })
+  expect timetable.report_on("early", :running(105, 5)) fails :arrives_too_soon
+  timetable.report_on("early", :running(104, 5))
 }
 
 test "a cancelled leg doesn't depart, and has its old place once it's reinstated" {
