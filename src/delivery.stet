@@ -1,7 +1,7 @@
 // Sends the notices, writing each to the journal first, so that none can be sent twice.
 import uuid
 import ./coordinator { show, warn }
-import ./history { Attempt, Entry, Outcome, Settlement }
+import ./entries { Attempt, Entry, Outcome, Settlement }
 import ./journal { Journal }
 import ./notices { Notice }
 

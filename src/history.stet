@@ -1,40 +1,11 @@
 // What the journal's entries say that each consignee has been told, and still expects.
 import idmap { Id }
-import json { Json }
+import ./entries { Attempt, Entry, Finding, Findings, Outcome, Settlement }
 import ./network { Consignee, Consignment, Network }
 import ./notices { Change, Expectation, Forecast, Notice, Outlook, Revision }
 import ./times { Minute }
 
 part proofs/history
-
-// A message that's about to be handed to the relay. Messages are numbered from 1.
-pub data Attempt {
-  number: Int,
-  at: Moment,
-  consignee: Text,
-  email: Text,
-  message_id: Text,
-  revisions: List<Revision>,
-}
-
-pub type Outcome = sent | unsent
-pub data Settlement { number: Int, outcome: Outcome }
-
-// A send has found these goods late, stranded or rebooked. Their booking may change afterward, so
-// this keeps the arrival that it gave.
-pub data Finding { consignee: Text, consignment: Text, scheduled: Minute }
-
-spec fn Finding.is_of(self, key: (Text, Text)) -> Bool { (@consignee, @consignment) == key }
-
-// One send's new findings, which share an entry so that they take only one sync.
-pub data Survey { findings: List<Finding> }
-
-pub type Entry = sending(Attempt) | settled(Settlement) | found(Survey)
-
-pub Entry is Json {
-  tag = :member("entry")
-  is_saved = true
-}
 
 // A message with no outcome is unconfirmed: the run or the relay stopped at the wrong moment.
 data Message { attempt: Attempt, outcome: Outcome? = none }
@@ -49,7 +20,7 @@ data Mention { message: Size, revision: Revision }
 pub type History {
   messages: List<Message> = [],
   mentions: Map<(Text, Text), List<Mention>> = Map(),  // by consignee and consignment, oldest first
-  first_schedules: Map<(Text, Text), Minute> = Map(),  // likewise, from the first finding of each
+  findings: Map<(Text, Text), Minute> = Map(),  // likewise, the schedule in the first of each
 }
   claim every at, message in @messages { message.attempt.number == at + 1 }
   // `mentions` is an exact index of the messages.
@@ -79,12 +50,12 @@ spec fn schedule_in(entry: Entry, key: (Text, Text)) -> Minute? {
       none
     }
     :settled(_) => none
-    :found(survey) => survey.findings.first_where(each => each.is_of(key))?.scheduled
+    :found(Findings { findings }) => findings.first_where(each => each.is_of(key))?.scheduled
   }
 }
 
 pub fn History.new() -> History {
-  claim result.messages.is_empty() and result.first_schedules.is_empty()
+  claim result.messages.is_empty() and result.findings.is_empty()
 
   History {}
 }
@@ -118,58 +89,58 @@ pub fn History.add(edit self, entry: Entry) -> Bool {
 
   // The first finding or message of some goods fixes their schedule, and nothing changes it.
   claim every key: (Text, Text) {
-    @first_schedules.get(key)
-      == ((old @first_schedules).get(key) else if result { schedule_in(entry, key) } else { none })
+    @findings.get(key)
+      == ((old @findings).get(key) else if result { schedule_in(entry, key) } else { none })
   }
 
   match entry {
     :sending(attempt) => {
       if attempt.number != @next_number() { return false }
-      for at, revision in attempt.revisions {
-        invariant every key: (Text, Text) {
-          (@mentions.get(key) else [])
-            == mentions_in(@messages, key.0, key.1)
-              + if key.0 == attempt.consignee {
-                mentions_of(attempt.revisions[..at], @messages.size, key.1)
-              } else {
-                []
-              }
-        }
-
-        invariant every key: (Text, Text) {
-          given = attempt.revisions[..at].first_where(each => each.consignment == key.1)?.scheduled
-          @first_schedules.get(key)
-            == ((old @first_schedules).get(key)
-              else if key.0 == attempt.consignee { given } else { none })
-        }
-
-        mention = Mention { message: @messages.size, revision }
-        @mentions.get_or_insert((attempt.consignee, revision.consignment), []).push(mention)
-
-        // A message is a finding too, since older journals have no others.
-        key = (attempt.consignee, revision.consignment)
-        _ = @first_schedules.get_or_insert(key, revision.scheduled)
-      }
-
-      @messages.push(Message { attempt })
+      @add_message(attempt)
+      @add_findings(attempt.findings())
     }
     :settled(settlement) => {
       if not @has_message(settlement.number) { return false }
       @messages[settlement.number - 1].outcome = settlement.outcome
       proof outcomes_leave_mentions(old @messages, @messages)
     }
-    :found(survey) => for at, finding in survey.findings {
-      invariant every key: (Text, Text) {
-        given = survey.findings[..at].first_where(each => each.is_of(key))?.scheduled
-        @first_schedules.get(key) == ((old @first_schedules).get(key) else given)
-      }
-
-      key = (finding.consignee, finding.consignment)
-      _ = @first_schedules.get_or_insert(key, finding.scheduled)
-    }
+    :found(Findings { findings }) => @add_findings(findings)
   }
 
   true
+}
+
+fn History.add_message(edit self, attempt: Attempt) {
+  proved require attempt.number == @next_number()
+
+  for at, revision in attempt.revisions {
+    invariant every key: (Text, Text) {
+      (@mentions.get(key) else [])
+        == mentions_in(@messages, key.0, key.1)
+          + if key.0 == attempt.consignee {
+            mentions_of(attempt.revisions[..at], @messages.size, key.1)
+          } else {
+            []
+          }
+    }
+
+    mention = Mention { message: @messages.size, revision }
+    @mentions.get_or_insert((attempt.consignee, revision.consignment), []).push(mention)
+  }
+
+  @messages.push(Message { attempt })
+}
+
+// Only the first finding of some goods is kept.
+fn History.add_findings(edit self, findings: [Finding]) {
+  for at, finding in findings {
+    invariant every key: (Text, Text) {
+      given = findings[..at].first_where(each => each.is_of(key))?.scheduled
+      @findings.get(key) == ((old @findings).get(key) else given)
+    }
+
+    _ = @findings.get_or_insert((finding.consignee, finding.consignment), finding.scheduled)
+  }
 }
 
 fn History.finding_for(self, network: Network, id: Id<Consignment>) -> Finding? {
@@ -182,7 +153,7 @@ fn History.finding_for(self, network: Network, id: Id<Consignment>) -> Finding? 
     is_affected = revised != scheduled or forecast.broken.size > 0
     network.owners.owner_of(id) is some(owner) and {
       consignee = network.consignees.at(owner).code
-      is_new = is_affected and not @first_schedules.has((consignee, consignment))
+      is_new = is_affected and not @findings.has((consignee, consignment))
       result == if is_new { Finding { consignee, consignment, scheduled } } else { none }
     }
   }
@@ -190,7 +161,7 @@ fn History.finding_for(self, network: Network, id: Id<Consignment>) -> Finding? 
   owner = network.owners.owner_of(id) else panic("every consignment has an owner")
   consignee = network.consignees.at(owner).code
   consignment = network.consignments.at(id).name
-  if @first_schedules.has((consignee, consignment)) { return none }
+  if @findings.has((consignee, consignment)) { return none }
 
   forecast = notices.forecast_of(network, id)
   if forecast.revision.is_on_schedule() and forecast.broken.is_empty() { return none }
@@ -227,7 +198,7 @@ pub fn History.last_told(self, consignee: Text, consignment: Text) -> Revision? 
 // none if they were told that it isn't known.
 spec fn History.expected_arrival(self, consignee: Text, revision: Revision) -> Minute? {
   if last_word(@messages, consignee, revision.consignment) is some(told) { return told.revised }
-  @first_schedules.get((consignee, revision.consignment)) else revision.scheduled
+  @findings.get((consignee, revision.consignment)) else revision.scheduled
 }
 
 // A consignee who has been told of the goods is owed any other arrival. One who hasn't is owed only
@@ -244,7 +215,7 @@ spec fn History.is_owed(self, consignee: Text, revision: Revision) -> Bool {
 
 // Returns the arrival that the consignee expects until they've been told of the goods.
 fn History.first_schedule(self, consignee: Text, revision: Revision) -> Minute {
-  @first_schedules.get((consignee, revision.consignment)) else revision.scheduled
+  @findings.get((consignee, revision.consignment)) else revision.scheduled
 }
 
 pub fn History.is_news(self, consignee: Text, revision: Revision) -> Bool {
@@ -356,9 +327,8 @@ pub fn History.unconfirmed(self) -> List<Attempt> {
 spec fn has_same_schedules(earlier: History, later: History, outlook: Outlook) -> Bool {
   every forecast in outlook.forecasts {
     key = (outlook.consignee.code, forecast.revision.consignment)
-    later.first_schedules.get(key) == earlier.first_schedules.get(key)
-      or (not earlier.first_schedules.has(key)
-        and later.first_schedules.get(key) == forecast.revision.scheduled)
+    later.findings.get(key) == earlier.findings.get(key)
+      or (not earlier.findings.has(key) and later.findings.get(key) == forecast.revision.scheduled)
   }
 }
 
@@ -433,7 +403,7 @@ pub proof fn write_backs_leave_delays(
   new_schedule: Minute,
   real_arrival: Minute?,
 ) {
-  require history.first_schedules.get((consignee, consignment)) == expected
+  require history.findings.get((consignee, consignment)) == expected
   require last_word(history.messages, consignee, consignment) is none
 
   claim {

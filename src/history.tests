@@ -53,7 +53,7 @@ test "an arrival that moves back to an earlier estimate is news" {
 }
 
 fn found(consignee: Str, scheduled: Minute) -> Entry {
-  :found(Survey { findings: [Finding { consignee, consignment: "bolts", scheduled }] })
+  :found(Findings { findings: [Finding { consignee, consignment: "bolts", scheduled }] })
 }
 
 test "an untold consignee expects the schedule of their first finding or message" {
@@ -87,7 +87,7 @@ test "goods are found once, if they're late, stranded or rebooked" {
   findings = History.new().new_findings(network)
   expect findings.map(finding => "{finding.consignee}: {finding.consignment} {finding.scheduled}")
     == ["ann: late 100", "ann: rebooked 780", "ann: stranded 500"]
-  expect history_of([:found(Survey { findings })]).new_findings(network).is_empty()
+  expect history_of([:found(Findings { findings })]).new_findings(network).is_empty()
 }
 
 test "an entry that's out of order is refused" {

@@ -2,7 +2,8 @@
 import io
 import json
 import ./coordinator { warn }
-import ./history { Entry, History }
+import ./entries { Entry }
+import ./history { History }
 
 pub port Journal {
   // The entry is on the disk when this returns :ok.

@@ -1,5 +1,5 @@
 import system { FakeDisk }
-import ./history { Attempt, Settlement, Survey }
+import ./entries { Attempt, Findings, Settlement }
 
 with Fs, Disk, FileInfo, FileControl = FakeDisk.new()
 
@@ -30,12 +30,12 @@ test "an entry that a crash tore is dropped, and the next one takes its place" {
 }
 
 test "a journal that's cut off anywhere gives the entries that were whole" (
-  survey: Survey?,
+  findings: Findings?,
   drawn: List<(Attempt, Bool?)>,
   cut: u16,
 ) {
   var entries = List<Entry>()
-  if survey is some(found) { entries.push(:found(found)) }
+  if findings is some(found) { entries.push(:found(found)) }
   for at, (attempt, was_sent) in drawn.first_items(3) {
     entries.push(:sending(Attempt { ..attempt, number: at + 1 }))
     if was_sent is some(is_sent) {

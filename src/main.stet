@@ -6,7 +6,8 @@ import settings
 import ./alerts { find_alerts }
 import ./coordinator { show, warn }
 import ./delivery { Relay, deliver_all, record, warn_unconfirmed }
-import ./history { History, Outcome, Settlement, Survey }
+import ./entries { Findings, Outcome, Settlement }
+import ./history { History }
 import ./journal { Journal }
 import ./loading
 import ./messages
@@ -118,8 +119,8 @@ fn send(folder: Path, relay: SmtpRelay) -> Exit {
       opened == folder
         and (history.new_findings(briefed).is_empty()
           or last journal.JournalFile.record(_, entry) returned :ok
-            and entry is :found(survey)
-            and survey.findings == history.new_findings(briefed))
+            and entry is :found(recorded)
+            and recorded.findings == history.new_findings(briefed))
     }
   }
 
@@ -155,7 +156,7 @@ fn send(folder: Path, relay: SmtpRelay) -> Exit {
   // hold the present schedule, so `history` gives the same mail without them.
   findings = history.new_findings(network)
   if not findings.is_empty() {
-    with Journal = edit file { record(:found(Survey { findings })) }
+    with Journal = edit file { record(:found(Findings { findings })) }
   }
 
   _ = brief_coordinator(network, history)
