@@ -1,5 +1,6 @@
 import system { FakeStdout }
 import ./history { History }
+import ./news { due_notices }
 import ./samples { book, corridor, delay }
 
 type FakeJournal { history: History = History.new(), room: Int? = none }
@@ -27,7 +28,7 @@ fn run() -> Summary {
   for owner in ["ann", "bo", "cy"] { _ = book(edit network, "goods of {owner}", owner, "ab1 bc1") }
   delay(edit network, "ab1", 60)
   history = copy Journal.history
-  deliver_all(history.due_notices(network), history.next_number())
+  deliver_all(due_notices(history, network), history.next_number())
 }
 
 fn tried() -> Text {

@@ -7,11 +7,13 @@ import ./alerts { find_alerts }
 import ./coordinator { show, warn }
 import ./delivery { Relay, deliver_all, record, warn_unconfirmed }
 import ./entries { Findings, Outcome, Settlement }
+import ./findings { new_findings }
 import ./history { History }
 import ./journal { Journal }
 import ./loading
 import ./messages
 import ./network { Network }
+import ./news { due_notices }
 import ./sheets
 import ./smtp_relay { Login, Security, SmtpRelay }
 
@@ -102,7 +104,7 @@ fn dry_run(folder: Path) -> Exit {
   has_rebookings = brief_coordinator(network, history)
   if has_rebookings { warn("send before you write these rebookings back") }
 
-  due = history.due_notices(network)
+  due = due_notices(history, network)
   for notice in due { Console.print(messages.preview(notice)) }
   Console.print("Dry run: {count_messages(due.size)} would be sent.")
   :done
@@ -117,10 +119,10 @@ fn send(folder: Path, relay: SmtpRelay) -> Exit {
   claim before brief_coordinator(briefed, _) {
     any journal.open(opened) returned (_, history) {
       opened == folder
-        and (history.new_findings(briefed).is_empty()
+        and (new_findings(history, briefed).is_empty()
           or last journal.JournalFile.record(_, entry) returned :ok
             and entry is :found(recorded)
-            and recorded.findings == history.new_findings(briefed))
+            and recorded.findings == new_findings(history, briefed))
     }
   }
 
@@ -136,7 +138,7 @@ fn send(folder: Path, relay: SmtpRelay) -> Exit {
   claim before deliver_all(due, first_number) {
     last read_network(folder) returned network and any journal.open(opened) returned (_, history) {
       opened == folder
-        and due == history.due_notices(network)
+        and due == due_notices(history, network)
         and first_number == history.next_number()
     }
   }
@@ -154,14 +156,14 @@ fn send(folder: Path, relay: SmtpRelay) -> Exit {
 
   // Rebookings may be written back as soon as they're listed, however this run ends. New findings
   // hold the present schedule, so `history` gives the same mail without them.
-  findings = history.new_findings(network)
+  findings = new_findings(history, network)
   if not findings.is_empty() {
     with Journal = edit file { record(:found(Findings { findings })) }
   }
 
   _ = brief_coordinator(network, history)
 
-  due = history.due_notices(network)
+  due = due_notices(history, network)
   report = with Journal = take file, Relay = relay { deliver_all(due, history.next_number()) }
 
   if report.journal_failure is some(reason) { warn(reason) }

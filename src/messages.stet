@@ -30,7 +30,7 @@ fn describe_change(change: Change) -> Text {
   var lines: List<Text> = [
     "Consignment {revision.consignment} to {forecast.destination}",
     match change.corrects {
-      some(expected) => "Last advised:      {describe_arrival(expected.arrival, forecast.offset)}"
+      some(expected) => "Last advised:      {describe_arrival(expected.arrival(), forecast.offset)}"
       none => "Scheduled arrival: {times.format(revision.scheduled, forecast.offset)}"
     },
     "Revised arrival:   {describe_arrival(revision.revised, forecast.offset)}",

@@ -39,8 +39,17 @@ pub data Forecast {
 // The forecasts of all of one consignee's consignments, whether or not they're news.
 pub data Outlook { consignee: Consignee, forecasts: List<Forecast> }
 
-// When a consignee takes some goods to be due, which is none if they were told that it isn't known.
-pub data Expectation { arrival: Minute? }
+// When a consignee takes some goods to be due.
+pub type Expectation =
+  | told(Minute?)      // as their last message said, which is none if it wasn't known
+  | scheduled(Minute)  // They've been told nothing of the goods.
+
+pub fn Expectation.arrival(self) -> Minute? {
+  match self {
+    :told(arrival) => arrival
+    :scheduled(arrival) => arrival
+  }
+}
 
 // A forecast that's news to its consignee. If the goods are on schedule, it's a correction, and
 // `corrects` is what the consignee expected.

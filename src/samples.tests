@@ -4,6 +4,7 @@ import smtp
 import ./history { History }
 import ./loading { Files }
 import ./network { Consignee, Consignment, Network }
+import ./news { due_notices }
 import ./notices { Notice }
 import ./times { Minute, Minutes }
 import ./timetable { Hub, Leg, Report, Route, Timetable }
@@ -72,7 +73,7 @@ pub fn held(minutes: Minutes) -> Report { :running(minutes, minutes) }
 pub const cancelled = Report.cancelled
 
 // The notices that are due if nobody has been told anything yet.
-pub fn first_notices(network: Network) -> List<Notice> { History.new().due_notices(network) }
+pub fn first_notices(network: Network) -> List<Notice> { due_notices(History.new(), network) }
 
 pub const holds_header = "leg,minutes_late,leaves_late\n"
 

@@ -1,4 +1,4 @@
-// Lemmas, mostly on why the index of mentions gives the same answers as the messages themselves.
+// Lemmas on why the index of mentions gives the same answers as the messages themselves.
 part of history
 
 spec fn mentions_of(revisions: [Revision], message: Size, consignment: Text) -> [Mention] {
@@ -51,33 +51,5 @@ proof fn last_mention_is_last_word(
   if count > 0 {
     last_mention_is_last_word(messages, count - 1, consignee, consignment)
     last_mention(messages[count - 1].attempt.revisions, count - 1, consignment)
-  }
-}
-
-proof fn others_leave_last_word(messages: [Message], from: Int, to: Int, consignee: Text) {
-  require 0 <= from <= to <= messages.size,
-    every at in from..to { not messages[at].reaches(consignee) }
-  claim every consignment: Text {
-    last_word(messages[..to], consignee, consignment)
-      == last_word(messages[..from], consignee, consignment)
-  }
-
-  if from < to { others_leave_last_word(messages, from, to - 1, consignee) }
-}
-
-// If no two of these optionals have the same key, then nor do the values that are in them.
-proof fn distinct_values<T: Exact>(optionals: [T?], values: [T], key: fn(T) -> Text) {
-  require identical(values, optionals.filter_map(optional => optional))
-  require every later in 0..optionals.size {
-    every earlier in 0..later {
-      if optionals[earlier] is some(a) and optionals[later] is some(b) { key(a) != key(b) }
-    }
-  }
-
-  claim values.all_distinct(key)
-
-  if optionals.size > 0 {
-    rest = optionals[..optionals.size - 1]
-    distinct_values(rest, rest.filter_map(optional => optional), key)
   }
 }
