@@ -7,29 +7,6 @@ import ./notices { BrokenConnection }
 // A consignment that has to be rebooked, or is stranded.
 pub data Alert { consignment: Text, broken: List<BrokenConnection> }
 
-// A line for each lost leg that has a replacement.
-pub fn Alert.rebookings(self) -> Text {
-  var lines = ""
-  for broken in @broken {
-    leg = broken.rebooked else continue
-    lines.add("Rebook {@consignment} at {broken.hub}: {broken.cause()}, take {leg}\n")
-  }
-
-  lines
-}
-
-// Returns none unless the goods are stranded.
-pub fn Alert.warning(self) -> Text? {
-  broken = try @broken.first_where(each => each.rebooked is none)
-  reason = if broken.is_cancelled {
-    "{broken.cause()}, and no departure follows in time"
-  } else {
-    "no departure follows {broken.lost} in time"
-  }
-
-  "{@consignment} is stranded at {broken.hub}: {reason}"
-}
-
 fn alert_for(network: Network, id: Id<Consignment>) -> Alert? {
   require network.consignments.has(id)
 

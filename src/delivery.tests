@@ -1,4 +1,5 @@
 import system { FakeStdout }
+import ./entries { Entry }
 import ./history { History }
 import ./news { due_notices }
 import ./samples { book, corridor, delay }

@@ -1,13 +1,27 @@
 // The journal's file, which has a line of JSON for each entry.
 import io
 import json
-import ./coordinator { warn }
+import ./coordinator { warn_of_torn_entry }
 import ./entries { Entry }
 import ./history { History }
 
 pub port Journal {
   // The entry is on the disk when this returns :ok.
   record(entry: Entry) keeps within forever -> ok | failed(Text)
+}
+
+pub data JournalFailure { reason: Text }
+
+JournalFailure is Shown {
+  fn text(self) -> Text { "couldn't write to the journal: {@reason}" }
+}
+
+pub fn record(entry: Entry) {
+  match Journal.record(entry) {
+    :ok => {}
+    :failed(reason) => fail JournalFailure { reason }
+    :timed_out | :canceled | :malformed => fail JournalFailure { reason: "it was interrupted" }
+  }
 }
 
 pub data DamagedJournal { line: Int }
@@ -32,12 +46,7 @@ fn whole_entries(contents: [u8]) -> [u8] {
   start = (contents.strip_suffix("\n") else contents).find_last('\n').map(at => at + 1) else 0
   if not may_be_torn(contents[start..]) { return contents }
 
-  line_number = contents[..start].count(byte => byte == '\n') + 1
-  warn(
-    "journal.jsonl, line {line_number}: the entry is unfinished, and is left out. Unless a crash "
-      + "or a full disk did that, messages may be repeated."
-  )
-
+  warn_of_torn_entry(contents[..start].count(byte => byte == '\n') + 1)
   contents[..start]
 }
 

@@ -1,19 +1,17 @@
-// The command line: reads the coordinator's folder, and reports what was done.
+// The command line: reads the coordinator's folder, and runs each command's steps in order.
 import cli
 import error
 import io
 import settings
-import ./alerts { find_alerts }
-import ./coordinator { show, warn }
-import ./delivery { Relay, deliver_all, record, warn_unconfirmed }
+import ./coordinator { brief, warn }
+import ./delivery { deliver_all }
 import ./entries { Findings, Outcome, Settlement }
 import ./findings { new_findings }
-import ./history { History }
-import ./journal { Journal }
+import ./journal { Journal, record }
 import ./loading
-import ./messages
 import ./network { Network }
 import ./news { due_notices }
+import ./relay { Relay }
 import ./sheets
 import ./smtp_relay { Login, Security, SmtpRelay }
 
@@ -52,7 +50,8 @@ Settle is cli.Cli { outcome as "--as" }
 table Exit   | code: u8 {
   done       | 0
   unfinished | 1  // Some consignee hasn't been told, or may not have been.
-  not_run    | 2  // Nothing was sent, because of a mistake in the options or the files.
+  not_run    | 2  // Nothing was sent, because of a mistake in the options or the files, or a
+                  // journal that's damaged, is held by another run or can't be written.
 }
 
 fn read_csv(folder: Path, file: Str) -> Text { sheets.decode(file, io.read("{folder}/{file}")) }
@@ -82,31 +81,14 @@ fn read_relay(options: Notify) -> SmtpRelay {
   SmtpRelay { peer, security: options.tls, login: read_login(options.user), sender }
 }
 
-fn count_messages(count: Int) -> Text { count.with_noun("message", "messages") }
-
-// Returns whether it listed any rebookings.
-fn brief_coordinator(network: Network, history: History) -> Bool {
-  alerts = find_alerts(network)
-  rebookings = alerts.map(alert => alert.rebookings()).join("")
-  if not rebookings.is_empty() { show("{rebookings}\n") }
-
-  for warning in alerts.filter_map(alert => alert.warning()) { warn(warning) }
-  for attempt in history.unconfirmed() { warn_unconfirmed(attempt) }
-  not rebookings.is_empty()
-}
-
 fn dry_run(folder: Path) -> Exit {
   claim never uses network
   claim never uses files except [io.read]
 
   network = read_network(folder)
   history = journal.peek(folder)
-  has_rebookings = brief_coordinator(network, history)
-  if has_rebookings { warn("send before you write these rebookings back") }
-
-  due = due_notices(history, network)
-  for notice in due { Console.print(messages.preview(notice)) }
-  Console.print("Dry run: {count_messages(due.size)} would be sent.")
+  coordinator.brief_dry_run(network, history)
+  coordinator.show_previews(due_notices(history, network))
   :done
 }
 
@@ -116,7 +98,7 @@ fn send(folder: Path, relay: SmtpRelay) -> Exit {
   claim before read_network(_) { journal.open returned _ }
 
   // No rebooking is listed until the journal has everything that this run is the first to find.
-  claim before brief_coordinator(briefed, _) {
+  claim before brief(briefed, _) {
     any journal.open(opened) returned (_, history) {
       opened == folder
         and (new_findings(history, briefed).is_empty()
@@ -129,7 +111,7 @@ fn send(folder: Path, relay: SmtpRelay) -> Exit {
   // The coordinator has this folder's rebookings before anything is sent.
   claim before deliver_all(_, _) {
     last read_network(folder) returned network
-      and any brief_coordinator(briefed, _) returned _ { identical(briefed, network) }
+      and any brief(briefed, _) returned _ { identical(briefed, network) }
   }
 
   // A run delivers once, and delivers just what's due by this folder's files and journal.
@@ -144,10 +126,10 @@ fn send(folder: Path, relay: SmtpRelay) -> Exit {
   }
 
   // Its exit code is 0 only if the relay has accepted everything that was due.
-  claim every deliver_all(due, _) returned report {
+  claim every deliver_all(due, _) returned summary {
     if succeeds and result.code == 0 {
-      report.deliveries.size == due.size
-        and every delivery in report.deliveries { delivery.reply is :accepted }
+      summary.deliveries.size == due.size
+        and every delivery in summary.deliveries { delivery.reply is :accepted }
     }
   }
 
@@ -161,23 +143,23 @@ fn send(folder: Path, relay: SmtpRelay) -> Exit {
     with Journal = edit file { record(:found(Findings { findings })) }
   }
 
-  _ = brief_coordinator(network, history)
+  brief(network, history)
 
   due = due_notices(history, network)
-  report = with Journal = take file, Relay = relay { deliver_all(due, history.next_number()) }
+  summary = with Journal = take file, Relay = relay { deliver_all(due, history.next_number()) }
 
-  if report.journal_failure is some(reason) { warn(reason) }
-  sent_count = report.deliveries.count(delivery => delivery.reply is :accepted)
-  Console.print("Sent {sent_count.with_commas()} of {count_messages(due.size)}.")
+  if summary.journal_failure is some(reason) { warn(reason) }
+  sent_count = summary.deliveries.count(delivery => delivery.reply is :accepted)
+  coordinator.show_total(sent_count, due.size)
   is_all_sent = sent_count == due.size and history.unconfirmed().is_empty()
-  if is_all_sent and report.journal_failure is none { :done } else { :unfinished }
+  if is_all_sent and summary.journal_failure is none { :done } else { :unfinished }
 }
 
 fn settle(folder: Path, number: Int, outcome: Outcome) -> Exit {
   (file, history) = journal.open(folder)
   if not history.has_message(number) { fail error.other("the journal has no message {number}") }
   with Journal = take file { record(:settled(Settlement { number, outcome })) }
-  Console.print("Message {number} is recorded as {outcome.name}.")
+  coordinator.show_settlement(number, outcome)
   :done
 }
 

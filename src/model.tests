@@ -1,6 +1,7 @@
 // Compares the program, from the CSV text to the notices, with a plain model of the spec.
 import random
 import ./alerts { find_alerts }
+import ./coordinator { stranded_warning }
 import ./loading
 import ./notices
 import ./samples { first_notices }
@@ -245,5 +246,7 @@ test "with no delays, nobody gets a notice" (seed: u64) {
 test "once the rebookings are written back, only stranded goods have any" (seed: u64) {
   world = random_world(seed)
   rebooked = World { ..world, bookings: world.bookings.map(booking => world.written_back(booking)) }
-  for alert in find_alerts(loading.load(rebooked.files())) { expect alert.warning() is not none }
+  for alert in find_alerts(loading.load(rebooked.files())) {
+    expect stranded_warning(alert) is not none
+  }
 }

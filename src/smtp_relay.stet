@@ -5,9 +5,9 @@ import settings
 import smtp
 import tasks
 import tls { Tls }
-import ./delivery { Relay, Reply }
 import ./messages
 import ./notices { Notice }
+import ./relay { Relay, Reply }
 
 // RFC 5321 asks a client to wait this long for a command's reply, and for the message's.
 const command_timeout = 5m
