@@ -95,25 +95,50 @@ fn write_while_listening(connection: net.Conn, bytes: [u8]) -> (Net.write, List<
   (if heard is :closed | :malformed { :closed } else { written }, answer)
 }
 
-// Returns the next step. After a write to a closed connection, that's to read any reason for it.
+fn fail_if_stalled(written: Net.write) {
+  if written is :timed_out { fail error.other("the relay stopped reading the message") }
+}
+
+// Writes all of the body but its end, and returns none if that went well. Otherwise it returns the
+// next step, which after a write to a closed connection is to read any reason for it.
+fn write_text(connection: net.Conn, edit client: smtp.Client, text: Str) -> smtp.Step? {
+  var body = List<u8>()
+  if not client.write_data(text, edit body) { panic("the client asked for the body") }
+  (written, answer) = write_while_listening(connection, body)
+  if not answer.is_empty() {
+    var unsent_commands = List<u8>()  // No command can follow a body that's cut off.
+    return client.read(answer, edit unsent_commands)
+  }
+
+  fail_if_stalled(written)
+  if written is :sent { none } else { :need_input }
+}
+
+// Whether the relay may have all of some bytes, after a write that left `unwritten` of them.
+table may_have_arrived(unwritten: Int, written: Net.write, security: Security) -> Bool {
+  0 | _          | _                      => true  // The network took them all.
+  _ | :malformed | _                      => true  // The call broke, so its count can't be trusted.
+  _ | _          | :starttls or :implicit => true  // TLS may deliver more than it has counted.
+  _ | _          | :off                   => false
+}
+
+// Returns the next step. The body's end has a write of its own, so that a failure before it leaves
+// no doubt.
 fn SmtpRelay.send_body(
   self,
   connection: net.Conn,
   edit talk: Conversation,
   text: Str,
 ) -> smtp.Step {
-  var body = List<u8>(), end = List<u8>()
-  if not talk.client.write_data(text, edit body) { panic("the client asked for the body") }
-  (written, answer) = write_while_listening(connection, body)
-  if not answer.is_empty() { return talk.client.read(answer, edit end) }
-  if written is :timed_out { fail error.other("the relay stopped reading the message") }
-  if written is not :sent { return :need_input }
+  if write_text(connection, edit talk.client, text) is some(step) { return step }
 
-  // The end has a write of its own, since over TLS one that fails may still have been delivered.
+  var end = List<u8>()
   step = talk.client.end_data(edit end)
-  (ended, count) = net.write_counted(connection, end, pause_timeout)
-  talk.has_ended_body = count == end.size or @security is not :off or ended is :malformed
-  if ended is :timed_out { fail error.other("the relay stopped reading the message") }
+  (written, count) = net.write_counted(connection, end, pause_timeout)
+
+  // This has to come before any failure, or a message that the relay took could be sent again.
+  talk.has_ended_body = may_have_arrived(end.size - count, written, @security)
+  fail_if_stalled(written)
   step
 }
 

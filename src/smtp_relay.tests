@@ -25,6 +25,16 @@ test "any sender that's accepted can greet the relay" {
   expect relay.new_client(sender).stage() is :greeting
 }
 
+test may_have_arrived {
+  0, :sent, :off           => true
+  0, :timed_out, :off      => true
+  1, :timed_out, :off      => false
+  5, :closed, :off         => false
+  5, :malformed, :off      => true
+  5, :closed, :starttls    => true
+  1, :timed_out, :implicit => true
+}
+
 // What a relay may do partway through a message.
 table Mishap       | silence: Duration | refuses: Bool | reads_on: Bool {
   short_pause      | 299s              | false         | true
