@@ -4,7 +4,6 @@
 // for its length in `each_row`, cell by cell in `read_row`, and for what it says in `add_row`.
 import csv
 import idmap { Id }
-import scalars
 import ./network { Network }
 import ./sheets { BadInput, BadRow, Name, bad_row, find_leg, read_delay, read_minutes }
 import ./timetable { Leg, Report, ReportError }
@@ -125,8 +124,8 @@ const padding = ascii_set(" \t")
 fn read_lateness(cell: Str) -> Lateness {
   text = cell.trim_chars(padding)
   if text.is_empty() { return :blank }
-  if scalars.int(text) is some(count) { return :minutes(count) }
   if text.trim().equals_no_case_ascii("cancelled") { return :cancelled }
+  if sheets.whole_number(text) is some(count) { return :minutes(count) }
   :not_whole(text.trim().to_float() is some(number) and number < 0.0)
 }
 

@@ -116,6 +116,15 @@ test "minutes may be spelled as a spreadsheet writes them" {
   expect delay_of_ferry("leg,minutes_late\nV7,{each("+100", "100.0", "1e+02")}\n") == 100
 }
 
+type Mark = zero | five | point | plus | minus | exponent
+
+test "a number in delays.csv is whole just if it would be in hubs.csv" (marks: List<Mark>) {
+  cell = marks.first_items(6).map(mark => ["0", "5", ".", "+", "-", "e"][Int(mark)]).join("")
+  if cell.is_empty() { return }
+  expect complaint_with(:delays, "V7,{cell}").ends_with("must be a whole number")
+    == complaint_with(:hubs, "Bern,{cell}").ends_with("must be a whole number")
+}
+
 test "a route is its name and both of its hubs" {
   var files = example_files()
   files.legs.add("""
@@ -189,6 +198,9 @@ test "a bad delay is reported with its line" {
     ("V7,-1.5", "minutes_late: must be a whole number"),
     ("V7,5000000000", "leg V7 would arrive after the end of the calendar"),
     ("V7,9000000000", "9000000000 minutes is longer than the calendar"),
+    ("V7,\"5,\"", "minutes_late: must be a whole number"),
+    ("V7,\"\"\"5\"\"\"", "minutes_late: must be a whole number"),
+    ("V7,9007199254740993.0", "minutes_late: must be a whole number"),
     ("V7,soon", "minutes_late: must be a whole number"),
     ("V7,", "minutes_late: is empty, but must be a whole number"),
     ("V7,5,6", "a row has a different number of cells than the header"),

@@ -66,6 +66,27 @@ pub fn each_row<Row: csv.Csv + Owned>(file: Str, text: Str, handle: fn(Row) fail
   }
 }
 
+data WholeNumber is csv.Csv { value: Int }
+
+// Reads a lone cell as csv reads an Int in a record, so 100.0 and 1e+02 are whole too.
+pub fn whole_number(cell: Str) -> Int? {
+  // The usual spellings don't need a reader of their own, which is slow. With more digits, csv
+  // refuses a number with decimals as one that may have been rounded.
+  (digits, decimals) = cell.cut('.')
+  zeros = decimals else "0"
+  is_plain = digits.size <= 15 and not zeros.is_empty() and zeros.bytes.all(digit => digit == '0')
+  if is_plain and digits.to_int() is some(number) { return number }
+
+  var reader = csv.reader(cell, ',')
+  {
+    // A cell with a quote or a comma of its own mustn't be taken apart again.
+    is_intact = reader.next() and reader.row is [only] and only == cell
+    if is_intact { reader.decode<WholeNumber>().value } else { none }
+  } catch _ {
+    none
+  }
+}
+
 pub fn read_delay(count: Int) -> Delay {
   Delay.of(count) else fail bad_row("{count} minutes is longer than the calendar")
 }
