@@ -5,10 +5,10 @@
 message to be in doubt.
 
 1. My goods are never put on a cancelled leg, nor on one that really leaves before they can be on
-   it. That goes by when their last leg really arrives, early or late, plus the hub's minimum
-   transfer time. They leave a booked leg for no other reason. They then take the same route's first
-   leg to really leave, of those that they can make and that leave no earlier than the lost one was
-   scheduled to.
+   it. That goes by when the leg that brings them really arrives, early or late, plus the hub's
+   minimum transfer time. They leave a booked leg for no other reason. They then take the same
+   route's first leg to really leave, of those that they can make and that leave no earlier than the
+   lost one was scheduled to.
 2. No leg is taken to arrive before it really leaves.
 3. I'm never given an arrival earlier than the scheduled one.
 4. My message lists only my own consignments.
@@ -57,6 +57,8 @@ The files:
   column, a misspelling of it or a negative `minutes_late`. Holds and early arrivals decide which
   bookings are accepted.
 - A row needs a cell for each column, unless it only lacks a `leaves_late` that's the last column.
+- A delays.csv with that column last may have a second byte-order mark, or an extra CR before any
+  line break but its last. No row may be short from that CR on.
 - A file that's a link to somewhere outside the folder is refused. The folder itself may be a link.
 
 The relay:
