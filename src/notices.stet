@@ -226,7 +226,17 @@ pub fn outlook_for(network: Network, owner: Id<Consignee>) -> Outlook {
 
   ids = network.owners.members_of(owner)
   prove every id in ids { network.consignments.has(id) }
-  forecasts = ids.map(id => forecast_of(network, id))
+
+  // This is a loop because the prover can't always see through a `map` of whole forecasts.
+  var forecasts = List<Forecast>()
+  forecasts.reserve(ids.size)
+  for done, id in ids {
+    invariant forecasts.size == done
+    invariant every at in 0..done { forecasts[at] == forecast_of(network, ids[at]) }
+
+    forecasts.push(forecast_of(network, id))
+  }
+
   prove every at in 0..ids.size {
     network.consignments.find(forecasts[at].revision.consignment) == ids[at]
   }
