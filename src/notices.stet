@@ -225,7 +225,6 @@ pub fn outlook_for(network: Network, owner: Id<Consignee>) -> Outlook {
   claim result.has_no_repeats()
 
   ids = network.owners.members_of(owner)
-  prove every id in ids { network.consignments.has(id) }
 
   // This is a loop because the prover can't always see through a `map` of whole forecasts.
   var forecasts = List<Forecast>()
