@@ -201,6 +201,7 @@ test "a bad delay is reported with its line" {
     ("V7,\"5,\"", "minutes_late: must be a whole number"),
     ("V7,\"\"\"5\"\"\"", "minutes_late: must be a whole number"),
     ("V7,9007199254740993.0", "minutes_late: must be a whole number"),
+    ("V7,0.000", "minutes_late: must be a whole number"),
     ("V7,soon", "minutes_late: must be a whole number"),
     ("V7,", "minutes_late: is empty, but must be a whole number"),
     ("V7,5,6", "a row has a different number of cells than the header"),

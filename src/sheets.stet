@@ -70,11 +70,10 @@ data WholeNumber is csv.Csv { value: Int }
 
 // Reads a lone cell as csv reads an Int in a record, so 100.0 and 1e+02 are whole too.
 pub fn whole_number(cell: Str) -> Int? {
-  // The usual spellings don't need a reader of their own, which is slow. With more digits, csv
-  // refuses a number with decimals as one that may have been rounded.
+  // The usual spellings don't need a reader of their own, which is slow. Longer ones are left to
+  // csv, which refuses 1.000 as ambiguous, and a number with decimals that may have been rounded.
   (digits, decimals) = cell.cut('.')
-  zeros = decimals else "0"
-  is_plain = digits.size <= 15 and not zeros.is_empty() and zeros.bytes.all(digit => digit == '0')
+  is_plain = digits.size <= 15 and (decimals else "0") is "0" | "00"
   if is_plain and digits.to_int() is some(number) { return number }
 
   var reader = csv.reader(cell, ',')
