@@ -64,7 +64,7 @@ pub fn History.next_number(self) -> Int { @messages.size + 1 }
 pub fn History.has_message(self, number: Int) -> Bool { 1 <= number <= @messages.size }
 
 // Returns false if the entry's number doesn't fit the entries before it.
-pub fn History.add(edit self, entry: Entry) -> Bool {
+pub fn History.add(edit self, take entry: Entry) -> Bool {
   claim result == match entry {
     :sending(attempt) => attempt.number == old @messages.size + 1
     :settled(settlement) => 1 <= settlement.number <= old @messages.size
@@ -92,11 +92,11 @@ pub fn History.add(edit self, entry: Entry) -> Bool {
       == ((old @findings).get(key) else if result { schedule_in(entry, key) } else { none })
   }
 
-  match entry {
+  match take entry {
     :sending(attempt) => {
       if attempt.number != @next_number() { return false }
-      @add_message(attempt)
       @add_findings(attempt.findings())
+      @add_message(attempt)
     }
     :settled(settlement) => {
       if not @has_message(settlement.number) { return false }
@@ -109,7 +109,7 @@ pub fn History.add(edit self, entry: Entry) -> Bool {
   true
 }
 
-fn History.add_message(edit self, attempt: Attempt) {
+fn History.add_message(edit self, take attempt: Attempt) {
   proved require attempt.number == @next_number()
 
   for at, revision in attempt.revisions {
@@ -131,10 +131,10 @@ fn History.add_message(edit self, attempt: Attempt) {
 }
 
 // Only the first finding of some goods is kept.
-fn History.add_findings(edit self, findings: [Finding]) {
-  for at, finding in findings {
+fn History.add_findings(edit self, take findings: List<Finding>) {
+  for at, finding in take findings {
     invariant every key: (Text, Text) {
-      given = findings[..at].first_where(each => each.is_of(key))?.scheduled
+      given = (old findings)[..at].first_where(each => each.is_of(key))?.scheduled
       @findings.get(key) == ((old @findings).get(key) else given)
     }
 
